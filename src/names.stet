@@ -61,7 +61,9 @@ fn spell_label(label: [u8], word: [u8]) -> Text {
 }
 
 // In a DNS message an escape is one byte, each dot stands for a length, and a zero ends the name.
-fn wire_size(name: Str) -> Int { name.size - 3 * name.count("\\") + 1 }
+pub fn wire_size(name: Str) -> Int {
+  if name == root { 1 } else { name.size - 3 * name.count("\\") + 1 }
+}
 
 // Returns the name without its first label, or none for the root.
 pub fn parent(name: Str) -> Str? {
