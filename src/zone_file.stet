@@ -1,0 +1,123 @@
+// Reads and writes zone files.
+import ./kinds
+import ./names { Name }
+import ./syntax { Entry, Mistake, Problem }
+import ./values { Ttl, Words }
+import ./zones { Record, Soa, Version, Zone }
+
+pub data Broken { problems: List<Problem> }
+
+// `lines` has the line of each record, in the order of the zone's Set.
+pub type ZoneFile { pub version: Version, lines: List<Int> }
+
+pub fn ZoneFile.line_of(self, record: Record) -> Int? {
+  @lines[try @version.zone.records.position(record)]
+}
+
+type Reader {
+  zone_name: Name,
+  origin: Name,  // what relative names end with, which $ORIGIN changes
+  default_ttl: Ttl? = none,
+  owner: Name? = none,  // the name that an indented record belongs to
+  soa: (u32, Soa)? = none,
+  records: Set<Record> = Set(),
+  lines: List<Int> = [],
+}
+
+// Fails with a problem for each entry that can't be read.
+pub fn parse(source: [u8], origin: Str) -> ZoneFile {
+  var reader = Reader { zone_name: origin, origin }, problems = List<Problem>()
+  var scanner = syntax.Scanner.new(source)
+  loop {
+    // After a stray quote or parenthesis, there's no telling where the next entry begins.
+    next = scanner.next_entry() catch problem { fail Broken { problems: problems + [problem] } }
+    entry = next else break
+    reader.read_entry(entry) catch mistake {
+      problems.push(Problem { line: entry.line, message: mistake.message })
+    }
+  }
+
+  if not problems.is_empty() { fail Broken { problems } }
+  (serial, soa) = reader.soa.take()
+    else fail Broken { problems: [Problem { line: none, message: "there's no SOA record" }] }
+
+  zone = Zone { origin, soa, records: take reader.records }
+  ZoneFile { version: Version { serial, zone }, lines: take reader.lines }
+}
+
+fn Reader.read_entry(edit self, entry: Entry) {
+  var words = Words { rest: entry.words }
+  if not entry.is_indented {
+    first = words.next()
+    if first.starts_with("$") { return @read_directive(first, edit words) }
+    @owner = names.parse(first, @origin)
+  }
+
+  @read_record(edit words, entry.line)
+}
+
+fn Reader.read_directive(edit self, directive: [u8], edit words: Words) {
+  if directive.equals_no_case_ascii("$ORIGIN") {
+    @origin = names.parse(words.next(), @origin)
+  } else if directive.equals_no_case_ascii("$TTL") {
+    @default_ttl = values.parse_ttl(words.next())
+  } else {
+    fail Mistake.about(directive, "isn't supported, only $ORIGIN and $TTL are")
+  }
+
+  words.finish()
+}
+
+fn Reader.read_record(edit self, edit words: Words, line: Int) {
+  name = @owner else fail Mistake { message: "the first record needs a name, so don't indent it" }
+
+  // The TTL and the class are both optional, and come in either order.
+  var stated_ttl: Ttl? = none, word = words.next()
+  loop {
+    if stated_ttl is none and word is ['0'..='9', ..] {
+      stated_ttl = values.parse_ttl(word)
+    } else if not word.equals_no_case_ascii("IN") {
+      break
+    }
+
+    word = words.next()
+  }
+
+  kind = kinds.parse(word) else fail Mistake.about(word, "isn't a known record type")
+
+  // RFC 1035 would take the TTL of the record above, but then reordering would change the meaning.
+  ttl = (stated_ttl else @default_ttl)
+    else fail Mistake { message: "the record has no TTL, and there's no $TTL above it" }
+
+  if kind == kinds.soa { return @read_soa(name, ttl, edit words) }
+  value = values.parse(kind, edit words, @origin)
+  if @records.put(Record { name, kind, ttl, value }) { @lines.push(line) }
+}
+
+fn Reader.read_soa(edit self, name: Str, ttl: Ttl, edit words: Words) {
+  if name != @zone_name {
+    fail Mistake { message: "the SOA is for {name}, but the file is named for {@zone_name}" }
+  }
+
+  if @soa is not none { fail Mistake { message: "there's already an SOA record" } }
+
+  primary = names.parse(words.next(), @origin)
+  contact = names.parse(words.next(), @origin)
+  serial = u32(values.parse_number(words.next(), u32.max_value()))
+  refresh = values.parse_ttl(words.next())
+  retry = values.parse_ttl(words.next())
+  expire = values.parse_ttl(words.next())
+  minimum = values.parse_ttl(words.next())
+  words.finish()
+  @soa = (serial, Soa { ttl, primary, contact, refresh, retry, expire, minimum })
+}
+
+// This marks a published copy. A file without it is somebody's own work.
+pub const header = "; Published by zonekeeper. Edit the source, and not this copy.\n"
+
+// Writes one record on each line, in full, so that no server's defaults can change its meaning.
+pub fn render(version: Version) -> Text {
+  var lines = version.zone.records.map(record => "{record.line()}\n")
+  lines.sort()
+  "{header}{version.soa_record().line()}\n{lines.join("")}"
+}
