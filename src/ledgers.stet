@@ -1,4 +1,5 @@
 // What the keeper remembers about one zone, and the decision of what to publish.
+import json { Json }
 import time { Date }
 import ./checks { Sound }
 import ./serials
@@ -9,6 +10,8 @@ pub type Ledger {
   pub readonly version: Version,
   pub readonly is_installed: Bool = false,  // whether the copy is known to have been written
 }
+
+pub Ledger is Json { is_saved = true }
 
 // The published copy's serial was set back so far that the next one would wrap around below it.
 pub data NoHigherSerial { in_service: u32, last: u32 }

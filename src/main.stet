@@ -2,44 +2,86 @@
 // command couldn't run at all.
 import cli
 import io
+import ./keeper { Keeper }
+import ./published { Published }
 import ./reports
-import ./sources
+import ./sources { Unsettled }
 import ./zone_file { Broken }
 
 // Publishes hand-edited zone files, and raises their serials only when their meaning changes.
 type Zonekeeper =
-  | check(files: Files)  // look for mistakes, and publish nothing
+  | check(files: Files)                              // look for mistakes, and publish nothing
+  | publish(sources: cli.File, published: cli.File)  // publish what has changed, once
 
 type Files = List<cli.File> where it.size > 0
 
 Zonekeeper is cli.Cli
 
+table CannotStart | message: Str {
+  same_folder     | "the sources and the published copies need separate folders"
+  locked          | "another zonekeeper is publishing to that folder"
+}
+
 fn check(file: cli.File) -> Bool {
-  path = file.path()
   (front, last_name) = file.text().cut_last('/')
   zone = sources.zone_of(last_name else front) else {
     io.print_error("{file}: a zone's file is named for it, as example.com.zone is")
     return false
   }
 
-  sound = sources.load(path, zone) catch failure {
+  sound = sources.load(file.path(), zone) catch failure {
     io.print_error(match failure {
       Broken(broken) => reports.problems(file.text(), broken)
+      Unsettled(_) => reports.unsettled(file.text())
       io.Error(e) => "{file}: {e.reason}"
     })
 
     return false
   }
 
-  Console.print(
-    "{zone}: ok, {(sound.version.zone.records.size + 1).with_noun("record", "records")}"
-  )
+  Console.print("{zone}: ok, {reports.size(sound.version.zone)}")
   true
+}
+
+// Runs `work` as the only keeper of the published folder.
+fn with_keeper(from: Path, to: Path, work: fn(Keeper) -> Bool fails io.Error) -> Bool {
+  _ = io.Folder.open_to_read(from)  // A mistyped name shouldn't leave a new folder behind.
+  if io.is_same_file(from, to) { fail CannotStart.same_folder }
+
+  folder = Published.new(to)
+  _lock = folder.lock() catch io.Error { reason: :busy, .. } { fail CannotStart.locked }
+  work(Keeper { sources: from, published: folder })
+}
+
+fn publish_all(zone_keeper: Keeper) -> Bool {
+  var is_ok = true
+  for zone in zone_keeper.zones() {
+    outcome = zone_keeper.refresh(zone)
+    if outcome is :unsettled { io.print_error(reports.unsettled(sources.file_name(zone))) }
+    if outcome is :refused | :unsettled | :failed { is_ok = false }
+  }
+
+  is_ok
+}
+
+fn run(command: Zonekeeper) -> Bool {
+  match command {
+    :check(files) => files.count(file => not check(file)) == 0
+    :publish(from, to) => with_keeper(from.path(), to.path(), publish_all)
+  }
 }
 
 fn main() -> u8 {
   command = cli.read<Zonekeeper>("zonekeeper") catch e { return cli.report(e) }
-  match command {
-    :check(files) => if files.count(file => not check(file)) == 0 { 0 } else { 1 }
+  is_ok = run(command) catch failure {
+    reason = match failure {
+      CannotStart(cause) => "{cause.message}"
+      io.Error(e) => e.unquoted()
+    }
+
+    io.print_error("zonekeeper: {reason}")
+    return 2
   }
+
+  if is_ok { 0 } else { 1 }
 }

@@ -1,6 +1,9 @@
 // These tests run the real main on a simulated machine.
-import server/scenarios { CommandResult, run_command, write_file }
+import server/scenarios {
+  CommandResult, check_concurrent, power_loss, read_file, remove_file, run_command, write_file,
+}
 import ./samples
+import ./zones { Version }
 
 with scenarios
 
@@ -28,5 +31,103 @@ test "check reports on every file, and exits with 1 if any is bad" {
 
           """,
       }
+  })
+}
+
+const published_copy = "out/example.com.zone"
+
+fn publish(records: Str) -> CommandResult {
+  write_file(source, samples.text(records))
+  run_command("publish zones out")
+}
+
+fn served() -> Version {
+  zone_file.parse(read_file(published_copy) else panic("there's no copy"), samples.origin).version
+}
+
+test "a change is published, and a reordering or a broken file isn't" {
+  with_tool(() => {
+    expect publish("a TXT 1\nb TXT 2")
+      == CommandResult { stdout: "example.com: published serial 42 (5 records)\n" }
+    first = read_file(published_copy)
+
+    expect publish("b TXT 2 ; moved up\na TXT 1")
+      == CommandResult { stdout: "example.com: no change, so serial 42 stays in service\n" }
+    expect publish("a TXT 1\na CNAME b") == CommandResult {
+      exit_code: 1,
+      stdout: "example.com: no usable source, so serial 42 stays in service\n",
+      stderr: "example.com.zone:6: a.example.com. is an alias (CNAME), so it can't have other records\n",
+    }
+
+    remove_file(source)
+    expect run_command("publish zones out")
+      == CommandResult { stdout: "example.com: no usable source, so serial 42 stays in service\n" }
+    expect read_file(published_copy) == first
+
+    expect publish("a TXT 3").stdout.lines()[0]
+      == "example.com: published serial 43 (1 added, 2 removed)"
+    expect served() == Version { serial: 43, zone: samples.version("a TXT 3").zone }
+    expect read_file(source) == samples.text("a TXT 3")
+  })
+}
+
+test "one bad zone doesn't hold up the others" {
+  with_tool(() => {
+    write_file("zones/a.example.zone", "")
+    expect publish("").exit_code == 1 and served().serial == 42
+  })
+}
+
+test "a file that the keeper didn't write is never replaced" {
+  with_tool(() => {
+    _ = publish("")
+    expect run_command("publish zones zones/").exit_code == 2
+
+    swapped = run_command("publish out zones")
+    expect swapped.exit_code == 1 and swapped.stderr.contains("zonekeeper didn't write it")
+    expect read_file(source) == samples.text("")
+  })
+}
+
+test "a damaged ledger or copy stops its zone, and the count goes on once it's removed" {
+  with_tool(() => {
+    _ = publish("a TXT 1")
+    _ = publish("a TXT 2")
+    damaged = each(published_copy, "out/.ledgers/example.com.json")
+    write_file(damaged, zone_file.header)
+    result = publish("a TXT 3")
+    expect result.exit_code == 1 and result.stderr.contains("{damaged}: it's damaged")
+
+    remove_file(damaged)
+    expect publish("a TXT 3").exit_code == 0 and served().serial == 44
+  })
+}
+
+test "two keepers at once act as if one ran after the other" {
+  with_tool(() => check_concurrent("publish zones out", "publish zones out", busy: [
+    "another zonekeeper",
+  ]))
+}
+
+test "whatever fails, the copy is whole, and no serial stands for two versions" {
+  with_tool(() => {
+    _ = publish("a TXT 1")
+    write_file(source, samples.text("a TXT 2"))
+    result = simulate(() => run_command("publish zones out"))
+
+    seen = served()
+    if seen.serial == 42 {
+      expect result.exit_code != 0 and seen.zone == samples.version("a TXT 1").zone
+    } else {
+      expect seen == Version { serial: 43, zone: samples.version("a TXT 2").zone }
+    }
+
+    records = each("a TXT 1", "a TXT 2", "a TXT 3")
+    expect publish(records).exit_code == 0
+    power_loss()
+    last = served()
+    expect last.zone == samples.version(records).zone
+      and (last == seen or last.serial > seen.serial)
+    if records == "a TXT 2" { expect last.serial == 43 }
   })
 }

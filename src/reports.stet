@@ -1,5 +1,8 @@
 // The words that the keeper prints.
+import ./ledgers { Ledger, NoHigherSerial }
+import ./published { Untrusted }
 import ./zone_file { Broken }
+import ./zones { Version, Zone }
 
 // Returns a line for each problem, in the form that editors can jump to.
 pub fn problems(file: Str, broken: Broken) -> Text {
@@ -10,3 +13,36 @@ pub fn problems(file: Str, broken: Broken) -> Text {
 
   lines.join("\n")
 }
+
+pub fn untrusted(file: Untrusted) -> Text { "mend or remove {file.path}: {file.reason}" }
+
+pub fn no_higher_serial(serials: NoHigherSerial) -> Text {
+  "the copy's serial, {serials.in_service}, is too far behind {serials.last}, so remove the copy"
+}
+
+// The SOA counts too.
+pub fn size(zone: Zone) -> Text { (zone.records.size + 1).with_noun("record", "records") }
+
+pub fn published(zone: Str, replaced: Version?, ledger: Ledger) -> Text {
+  now = ledger.version.zone
+  summary = if replaced is some(before) {
+    "{count_missing(now, before.zone)} added, {count_missing(before.zone, now)} removed"
+  } else {
+    size(now)
+  }
+
+  "{zone}: published serial {ledger.version.serial} ({summary})"
+}
+
+// Counts the records of `zone` that `other` lacks.
+fn count_missing(zone: Zone, other: Zone) -> Int {
+  zone.records.count(record => not other.records.has(record))
+    + if zone.soa == other.soa { 0 } else { 1 }
+}
+
+pub fn kept(zone: Str, served: Version, has_sound_source: Bool) -> Text {
+  reason = if has_sound_source { "no change" } else { "no usable source" }
+  "{zone}: {reason}, so serial {served.serial} stays in service"
+}
+
+pub fn unsettled(file: Str) -> Text { "{file}: it's still being written" }

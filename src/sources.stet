@@ -1,19 +1,37 @@
 // The engineers' files. Each is named for its zone, as example.com.zone is.
 import file_details
+import io
 import ./checks { Sound }
-import ./names
+import ./names { Name }
 import ./syntax { Problem }
 import ./zone_file { Broken }
 
 // Returns the zone that a file is for, or none for any other file, such as an editor's own.
-pub fn zone_of(file_name: Str) -> Str? {
-  if file_name.starts_with(".") { none } else { file_name.strip_suffix(".zone") }
+pub fn zone_of(name: Str) -> Str? {
+  if name.starts_with(".") { none } else { name.strip_suffix(".zone") }
 }
 
-pub fn load(file: Path, zone: Str) -> Sound {
-  origin = names.parse(zone, names.root) catch mistake {
+pub fn file_name(zone: Str) -> Text { "{zone}.zone" }
+
+pub fn origin_of(zone: Str) -> Name {
+  names.parse(zone, names.root) catch mistake {
     fail Broken { problems: [Problem { line: none, message: mistake.message }] }
   }
+}
 
-  checks.check(file_details.open_regular_file(file).read_all(), origin)
+// Someone is still writing the file, so what it holds may be only the first part.
+pub data Unsettled {}
+
+pub fn load(path: Path, zone: Str) -> Sound {
+  origin = origin_of(zone)
+  file = file_details.open_regular_file(path)
+  source = file.fail_if_changed(() => {
+    bytes = file.read_all()
+    if io.is_open_for_writing(path) == true { fail Unsettled {} }
+    bytes
+  }) catch io.Error { reason: :changed, .. } {
+    fail Unsettled {}
+  }
+
+  checks.check(source, origin)
 }

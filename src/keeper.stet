@@ -1,0 +1,81 @@
+// Brings one zone's published copy up to date with its source, and says what happened.
+import io
+import time
+import ./checks { Sound }
+import ./ledgers { NoHigherSerial }
+import ./published { Published, Untrusted }
+import ./reports
+import ./sources { Unsettled }
+import ./zone_file { Broken }
+
+pub data Keeper { sources: Path, published: Published }
+
+pub type Outcome =
+  | current  // The copy means what the source does.
+  | no_source
+  | refused    // The source needs another edit.
+  | unsettled  // The source is still being written.
+  | failed     // Something else is wrong, and it's worth trying again.
+
+pub fn Keeper.source_file(self, zone: Str) -> Path { "{@sources}/{sources.file_name(zone)}" }
+
+// Returns the zones that have a source or have been published, in order.
+pub fn Keeper.zones(self) -> List<Text> {
+  var zones = Set.of(@published.zones())
+  for name in io.list_names(@sources) {
+    if sources.zone_of(name) is some(zone) { zones.add(zone) }
+  }
+
+  zones.into_list().sorted()
+}
+
+pub fn Keeper.refresh(self, zone: Str) -> Outcome {
+  (source, outcome) = @load(zone)
+  if outcome is :unsettled { return outcome }
+
+  @publish(zone, source) catch failure {
+    reason = match failure {
+      io.Error(e) => e.unquoted()
+      Untrusted(file) => reports.untrusted(file)
+      NoHigherSerial(serials) => reports.no_higher_serial(serials)
+    }
+
+    io.print_error("{zone}: failed: {reason}")
+    return :failed
+  }
+
+  outcome
+}
+
+// Returns the source if it's sound. Otherwise it says why not.
+fn Keeper.load(self, zone: Str) -> (Sound?, Outcome) {
+  file = sources.file_name(zone)
+  sound = sources.load(@source_file(zone), zone) catch failure {
+    match failure {
+      Unsettled(_) => return (none, :unsettled)
+      io.Error { reason: :missing, .. } => return (none, :no_source)
+      io.Error(e) => {
+        io.print_error("{file}: {e.reason}")
+        return (none, :failed)
+      }
+      Broken(broken) => {
+        io.print_error(reports.problems(file, broken))
+        return (none, :refused)
+      }
+    }
+  }
+
+  (sound, :current)
+}
+
+fn Keeper.publish(self, zone: Str, source: Sound?) {
+  in_service = @published.in_service(zone)
+  next = ledgers.plan(@published.ledger(zone), in_service, source, time.date(Clock.now()))
+  if take next is some(planned) {
+    var ledger = planned
+    @published.install(zone, edit ledger)
+    Console.print(reports.published(zone, in_service, ledger))
+  } else if in_service is some(served) {
+    Console.print(reports.kept(zone, served, has_sound_source: source is not none))
+  }
+}

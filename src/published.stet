@@ -1,0 +1,72 @@
+// The folder that the name server reads. Beside the copies, .ledgers/ has a ledger for each zone.
+import io
+import json
+import ./ledgers { Ledger }
+import ./sources
+import ./zone_file
+import ./zones { Version }
+
+pub type Published { top: Path }
+
+// The keeper can't tell what this file stands for, and so won't replace it.
+pub data Untrusted { path: Text, reason: Text }
+
+pub fn Published.new(top: Path) -> Published { Published { top } }
+
+fn Published.ledger_folder(self) -> Path { "{@top}/.ledgers" }
+fn Published.ledger_file(self, zone: Str) -> Path { "{@ledger_folder()}/{zone}.json" }
+fn Published.copy_file(self, zone: Str) -> Path { "{@top}/{sources.file_name(zone)}" }
+
+// Makes the folder if it's missing. Fails with :busy if another keeper is publishing there.
+pub fn Published.lock(self) -> io.Lock {
+  io.make_folders(@ledger_folder())
+  io.lock("{@top}/", 0s)
+}
+
+// Returns the zones that have a ledger.
+pub fn Published.zones(self) -> List<Text> {
+  io.list_names(@ledger_folder())
+    .filter_map(name => name.strip_suffix(".json").map(zone => "{zone}"))
+}
+
+fn read_if_present(path: Path) -> List<u8>? {
+  io.read(path) catch io.Error { reason: :missing, .. } { return none }
+}
+
+pub fn Published.ledger(self, zone: Str) -> Ledger? {
+  path = @ledger_file(zone)
+  saved = try read_if_present(path)
+  json.decode_saved<Ledger>(saved) catch e {
+    fail Untrusted { path: path.display(), reason: "it's damaged ({e})" }
+  }
+}
+
+pub fn Published.in_service(self, zone: Str) -> Version? {
+  path = @copy_file(zone)
+  text = try read_if_present(path)
+  if not text.starts_with(zone_file.header) {
+    fail Untrusted { path: path.display(), reason: "zonekeeper didn't write it" }
+  }
+
+  file = zone_file.parse(text, sources.origin_of(zone)) catch broken {
+    fail Untrusted { path: path.display(), reason: "it's damaged ({broken.problems[0].message})" }
+  }
+
+  take file.version
+}
+
+// Puts the ledger's version in service. After a crash at any point, the next run finishes the work.
+pub fn Published.install(self, zone: Str, edit ledger: Ledger) {
+  @save_ledger(zone, ledger)
+  @save_copy(zone, ledger.version)
+  ledger.confirm()
+  @save_ledger(zone, ledger)
+}
+
+fn Published.save_ledger(self, zone: Str, ledger: Ledger) {
+  io.save(@ledger_file(zone), json.encode(ledger))
+}
+
+fn Published.save_copy(self, zone: Str, version: Version) {
+  io.save(@copy_file(zone), zone_file.render(version))
+}
