@@ -1,0 +1,120 @@
+// Works out which of the answers that caches may hold are made wrong by a new version.
+import ./kinds { Kind }
+import ./lookup { Index }
+import ./names { Name }
+import ./values { Ttl }
+import ./zones { Record, Soa, Version, Zone }
+
+// `ttl` is the lifetime that the answer was given out with.
+pub data OldAnswer { name: Name, ttl: Ttl, content: Content }
+
+pub type Content =
+  | record(Kind, Text)
+  | from_wildcard(Kind, Text)  // what a wildcard gave for the name, and for those below it
+  | no_record(Kind)
+  | nothing_within  // any "no such record", for the name or one below it
+
+pub fn superseded(before: Version, after: Zone) -> List<OldAnswer> {
+  // A record that's gone, or whose value or TTL has changed, is listed with the TTL that it had.
+  claim every record in before.zone.records {
+    after.records.has(record) or is_listed(record, result)
+  }
+
+  was = Index.new(before.zone)
+  now = Index.new(after)
+  changed = changed_sets(before.zone, after)
+
+  var answers = hidden_wildcards(was, now) + filled_gaps(was, now, changed)
+  if before.zone.soa != after.soa { answers.push(OldAnswer.of(before.soa_record())) }
+  for record in before.zone.records {
+    // Caches keep a name's records of one type together, so a new one outdates the others too.
+    is_outdated = not after.records.has(record) or changed.has((record.name, record.kind))
+    if is_outdated or is_handed_over(record.name, was, now) { answers.push(OldAnswer.of(record)) }
+  }
+
+  answers
+}
+
+pub spec fn is_listed(record: Record, answers: [OldAnswer]) -> Bool {
+  any answer in answers { stands_for(answer, record) }
+}
+
+pub spec fn stands_for(answer: OldAnswer, record: Record) -> Bool {
+  answer.name == record.name
+    and answer.ttl == record.ttl
+    and answer.content is :record(kind, value)
+    and kind == record.kind
+    and value == record.value
+}
+
+fn OldAnswer.of(record: Record) -> OldAnswer {
+  OldAnswer { name: record.name, ttl: record.ttl, content: :record(record.kind, record.value) }
+}
+
+// Returns each name and type whose records differ between the two zones.
+fn changed_sets(before: Zone, after: Zone) -> Set<(Name, Kind)> {
+  differing =
+    before.records.difference(after.records).union(after.records.difference(before.records))
+  Set.of(differing.map(record => (record.name, record.kind)))
+}
+
+// An address below a new delegation stays in the file, but other servers now answer for it.
+fn is_handed_over(name: Str, was: Index, now: Index) -> Bool {
+  now.source(name) is :delegated(_) and was.source(name) is :own
+}
+
+// A wildcard stops answering for a name once that exists, whatever types it has.
+fn hidden_wildcards(was: Index, now: Index) -> List<OldAnswer> {
+  var answers = List<OldAnswer>()
+  for name, _ in now.kinds_by_name {
+    :wildcard(wildcard) = was.source(name) else continue
+    for kind in was.kinds_at(wildcard) {
+      for record in was.records(wildcard, kind) {
+        answers.push(OldAnswer {
+          name,
+          ttl: record.ttl,
+          content: :from_wildcard(kind, record.value),
+        })
+      }
+    }
+  }
+
+  answers
+}
+
+// How long a cache may remember "no such record" (RFC 2308, section 5).
+fn negative_ttl(soa: Soa) -> Ttl { min(soa.ttl, soa.minimum) }
+
+// Returns the answers of "no such record" that are no longer true.
+fn filled_gaps(was: Index, now: Index, changed: Set<(Name, Kind)>) -> List<OldAnswer> {
+  var gaps = List<(Name, Content)>()
+  for (name, kind) in changed {
+    if was.has(name, kind) { continue }
+    old_records = was.answer(name, kind) else continue
+    if kind == kinds.ns or kind == kinds.dname {
+      gaps.push((name, :nothing_within))
+    } else if old_records.is_empty() {
+      gaps.push((name, :no_record(kind)))
+    }
+  }
+
+  // When a name is removed, a wildcard may begin to answer for it.
+  for name, _ in was.kinds_by_name {
+    if now.source(name) is :wildcard(_) { gaps.push((name, :nothing_within)) }
+  }
+
+  // A gap that some later edit fills may already be cached, with the lifetime that it has so far.
+  ttl = negative_ttl(was.zone.soa)
+  if negative_ttl(now.zone.soa) < ttl { gaps.push((was.zone.origin, :nothing_within)) }
+
+  gaps.map(((name, content)) => OldAnswer { name, ttl, content })
+}
+
+pub fn OldAnswer.describe(self) -> Text {
+  match @content {
+    :record(kind, value) => "{@name} {kinds.mnemonic(kind)} {value}"
+    :from_wildcard(kind, value) => "{@name} {kinds.mnemonic(kind)} {value} (from a wildcard)"
+    :no_record(kind) => "{@name} has no {kinds.mnemonic(kind)}"
+    :nothing_within => "any \"no such record\" at or below {@name}"
+  }
+}
