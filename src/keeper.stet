@@ -8,7 +8,7 @@ import ./reports
 import ./sources { Unsettled }
 import ./zone_file { Broken }
 
-pub data Keeper { sources: Path, published: Published }
+pub data Keeper { sources: Path, published: Published, lag: Duration }
 
 pub type Outcome =
   | current  // The copy means what the source does.
@@ -70,11 +70,15 @@ fn Keeper.load(self, zone: Str) -> (Sound?, Outcome) {
 
 fn Keeper.publish(self, zone: Str, source: Sound?) {
   in_service = @published.in_service(zone)
-  next = ledgers.plan(@published.ledger(zone), in_service, source, time.date(Clock.now()))
+  saved = @published.ledger(zone)
+  if saved is none and in_service is not none { io.print_error(reports.lost_ledger(zone)) }
+
+  next = ledgers.plan(saved, in_service, source, time.date(Clock.now()))
   if take next is some(planned) {
     var ledger = planned
-    @published.install(zone, edit ledger)
+    @published.install(zone, edit ledger, @lag)
     Console.print(reports.published(zone, in_service, ledger))
+    if not ledger.lingering.is_empty() { Console.print(reports.expiry(zone, ledger, Clock.now())) }
   } else if in_service is some(served) {
     Console.print(reports.kept(zone, served, has_sound_source: source is not none))
   }

@@ -2,6 +2,7 @@
 import json { Json }
 import time { Date }
 import ./checks { Sound }
+import ./old_answers { OldAnswer, is_listed }
 import ./serials
 import ./zones { Version }
 
@@ -9,7 +10,13 @@ import ./zones { Version }
 pub type Ledger {
   pub readonly version: Version,
   pub readonly is_installed: Bool = false,  // whether the copy is known to have been written
+  // What the version supersedes. Until it's installed, servers may still be giving these out.
+  pub readonly pending: List<OldAnswer> = [],
+  pub readonly lingering: List<Lingering> = [],
 }
+  claim not @is_installed or @pending.is_empty()
+
+pub data Lingering { answer: OldAnswer, expires: Moment }
 
 pub Ledger is Json { is_saved = true }
 
@@ -23,6 +30,12 @@ spec fn is_fetched(offered: Version, held: Version) -> Bool {
 
 spec fn is_stale(in_service: Version?, ledger: Ledger) -> Bool {
   in_service is some(served) and serials.is_after(ledger.version.serial, served.serial)
+}
+
+spec fn accounts_for(ledger: Ledger, earlier: Version) -> Bool {
+  every record in earlier.zone.records {
+    ledger.version.zone.records.has(record) or is_listed(record, ledger.pending)
+  }
 }
 
 // Returns the ledger whose version has to be put in service, or none if there's nothing to write.
@@ -64,6 +77,15 @@ pub fn plan(saved: Ledger?, in_service: Version?, source: Sound?, today: Date) -
     in_service is some(served) and next.version == served
   }
 
+  // Each record that leaves service is noted, and nothing that was noted earlier is lost.
+  claim if succeeds and result is some(next) and saved is some(was) {
+    next.lingering == was.lingering and every answer in was.pending { next.pending.has(answer) }
+  }
+
+  claim if succeeds and result is some(next) and in_service is some(served) {
+    accounts_for(next, served)
+  }
+
   claim if fails { saved is some(was) and is_stale(in_service, was) }
 
   sound = source else {
@@ -77,9 +99,16 @@ pub fn plan(saved: Ledger?, in_service: Version?, source: Sound?, today: Date) -
 
   // Servers may know the engineer's serial with other records, so it's never published as it is.
   var needs_serial = saved is none and in_service is none
-  if in_service is some(served) and ledger.is_overridden_by(served) {
-    ledger.move_to(served)
-    needs_serial = true
+  match in_service {
+    none => ledger.is_installed = false
+    some(served) if served == ledger.version => {}
+    some(served) if serials.is_after(ledger.version.serial, served.serial) =>
+      ledger.supersede(served)
+    // Someone has edited the copy, and servers may have taken it up.
+    some(served) => {
+      ledger.move_to(served)
+      needs_serial = true
+    }
   }
 
   if needs_serial or ledger.version.zone != sound.version.zone {
@@ -89,22 +118,68 @@ pub fn plan(saved: Ledger?, in_service: Version?, source: Sound?, today: Date) -
     }
 
     ledger.move_to(Version { serial, zone: sound.version.zone })
-  } else if in_service != ledger.version {
-    ledger.is_installed = false
   }
 
   if ledger.is_installed { none } else { ledger }
 }
 
-// Returns true if someone has edited the published copy, and servers may have taken it up.
-fn Ledger.is_overridden_by(self, served: Version) -> Bool {
-  served != @version and not serials.is_after(@version.serial, served.serial)
-}
-
 fn Ledger.move_to(edit self, take version: Version) {
-  @version = version
-  @is_installed = false
+  earlier = replace(edit @version, version)
+  @supersede(earlier)
 }
 
-// Records that the copy has been written.
-pub fn Ledger.confirm(edit self) { @is_installed = true }
+// A publication that keeps failing comes here at each try, so what's pending isn't added again.
+fn Ledger.supersede(edit self, earlier: Version) {
+  @is_installed = false
+  known = Set.of(@pending)
+  @pending.append(
+    old_answers.superseded(earlier, @version.zone).filter(answer => not known.has(answer))
+  )
+}
+
+// Records that the copy was in place by `now`, and that servers follow it within `lag`.
+pub fn Ledger.confirm(edit self, now: Moment, lag: Duration) {
+  claim @is_installed and identical(@version, old @version)
+
+  // Each old answer lasts for the lifetime that it was given out with.
+  claim every answer in old @pending {
+    @lingering.has(Lingering { answer, expires: now + lag + Duration.from_seconds(answer.ttl) })
+  }
+
+  // A later publication never cuts short what an earlier one left in caches.
+  claim every entry in old @lingering { entry.expires <= now or @lingering.has(entry) }
+
+  @forget_expired(now)
+  @lingering.append(@pending.map(answer => {
+    Lingering { answer, expires: now + lag + Duration.from_seconds(answer.ttl) }
+  }))
+
+  @pending.clear()
+  @is_installed = true
+}
+
+pub fn Ledger.forget_expired(edit self, now: Moment) {
+  claim every entry in old @lingering { @lingering.has(entry) == (entry.expires > now) }
+
+  @lingering.retain(entry => entry.expires > now)
+}
+
+// When the last of the old answers expires.
+pub type Expiry = unknown | at(Moment) | passed
+
+pub fn Ledger.expiry(self, now: Moment) -> Expiry {
+  // The all-clear is never given while an answer is pending or lingering, and never held back.
+  claim (result is :passed)
+    == (@is_installed and every entry in @lingering { entry.expires <= now })
+  claim (result is :unknown) == not @is_installed
+  claim if result is :at(last) {
+    @lingering.all(entry => entry.expires <= last)
+      and @lingering.any(entry => entry.expires == last)
+  }
+
+  if not @is_installed { return :unknown }
+
+  var last = now
+  for entry in @lingering { last = max(last, entry.expires) }
+  if last > now { :at(last) } else { :passed }
+}

@@ -47,3 +47,33 @@ test "a change is refused if no serial would be higher for every secondary" {
   was = installed(1 << 31, "a TXT 1")
   expect plan(was, numbered(1, "a TXT 1"), sound("a TXT 2"), today) fails NoHigherSerial { .. }
 }
+
+const start = Moment.from_seconds(1_800_000_000)
+
+fn Ledger.publish(edit self, records: Str, now: Moment, lag: Duration = 0s) {
+  self = plan(self, @version, sound(records), today) else panic("nothing changed")
+  @confirm(now, lag)
+}
+
+test "lowering a TTL just before a change doesn't hurry the old answer" {
+  var ledger = installed(70, "a 1d TXT 1")
+  ledger.publish("a 5m TXT 1", start)
+  ledger.publish("a 5m TXT 2", start + 10m)
+  expect ledger.lingering.map(entry => entry.expires) == [start + 24h, start + 15m]
+  expect ledger.expiry(start + 24h - 1ms) == :at(start + 24h)
+  expect ledger.expiry(start + 24h) == :passed
+}
+
+test "lowering it a day ahead does, and the servers' lag is added" {
+  var ledger = installed(70, "a 1d TXT 1")
+  ledger.publish("a 5m TXT 1", start)
+  ledger.publish("a 5m TXT 2", start + 24h, lag: 1m)
+  expect ledger.lingering.map(entry => entry.expires) == [start + 24h + 6m]
+}
+
+test "a publication that's tried again notes each answer once, and has no expiry meanwhile" {
+  was = installed(70, "a TXT 1")
+  first = plan(was, was.version, sound("a TXT 2"), today)
+  expect plan(first, was.version, sound("a TXT 2"), today) == first
+  expect first?.expiry(start) == :unknown
+}

@@ -10,10 +10,15 @@ import ./zone_file { Broken }
 
 // Publishes hand-edited zone files, and raises their serials only when their meaning changes.
 type Zonekeeper =
-  | check(files: Files)                              // look for mistakes, and publish nothing
-  | publish(sources: cli.File, published: cli.File)  // publish what has changed, once
+  | check(files: Files)  // look for mistakes, and publish nothing
+  | publish(sources: cli.File, published: cli.File, Publish)  // publish what has changed, once
 
 type Files = List<cli.File> where it.size > 0
+type Delay = Duration where it >= 0s, "can't be negative"
+
+data Publish {
+  lag: Delay = 0s,  // how long your servers take to follow a new copy
+}
 
 Zonekeeper is cli.Cli
 
@@ -44,13 +49,18 @@ fn check(file: cli.File) -> Bool {
 }
 
 // Runs `work` as the only keeper of the published folder.
-fn with_keeper(from: Path, to: Path, work: fn(Keeper) -> Bool fails io.Error) -> Bool {
+fn with_keeper(
+  from: Path,
+  to: Path,
+  lag: Duration,
+  work: fn(Keeper) -> Bool fails io.Error,
+) -> Bool {
   _ = io.Folder.open_to_read(from)  // A mistyped name shouldn't leave a new folder behind.
   if io.is_same_file(from, to) { fail CannotStart.same_folder }
 
   folder = Published.new(to)
   _lock = folder.lock() catch io.Error { reason: :busy, .. } { fail CannotStart.locked }
-  work(Keeper { sources: from, published: folder })
+  work(Keeper { sources: from, published: folder, lag })
 }
 
 fn publish_all(zone_keeper: Keeper) -> Bool {
@@ -67,7 +77,7 @@ fn publish_all(zone_keeper: Keeper) -> Bool {
 fn run(command: Zonekeeper) -> Bool {
   match command {
     :check(files) => files.count(file => not check(file)) == 0
-    :publish(from, to) => with_keeper(from.path(), to.path(), publish_all)
+    :publish(from, to, options) => with_keeper(from.path(), to.path(), options.lag, publish_all)
   }
 }
 

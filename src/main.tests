@@ -131,3 +131,15 @@ test "whatever fails, the copy is whole, and no serial stands for two versions" 
     if records == "a TXT 2" { expect last.serial == 43 }
   })
 }
+
+test "a publication says how long old answers may linger" {
+  with_tool(() => {
+    _ = publish("www 1d A 192.0.2.1")
+    write_file(source, samples.text("www 5m A 192.0.2.2"))
+    expect run_command("publish zones out --lag 30s").stdout == """
+      example.com: published serial 43 (1 added, 1 removed)
+      example.com: old answers may linger until 2027-03-02T09:00:31Z (in 1d30s)
+
+      """
+  })
+}

@@ -56,10 +56,12 @@ pub fn Published.in_service(self, zone: Str) -> Version? {
 }
 
 // Puts the ledger's version in service. After a crash at any point, the next run finishes the work.
-pub fn Published.install(self, zone: Str, edit ledger: Ledger) {
+pub fn Published.install(self, zone: Str, edit ledger: Ledger, lag: Duration) {
   @save_ledger(zone, ledger)
   @save_copy(zone, ledger.version)
-  ledger.confirm()
+
+  // The clock is read only now, since the old answers were in service until that save ended.
+  ledger.confirm(Clock.now(), lag)
   @save_ledger(zone, ledger)
 }
 

@@ -1,4 +1,5 @@
 // The words that the keeper prints.
+import time
 import ./ledgers { Ledger, NoHigherSerial }
 import ./published { Untrusted }
 import ./zone_file { Broken }
@@ -46,3 +47,37 @@ pub fn kept(zone: Str, served: Version, has_sound_source: Bool) -> Text {
 }
 
 pub fn unsettled(file: Str) -> Text { "{file}: it's still being written" }
+
+pub fn lost_ledger(zone: Str) -> Text {
+  "{zone}: the ledger is missing, so answers that were superseded earlier may linger unreported"
+}
+
+pub fn expiry(zone: Str, ledger: Ledger, now: Moment) -> Text {
+  match ledger.expiry(now) {
+    :unknown => "{zone}: publishing hasn't finished, so old answers may still be given out"
+    :at(last) => "{zone}: old answers may linger until {deadline(last, now)}"
+    :passed => "{zone}: every old answer should have expired"
+  }
+}
+
+// This rounds up, so that it's never early.
+fn deadline(moment: Moment, now: Moment) -> Text {
+  seconds_left = (moment - now).micros().ceil_div(1_000_000)
+  "{time.Timestamp.of(moment.round_up(1s))} (in {length_of_time(seconds_left)})"
+}
+
+const units: [(Str, Int)] = [("d", 86_400), ("h", 3600), ("m", 60), ("s", 1)]
+
+fn length_of_time(seconds: Int) -> Text {
+  var text = "", left = seconds
+  for (unit, length) in units {
+    if left >= length { text.add("{left / length}{unit}") }
+    left %= length
+  }
+
+  if text.is_empty() { "0s" } else { text }
+}
+
+expect length_of_time(0) == "0s"
+  and length_of_time(300) == "5m"
+  and length_of_time(90_001) == "1d1h1s"
