@@ -34,13 +34,7 @@ pub fn Keeper.refresh(self, zone: Str) -> Outcome {
   if outcome is :unsettled { return outcome }
 
   @publish(zone, source) catch failure {
-    reason = match failure {
-      io.Error(e) => e.unquoted()
-      Untrusted(file) => reports.untrusted(file)
-      NoHigherSerial(serials) => reports.no_higher_serial(serials)
-    }
-
-    io.print_error("{zone}: failed: {reason}")
+    io.print_error("{zone}: failed: {failure}")
     return :failed
   }
 

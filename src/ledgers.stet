@@ -23,6 +23,12 @@ pub Ledger is Json { is_saved = true }
 // The published copy's serial was set back so far that the next one would wrap around below it.
 pub data NoHigherSerial { in_service: u32, last: u32 }
 
+pub NoHigherSerial is Shown {
+  fn text(self) -> Text {
+    "remove the copy: its serial, {@in_service}, is too far behind {@last}"
+  }
+}
+
 // A secondary that holds `held` ends up with `offered`.
 spec fn is_fetched(offered: Version, held: Version) -> Bool {
   offered == held or serials.is_after(offered.serial, held.serial)

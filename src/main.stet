@@ -12,6 +12,7 @@ import ./zone_file { Broken }
 type Zonekeeper =
   | check(files: Files)  // look for mistakes, and publish nothing
   | publish(sources: cli.File, published: cli.File, Publish)  // publish what has changed, once
+  | status(published: cli.File, zones: List<Text>)  // list the old answers that may linger
 
 type Files = List<cli.File> where it.size > 0
 type Delay = Duration where it >= 0s, "can't be negative"
@@ -74,10 +75,39 @@ fn publish_all(zone_keeper: Keeper) -> Bool {
   is_ok
 }
 
+fn status(folder: Published, named: List<Text>) -> Bool {
+  zones = if named.is_empty() { folder.zones() } else { named }
+  var is_ok = true
+  for zone in zones {
+    is_known = print_status(folder, zone) catch failure {
+      io.print_error("{zone}: failed: {failure}")
+      false
+    }
+
+    if not is_known { is_ok = false }
+  }
+
+  is_ok
+}
+
+fn print_status(folder: Published, zone: Str) -> Bool {
+  ledger = folder.ledger(zone) else {
+    io.print_error("{zone}: it has no ledger in that folder")
+    return false
+  }
+
+  is_known = folder.is_in_step(zone, ledger)
+  Console.print(
+    if is_known { reports.status(zone, ledger, Clock.now()) } else { reports.out_of_step(zone) }
+  )
+  is_known
+}
+
 fn run(command: Zonekeeper) -> Bool {
   match command {
     :check(files) => files.count(file => not check(file)) == 0
     :publish(from, to, options) => with_keeper(from.path(), to.path(), options.lag, publish_all)
+    :status(folder, zones) => status(Published.new(folder.path()), zones)
   }
 }
 

@@ -1,6 +1,7 @@
 // These tests run the real main on a simulated machine.
 import server/scenarios {
-  CommandResult, check_concurrent, power_loss, read_file, remove_file, run_command, write_file,
+  CommandResult, check_concurrent, checkpoint, move_clock, power_loss, read_file, remove_file,
+  run_command, write_file,
 }
 import ./samples
 import ./zones { Version }
@@ -141,5 +142,66 @@ test "a publication says how long old answers may linger" {
       example.com: old answers may linger until 2027-03-02T09:00:31Z (in 1d30s)
 
       """
+  })
+}
+
+test "status lists each old answer until it expires" {
+  with_tool(() => {
+    _ = publish("www 1d A 192.0.2.1")
+    _ = publish("www 5m A 192.0.2.2\nnew TXT 1")
+    expect run_command("status out").stdout == """
+      example.com: serial 43 is in service
+        new.example.com. has no TXT: TTL 10m, until 2027-03-01T09:10:01Z (in 10m)
+        www.example.com. A 192.0.2.1: TTL 1d, until 2027-03-02T09:00:01Z (in 1d)
+      example.com: old answers may linger until 2027-03-02T09:00:01Z (in 1d)
+
+      """
+
+    move_clock(11m)
+    expect run_command("status out example.com").stdout == """
+      example.com: serial 43 is in service
+        www.example.com. A 192.0.2.1: TTL 1d, until 2027-03-02T09:00:01Z (in 23h49m)
+      example.com: old answers may linger until 2027-03-02T09:00:01Z (in 23h49m)
+
+      """
+
+    move_clock(24h)
+    expect run_command("status out") == CommandResult {
+      stdout: "example.com: serial 43 is in service\nexample.com: every old answer should have expired\n",
+    }
+
+    expect run_command("status out other").exit_code == 1
+      and run_command("status zones").exit_code == 2
+  })
+}
+
+test "status gives no all-clear for a copy that someone has edited" {
+  with_tool(() => {
+    _ = publish("")
+    write_file(published_copy, zone_file.render(served()) + "urgent 60 TXT 1\n")
+    result = run_command("status out")
+    expect result.exit_code == 1 and result.stdout.contains("no expiry is known")
+  })
+}
+
+test "whatever fails, an old answer's day counts from when it left service, or later" {
+  with_tool(() => {
+    _ = publish("a 1d TXT 1")
+    write_file(source, samples.text("a 5m TXT 2"))
+    var last_served_at = checkpoint().at
+    _ = simulate(() => run_command("publish zones out"))
+    if served().serial == 43 {
+      expect not run_command("status out").stdout.contains("expired")
+    }
+
+    // The simulation may cut the power after that command, which undoes a copy that wasn't synced.
+    was_replaced = served().serial == 43
+    move_clock(12h)
+    if not was_replaced { last_served_at = checkpoint().at }
+    _ = publish(if was_replaced { each("a 5m TXT 3", "broken") } else { "a 5m TXT 3" })
+    move_clock(24h - 1s - Duration.from_ms(checkpoint().at - last_served_at))
+    expect run_command("status out").stdout.contains(`a.example.com. TXT "1": TTL 1d`)
+    move_clock(13h)
+    expect run_command("status out").stdout.contains("every old answer should have expired")
   })
 }

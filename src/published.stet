@@ -11,6 +11,10 @@ pub type Published { top: Path }
 // The keeper can't tell what this file stands for, and so won't replace it.
 pub data Untrusted { path: Text, reason: Text }
 
+pub Untrusted is Shown {
+  fn text(self) -> Text { "mend or remove {@path}: {@reason}" }
+}
+
 pub fn Published.new(top: Path) -> Published { Published { top } }
 
 fn Published.ledger_folder(self) -> Path { "{@top}/.ledgers" }
@@ -20,7 +24,11 @@ fn Published.copy_file(self, zone: Str) -> Path { "{@top}/{sources.file_name(zon
 // Makes the folder if it's missing. Fails with :busy if another keeper is publishing there.
 pub fn Published.lock(self) -> io.Lock {
   io.make_folders(@ledger_folder())
-  io.lock("{@top}/", 0s)
+  lock = io.lock("{@top}/", 0s)
+
+  // A keeper that was killed may have left a ledger that's visible, but not yet on the disk.
+  io.sync(@ledger_folder())
+  lock
 }
 
 // Returns the zones that have a ledger.
@@ -53,6 +61,11 @@ pub fn Published.in_service(self, zone: Str) -> Version? {
   }
 
   take file.version
+}
+
+// Returns true if the ledger describes the copy that's in service.
+pub fn Published.is_in_step(self, zone: Str, ledger: Ledger) -> Bool {
+  ledger.is_installed and @in_service(zone) == ledger.version
 }
 
 // Puts the ledger's version in service. After a crash at any point, the next run finishes the work.

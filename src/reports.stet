@@ -1,7 +1,6 @@
 // The words that the keeper prints.
 import time
-import ./ledgers { Ledger, NoHigherSerial }
-import ./published { Untrusted }
+import ./ledgers { Ledger }
 import ./zone_file { Broken }
 import ./zones { Version, Zone }
 
@@ -13,12 +12,6 @@ pub fn problems(file: Str, broken: Broken) -> Text {
   })
 
   lines.join("\n")
-}
-
-pub fn untrusted(file: Untrusted) -> Text { "mend or remove {file.path}: {file.reason}" }
-
-pub fn no_higher_serial(serials: NoHigherSerial) -> Text {
-  "the copy's serial, {serials.in_service}, is too far behind {serials.last}, so remove the copy"
 }
 
 // The SOA counts too.
@@ -54,10 +47,25 @@ pub fn lost_ledger(zone: Str) -> Text {
 
 pub fn expiry(zone: Str, ledger: Ledger, now: Moment) -> Text {
   match ledger.expiry(now) {
-    :unknown => "{zone}: publishing hasn't finished, so old answers may still be given out"
+    :unknown => out_of_step(zone)
     :at(last) => "{zone}: old answers may linger until {deadline(last, now)}"
     :passed => "{zone}: every old answer should have expired"
   }
+}
+
+// The serial in service, and each old answer that may still be cached.
+pub fn status(zone: Str, ledger: Ledger, now: Moment) -> Text {
+  var lines = ledger.lingering.filter(entry => entry.expires > now).map(entry => {
+    ttl = length_of_time(entry.answer.ttl)
+    "  {entry.answer.describe()}: TTL {ttl}, until {deadline(entry.expires, now)}\n"
+  })
+
+  lines.sort()
+  "{zone}: serial {ledger.version.serial} is in service\n{lines.join("")}{expiry(zone, ledger, now)}"
+}
+
+pub fn out_of_step(zone: Str) -> Text {
+  "{zone}: the copy is unfinished, missing or edited, so no expiry is known until it's published"
 }
 
 // This rounds up, so that it's never early.
