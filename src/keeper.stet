@@ -5,7 +5,7 @@ import ./checks { Sound }
 import ./ledgers { NoHigherSerial }
 import ./published { Published, Untrusted }
 import ./reports
-import ./sources { Unsettled }
+import ./sources { LastSeen, Unsettled }
 import ./zone_file { Broken }
 
 pub data Keeper { sources: Path, published: Published, lag: Duration }
@@ -29,8 +29,8 @@ pub fn Keeper.zones(self) -> List<Text> {
   zones.into_list().sorted()
 }
 
-pub fn Keeper.refresh(self, zone: Str) -> Outcome {
-  (source, outcome) = @load(zone)
+pub fn Keeper.refresh(self, zone: Str, seen: LastSeen? = none) -> Outcome {
+  (source, outcome) = @load(zone, seen)
   if outcome is :unsettled { return outcome }
 
   @publish(zone, source) catch failure {
@@ -42,9 +42,9 @@ pub fn Keeper.refresh(self, zone: Str) -> Outcome {
 }
 
 // Returns the source if it's sound. Otherwise it says why not.
-fn Keeper.load(self, zone: Str) -> (Sound?, Outcome) {
+fn Keeper.load(self, zone: Str, seen: LastSeen?) -> (Sound?, Outcome) {
   file = sources.file_name(zone)
-  sound = sources.load(@source_file(zone), zone) catch failure {
+  sound = sources.load(@source_file(zone), zone, seen) catch failure {
     match failure {
       Unsettled(_) => return (none, :unsettled)
       io.Error { reason: :missing, .. } => return (none, :no_source)

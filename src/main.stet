@@ -2,22 +2,30 @@
 // command couldn't run at all.
 import cli
 import io
+import sockets
 import ./keeper { Keeper }
 import ./published { Published }
 import ./reports
 import ./sources { Unsettled }
+import ./watcher
 import ./zone_file { Broken }
 
 // Publishes hand-edited zone files, and raises their serials only when their meaning changes.
 type Zonekeeper =
-  | check(files: Files)  // look for mistakes, and publish nothing
-  | publish(sources: cli.File, published: cli.File, Publish)  // publish what has changed, once
-  | status(published: cli.File, zones: List<Text>)  // list the old answers that may linger
+  | watch(sources: cli.File, published: cli.File, WatchOptions)      // publish each settled save
+  | check(files: Files)                                              // only look for mistakes
+  | publish(sources: cli.File, published: cli.File, PublishOptions)  // publish once, and exit
+  | status(published: cli.File, zones: List<Text>)                   // list lingering answers
 
 type Files = List<cli.File> where it.size > 0
 type Delay = Duration where it >= 0s, "can't be negative"
 
-data Publish {
+data WatchOptions {
+  settle: Delay = 1s,  // how long a file has to be left alone before it's read
+  lag: Delay = 0s,     // how long your servers take to follow a new copy
+}
+
+data PublishOptions {
   lag: Delay = 0s,  // how long your servers take to follow a new copy
 }
 
@@ -75,6 +83,15 @@ fn publish_all(zone_keeper: Keeper) -> Bool {
   is_ok
 }
 
+// How long a publication has to finish after a signal. One that's cut short is finished next time.
+const grace = 30s
+
+fn watch(zone_keeper: Keeper, settle: Duration) {
+  (_, received) =
+    sockets.until_signal([:int, :term, :hup], grace, () => watcher.run(zone_keeper, settle))
+  if received is some(signal) { Signals.exit_with_signal(signal) }
+}
+
 fn status(folder: Published, named: List<Text>) -> Bool {
   zones = if named.is_empty() { folder.zones() } else { named }
   var is_ok = true
@@ -105,6 +122,10 @@ fn print_status(folder: Published, zone: Str) -> Bool {
 
 fn run(command: Zonekeeper) -> Bool {
   match command {
+    :watch(from, to, options) => with_keeper(from.path(), to.path(), options.lag, zone_keeper => {
+      watch(zone_keeper, options.settle)
+      true
+    })
     :check(files) => files.count(file => not check(file)) == 0
     :publish(from, to, options) => with_keeper(from.path(), to.path(), options.lag, publish_all)
     :status(folder, zones) => status(Published.new(folder.path()), zones)

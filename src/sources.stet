@@ -22,13 +22,19 @@ pub fn origin_of(zone: Str) -> Name {
 // Someone is still writing the file, so what it holds may be only the first part.
 pub data Unsettled {}
 
-pub fn load(path: Path, zone: Str) -> Sound {
+// What a watcher knew of a file when its settling time began.
+pub data LastSeen { stat: io.Stat?, is_unclosed: Bool }
+
+pub fn load(path: Path, zone: Str, seen: LastSeen? = none) -> Sound {
   origin = origin_of(zone)
   file = file_details.open_regular_file(path)
   source = file.fail_if_changed(() => {
-    bytes = file.read_all()
-    if io.is_open_for_writing(path) == true { fail Unsettled {} }
-    bytes
+    if seen is some(last) and last.stat != file.stat() { fail Unsettled {} }
+
+    // Linux only tells root and the file's owner. Anyone else has just the events to go by.
+    is_open = io.is_open_for_writing(path) else seen?.is_unclosed
+    if is_open == true { fail Unsettled {} }
+    file.read_all()
   }) catch io.Error { reason: :changed, .. } {
     fail Unsettled {}
   }

@@ -1,0 +1,97 @@
+// These tests run the watch command on a simulated machine. test/watch.sh uses a real one.
+import server/scenarios {
+  HostProcess, read_file, remove_file, run_command, set_disk_fault, start_command, wait, write_file,
+}
+import ./main
+import ./samples
+import ./zone_file
+
+with scenarios
+
+const source = "zones/example.com.zone"
+
+// Starts a watcher, and lets it publish "a TXT 1" as serial 42.
+fn with_watcher(scene: fn(HostProcess)) {
+  text = samples.text("a TXT 1")
+  scenarios.run(main.main, autostart: false, files: [(source, text.bytes)], () => {
+    process = start_watcher()
+    expect is_served(42, "a TXT 1")
+    scene(process)
+  })
+}
+
+fn start_watcher() -> HostProcess {
+  process = start_command("watch zones out")
+  wait(2s)
+  process
+}
+
+fn save(records: Str, then_wait: Duration = 2s) {
+  write_file(source, samples.text(records))
+  wait(then_wait)
+}
+
+fn is_served(serial: u32, records: Str) -> Bool {
+  text = read_file("out/example.com.zone") else return false
+  version = zone_file.parse(text, samples.origin).version
+  version.serial == serial and version.zone == samples.version(records).zone
+}
+
+test "each save that changes the meaning is published, and no other" {
+  with_watcher(process => {
+    save("A txt 1 ; the same")
+    save("a TXT (")
+    remove_file(source)
+    wait(2s)
+    expect is_served(42, "a TXT 1")
+    expect process.stderr() == "example.com.zone:5: '(' is never closed\n"
+
+    save("a TXT 2")
+    expect is_served(43, "a TXT 2")
+  })
+}
+
+test "a burst of saves is published once, when it has settled" {
+  with_watcher(_ => {
+    for number in 2..=9 { save("a TXT {number}", then_wait: 800ms) }
+    expect is_served(42, "a TXT 1")
+    wait(400ms)
+    expect is_served(43, "a TXT 9")
+  })
+}
+
+test "editors' own files are ignored, and an idle watcher says nothing" {
+  with_watcher(process => {
+    for name in [".#example.com.zone", "example.com.zone~", "old/example.com.zone"] {
+      write_file("zones/{name}", "junk")
+    }
+
+    wait(1m)
+    expect process.stdout() == "example.com: published serial 42 (4 records)\n"
+    expect process.stderr() == ""
+  })
+}
+
+test "a save that meets a full disk is published once there's room" {
+  with_watcher(process => {
+    save("a TXT 2", then_wait: 100ms)
+    set_disk_fault(:full)
+    wait(100s)
+    expect is_served(42, "a TXT 1") and process.stderr().contains("example.com: failed")
+    set_disk_fault(:ok)
+    wait(31s)
+    expect is_served(43, "a TXT 2")
+  })
+}
+
+test "only one keeper runs, and the next one picks up what was saved in between" {
+  with_watcher(process => {
+    expect run_command("publish zones out").exit_code == 2
+    process.signal(:term)
+    expect process.wait_for_exit(1s) == 143
+
+    save("a TXT 2")
+    _ = start_watcher()
+    expect is_served(43, "a TXT 2")
+  })
+}
