@@ -77,3 +77,22 @@ fn Keeper.publish(self, zone: Str, source: Sound?) {
     Console.print(reports.kept(zone, served, has_sound_source: source is not none))
   }
 }
+
+// Says so if the zone's last old answer has expired, and then forgets them, so that it's said once.
+// Returns when to ask again, if there's anything left to wait for.
+pub fn Keeper.announce_expiry(self, zone: Str) -> Moment? {
+  var ledger = try @published.ledger(zone)
+  if ledger.lingering.is_empty() { return none }
+
+  now = Clock.now()
+  if ledger.expiry(now) is :at(last) { return last }
+  if not @published.is_in_step(zone, ledger) {
+    Console.print(reports.out_of_step(zone))
+    return none
+  }
+
+  Console.print(reports.expiry(zone, ledger, now))
+  ledger.forget_expired(now)
+  @published.save_ledger(zone, ledger)
+  none
+}

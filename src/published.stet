@@ -78,7 +78,7 @@ pub fn Published.install(self, zone: Str, edit ledger: Ledger, lag: Duration) {
   @save_ledger(zone, ledger)
 }
 
-fn Published.save_ledger(self, zone: Str, ledger: Ledger) {
+pub fn Published.save_ledger(self, zone: Str, ledger: Ledger) {
   io.save(@ledger_file(zone), json.encode(ledger))
 }
 

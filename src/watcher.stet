@@ -27,6 +27,7 @@ type Watcher {
   settle: Duration,
   next_sweep: MonotonicTime,
   sources: Map<Text, Source> = Map(),
+  expiries: Map<Text, Moment> = Map(),  // when to see whether a zone's answers have expired
 }
 
 // Publishes each save once it has been left alone for `settle`, until the task is canceled.
@@ -37,6 +38,7 @@ pub fn run(zone_keeper: Keeper, settle: Duration) {
   while not tasks.is_canceled() {
     if Clock.monotonic() >= watcher.next_sweep { watcher.sweep() }
     watcher.refresh_settled()
+    watcher.announce_expiries()
 
     changes = tasks.limit_waits(watcher.time_to_wait(), () => watch.next_skipping(is_subfolder))
     for change in changes else [] { watcher.handle(change) }
@@ -52,7 +54,10 @@ fn Watcher.time_to_wait(self) -> Duration {
     if source.due is some(due) { next = min(next, due) }
   }
 
-  max(next - Clock.monotonic(), 1ms)
+  // These go by the date. If the clock is set, the next sweep's round notices.
+  var wait = next - Clock.monotonic()
+  if @expiries.values().min() is some(expiry) { wait = min(wait, expiry - Clock.now()) }
+  max(wait, 1ms)
 }
 
 fn Watcher.handle(edit self, change: unix.Change) {
@@ -104,6 +109,7 @@ fn Watcher.refresh_settled(edit self) {
     seen = sources.LastSeen { stat: source.stat, is_unclosed: source.is_unclosed }
     outcome = tasks.uncanceled(forever, () => @keeper.refresh(zone, seen))
     @sources[zone].is_wait_reported = outcome is :unsettled
+    if outcome is not :unsettled { @expiries[zone] = Clock.now() }
     match outcome {
       :current | :no_source | :refused => @sources[zone].due = none
       :failed => @sources[zone].due = Clock.monotonic() + retry_interval
@@ -115,5 +121,19 @@ fn Watcher.refresh_settled(edit self) {
         @touch(zone)
       }
     }
+  }
+}
+
+fn Watcher.announce_expiries(edit self) {
+  now = Clock.now()
+  for zone, _ in @expiries.filter((_, expiry) => expiry <= now) {
+    if not tasks.yield_now() { return }
+
+    next: Moment? = tasks.uncanceled(forever, () => @keeper.announce_expiry(zone)) catch failure {
+      io.print_error("{zone}: can't keep track of old answers: {failure}")
+      now + retry_interval
+    }
+
+    if next is some(expiry) { @expiries[zone] = expiry } else { @expiries.swap_remove(zone) }
   }
 }

@@ -1,6 +1,7 @@
 // These tests run the watch command on a simulated machine. test/watch.sh uses a real one.
 import server/scenarios {
-  HostProcess, read_file, remove_file, run_command, set_disk_fault, start_command, wait, write_file,
+  HostProcess, move_clock, power_loss, read_file, remove_file, run_command, set_disk_fault,
+  start_command, wait, write_file,
 }
 import ./main
 import ./samples
@@ -93,5 +94,50 @@ test "only one keeper runs, and the next one picks up what was saved in between"
     save("a TXT 2")
     _ = start_watcher()
     expect is_served(43, "a TXT 2")
+  })
+}
+
+fn all_clears(process: HostProcess) -> Int {
+  process.stdout().count("example.com: every old answer should have expired")
+}
+
+test "the all-clear comes once, when the longest-lived old answer has expired" {
+  with_watcher(process => {
+    save("a 5 TXT 1")  // This is published after a second, and the answer before it had an hour.
+    save("a 5 TXT 2")
+    move_clock(59m)
+    wait(56s)
+    expect all_clears(process) == 0
+    wait(2s)
+    expect all_clears(process) == 1
+
+    save("a 5 TXT 2 ; a comment")
+    process.signal(:kill)
+    expect all_clears(process) == 1 and all_clears(start_watcher()) == 0
+  })
+}
+
+test "the all-clear outlasts a power cut" {
+  with_watcher(_ => {
+    save("a TXT 2")
+    power_loss()
+    minutes_down = each(30, 90)
+    move_clock(1m * minutes_down)
+    process = start_watcher()
+    expect all_clears(process) == if minutes_down > 60 { 1 } else { 0 }
+
+    move_clock(30m)
+    wait(11s)
+    expect all_clears(process) == 1
+  })
+}
+
+test "there's no all-clear while the copy isn't the one that was published" {
+  with_watcher(process => {
+    save("a TXT 2")
+    write_file("out/example.com.zone", zone_file.render(samples.version("a TXT 1")))
+    move_clock(2h)
+    wait(11s)
+    expect all_clears(process) == 0 and process.stdout().contains("no expiry is known")
   })
 }

@@ -58,6 +58,8 @@ wait_for serves 47 192.0.2.6
 zone 192.0.2.7 > zones/shared
 wait_for serves 48 192.0.2.7
 
+wait_for grep -q 'example.com: every old answer should have expired' log
+
 kill -TERM $watcher
 status=0
 wait $watcher || status=$?
