@@ -1,0 +1,26 @@
+import system { FakeDisk }
+import ./samples
+
+with Fs, Disk, FileInfo, FileControl = FakeDisk.new()
+
+test "a file that has changed since its settling time began isn't read" {
+  io.save("a", samples.text())
+  seen = LastSeen { stat: io.stat("a"), is_unclosed: false }
+  _ = load("a", "example.com", seen)
+
+  io.save("a", samples.text("b TXT 1"))
+  expect load("a", "example.com", seen) fails Unsettled {}
+}
+
+test "where Linux won't say who has a file open, a write with no close holds it back" {
+  io.save("a", samples.text())
+  file_details.make_symlink("a", "link")
+  expect io.is_open_for_writing("link") is none
+
+  stat = io.stat("link")
+  _ = load("link", "example.com", LastSeen { stat, is_unclosed: false })
+  expect load("link", "example.com", LastSeen { stat, is_unclosed: true }) fails Unsettled {}
+}
+
+// A classless reverse zone (RFC 2317) has a slash, which a file's name can't.
+expect origin_of(`0\04725.2.0.192.in-addr.arpa`) == "0/25.2.0.192.in-addr.arpa."
