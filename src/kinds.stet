@@ -15,6 +15,7 @@ pub type Field =
   | strings  // This and the rest take all the remaining words.
   | hex
   | base64
+  | params
 
 // The types that can be written by name. Others are written as in RFC 3597: TYPE99 \# 2 abcd.
 pub table Known | kind: Kind | fields: [Field] {
@@ -41,6 +42,8 @@ pub table Known | kind: Kind | fields: [Field] {
   cds           | 59         | [:short, :byte, :byte, :hex]
   cdnskey       | 60         | [:short, :byte, :byte, :base64]
   openpgpkey    | 61         | [:base64]
+  svcb          | 64         | [:short, :name, :params]
+  https         | 65         | [:short, :name, :params]
   spf           | 99         | [:strings]
   uri           | 256        | [:short, :short, :text]
   caa           | 257        | [:byte, :tag, :text]

@@ -1,5 +1,7 @@
 // Reads what follows a record's type, and gives each value one spelling, so that values which mean
 // the same are equal texts.
+part service_params
+
 import addr
 import codec
 import ./kinds { Field, Kind }
@@ -53,7 +55,7 @@ pub fn parse(kind: Kind, edit words: Words, origin: Str) -> Text {
   fields = known.fields.map(field => parse_field(field, edit words, origin))
   words.finish()
   check_size(fields.sum(field => field.size))
-  fields.map(field => field.text).join(" ")
+  fields.map(field => field.text).filter(text => not text.is_empty()).join(" ")
 }
 
 fn check_size(size: Int) {
@@ -109,6 +111,7 @@ fn parse_field(field: Field, edit words: Words, origin: Str) -> Spelled {
     :tag => parse_tag(words.next())
     :strings => parse_strings(edit words)
     :hex => parse_hex(words.join_rest())
+    :params => parse_params(edit words)
     :base64 => parse_base64(words.join_rest())
   }
 }

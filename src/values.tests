@@ -20,6 +20,12 @@ test "each value has one spelling, which reads back as itself" {
     (`NAPTR 1 2 u E2U+sip "!^.*$!\\1!" .`, `NAPTR 1 2 "u" "E2U+sip" "!^.*$!\\1!" .`),
     ("TLSA 3 1 0 ( AB c D )", "TLSA 3 1 0 abcd"),
     ("DNSKEY 256 3 13 aGVs bG8=", "DNSKEY 256 3 13 aGVsbG8="),
+    ("HTTPS 0 Pool", "HTTPS 0 pool.example.com."),
+    (`HTTPS 1 . port=08443 alpn=h3,h2 key99`, `HTTPS 1 . alpn="h3,h2" port=8443 key99`),
+    (
+      `SVCB 1 . ipv6hint="::2,0::1" mandatory=ipv6hint`,
+      "SVCB 1 . mandatory=ipv6hint ipv6hint=::1,::2",
+    ),
     (`type999 \# 2 AB CD`, `TYPE999 \# 2 abcd`),
     (`TYPE999 \# 0`, `TYPE999 \# 0`),
   )
@@ -42,6 +48,12 @@ test "a bad value is refused with its reason" {
     (`TXT \# 1 00`, `write TXT records in their usual form, without \#`),
     (`TYPE999 \# 3 abcd`, "expected 3 bytes, but found 2"),
     (`TYPE255 \# 0`, "TYPE255 can't be kept in a zone"),
+    ("HTTPS 1 . port=1 port=2", "'port' is given twice"),
+    ("HTTPS 1 . mandatory=port", "'port' isn't among the other parameters"),
+    ("HTTPS 1 . alpn=", "'' isn't a plain list of protocols"),
+    ("HTTPS 1 . no-default-alpn", "'no-default-alpn' takes no value, and needs alpn beside it"),
+    ("HTTPS 1 . ipv4hint", "'' isn't an IPv4 address"),
+    ("HTTPS 1 . key3=a", "'key3' has to be written as port"),
     ("RRSIG A", "a signed zone can't be renumbered, so sign the published copy instead"),
   )
   expect respell(written) fails Mistake(mistake) and mistake.message == message
