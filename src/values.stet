@@ -4,7 +4,7 @@ part service_params
 
 import addr
 import codec
-import ./kinds { Field, Kind }
+import ./kinds { Field, Kind, Known }
 import ./names
 import ./syntax { Mistake, Word }
 
@@ -54,8 +54,27 @@ pub fn parse(kind: Kind, edit words: Words, origin: Str) -> Text {
 
   fields = known.fields.map(field => parse_field(field, edit words, origin))
   words.finish()
+  check_digest(known, fields)
   check_size(fields.sum(field => field.size))
   fields.map(field => field.text).filter(text => not text.is_empty()).join(" ")
+}
+
+// The length of a record's digest, by the number of the hash that made it.
+table digest_size(known: Known, hash: Str) -> Int? {
+  :ds or :cds or :sshfp | "1" => 20
+  :ds or :cds or :sshfp | "2" => 32
+  :ds or :cds           | "4" => 48
+  :tlsa or :smimea      | "1" => 32
+  :tlsa or :smimea      | "2" => 64
+  _                     | _   => none
+}
+
+// A digest that was cut short in pasting can make a server refuse the whole zone.
+fn check_digest(known: Known, fields: [Spelled]) {
+  [hash, digest] = fields.last_items(2) else return
+  if digest_size(known, hash.text) is some(size) and digest.size != size {
+    fail Mistake { message: "expected a digest of {size} bytes, but found {digest.size}" }
+  }
 }
 
 fn check_size(size: Int) {

@@ -66,6 +66,12 @@ test "strings and values may be just as long as DNS allows" {
   expect respell("TXT{longest}a") fails Mistake { .. }
 }
 
+test "a digest has to be as long as its hash makes it" {
+  (front, size) = each(("DS 1 13 2", 32), ("SSHFP 4 1", 20), ("TLSA 3 1 2", 64))
+  _ = respell("{front} {"ab".repeat(size)}")
+  expect respell("{front} {"ab".repeat(size + each(-1, 1))}") fails Mistake { .. }
+}
+
 test "lengths of time" {
   expect parse_ttl(each("5400", "1h30m", "90M", "1H1800s")) == 5400
   expect parse_ttl("1w1d") == 691_200 and parse_ttl("2147483647") == 2_147_483_647
