@@ -10,6 +10,9 @@ import ./sources { Unsettled }
 import ./watcher
 import ./zone_file { Broken }
 
+// Nothing is written but the published folder's copies and ledgers.
+claim never uses files except [files.read, Published.lock, Published.install, Published.save_ledger]
+
 // Publishes hand-edited zone files, and raises their serials only when their meaning changes.
 type Zonekeeper =
   | watch(sources: cli.File, published: cli.File, WatchOptions)      // publish each settled save

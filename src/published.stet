@@ -70,10 +70,17 @@ pub fn Published.is_in_step(self, zone: Str, ledger: Ledger) -> Bool {
 
 // Puts the ledger's version in service. After a crash at any point, the next run finishes the work.
 pub fn Published.install(self, zone: Str, edit ledger: Ledger, lag: Duration) {
+  // A serial is on record before any server can see it.
+  claim before Published.save_copy(_, _, version) {
+    last Published.save_ledger(_, _, saved) returned _ and saved.version.serial == version.serial
+  }
+
+  // Old answers are given out until the copy is in place, so their lifetimes count from after that.
+  claim before Ledger.confirm(_, now, _) { last Clock.now returned now }
+  claim before Clock.now { Published.save_copy returned _ }
+
   @save_ledger(zone, ledger)
   @save_copy(zone, ledger.version)
-
-  // The clock is read only now, since the old answers were in service until that save ended.
   ledger.confirm(Clock.now(), lag)
   @save_ledger(zone, ledger)
 }
