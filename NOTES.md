@@ -13,3 +13,30 @@
 5. An old answer's expiry comes from the lifetime it had when it was published, and no later edit brings it forward.
 6. Nobody is told that the old answers have expired while a cache may still hold one.
 7. The engineers' own files are never written.
+
+## Other rules
+**Files**
+- A source is `ZONE.zone`, directly in the folder. Other names, hidden files and subfolders are ignored. Write a slash in a zone's name as `\047`. The history goes by the file's name, so a renamed file starts anew.
+- A source may be a link to a file in the same folder. Edits that inotify misses, as behind a link or over NFS, are found within 10 s.
+- A file counts as half-saved while it's open for writing. Linux only tells that to root and the file's owner. For anyone else, `watch` goes by the writes and closes that it has seen, and `publish` can't tell. A file that was cut short, closed and is still a sound zone is published.
+- Removing a source isn't an error, and leaves its copy. To retire a zone, remove its copy and its ledger too.
+- After a failure such as a full disk, `watch` tries that zone again every 30 s. It exits with 2 if the sources' folder is moved or removed.
+- Only one keeper may publish to a folder at a time, and it can't be the sources' folder.
+
+**Reading**
+- A record needs its own TTL, or a `$TTL` above it. Taking the previous record's, as RFC 1035 does, would make order matter.
+- TTLs and the SOA's other fields are part of the meaning. The case of names and exact repeats aren't. Copies are sorted, have lower-case names and leave out the comments.
+- Only class IN is read. src/kinds.stet lists the types that are known by name. Others, such as LOC, are written as `TYPE29 \# LENGTH HEX`.
+- These are contradictions: no SOA or a second one, no NS at the top, a name outside the zone, a CNAME beside other records, two CNAMEs or DNAMEs at a name, a loop of CNAMEs, different TTLs for one name and type, a null MX beside another, an NS, MX or SRV whose host in this zone is an alias or has no address, missing glue, a record other than an address hidden by a delegation, any below a DNAME, a DS with no delegation, and a wildcard NS or DNAME. A CNAME to a missing name is allowed.
+
+**Serials**
+- The source's serial is used only the first time, and the first copy has the next one after it. So it has to be the one that's in service then. Editing it later does nothing.
+- A serial in the form YYYYMMDDnn moves on to today's date in UTC, if that's higher. Otherwise it goes up by one.
+- A copy that was removed or edited by hand is replaced at the zone's next sound save, or at the next start if the source is sound. If secondaries may have taken up the edit, the serial goes above it.
+- A damaged copy or ledger, or a copy without the keeper's first line, stops that zone until it's mended or removed. A removed ledger is made again from the copy, with a warning that earlier expiries are lost.
+
+**Expiry**
+- "No such record" lasts for the lesser of the old SOA's TTL and its minimum.
+- For a delegation, only this zone's own records are counted, and not the other servers' answers. Nothing is known of answers from before the first publication.
+- Times go by the machine's clock, and are printed in UTC, rounded up to a second.
+- An all-clear that fell due while the watcher was stopped is given when it starts. A crash may make it come twice.
