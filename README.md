@@ -55,6 +55,7 @@ These are about records that have already been read, in src/ledgers.stet unless 
 ## What's only tested
 - Reading and writing zone files, including that order, comments and spelling don't change the records, and finding contradictions. The copies haven't been loaded by a real name server.
 - Finding the other old answers: "no such record", a wildcard's, the SOA, and records outdated by a new neighbor or delegation. src/caches.tests compares most of these with a model of caches.
+- That what was chosen is what reaches the disk.
 - Settling, locking, recovery from kills, power cuts and full disks, and all that's printed.
 
 A change to a zone of a million records took 12 s and 1.6 GB, during which other zones wait. Looking over 5,000 small zones took 0.3 s.
