@@ -20,22 +20,19 @@ pub data Lingering { answer: OldAnswer, expires: Moment }
 
 pub Ledger is Json { is_saved = true }
 
-// The published copy's serial was set back so far that the next one would wrap around below it.
+// The published copy's serial was moved so far that no serial is above both it and the ledger's.
 pub data NoHigherSerial { in_service: u32, last: u32 }
 
 pub NoHigherSerial is Shown {
   fn text(self) -> Text {
-    "remove the copy: its serial, {@in_service}, is too far behind {@last}"
+    "no serial is above both the copy's {@in_service} and the ledger's {@last}, "
+      + "so remove whichever of the two your servers no longer have"
   }
 }
 
 // A secondary that holds `held` ends up with `offered`.
 spec fn is_fetched(offered: Version, held: Version) -> Bool {
   offered == held or serials.is_after(offered.serial, held.serial)
-}
-
-spec fn is_stale(in_service: Version?, ledger: Ledger) -> Bool {
-  in_service is some(served) and serials.is_after(ledger.version.serial, served.serial)
 }
 
 spec fn accounts_for(ledger: Ledger, earlier: Version) -> Bool {
@@ -73,9 +70,9 @@ pub fn plan(saved: Ledger?, in_service: Version?, source: Sound?, today: Date) -
     is_fetched(next.version, served)
   }
 
-  // Nor does one that has the last version that was numbered, though the copy is lost or stale.
+  // Nor does one that has the last version that was numbered, whatever became of the copy.
   claim if succeeds and result is some(next) and saved is some(was) {
-    if in_service is none or is_stale(in_service, was) { is_fetched(next.version, was.version) }
+    is_fetched(next.version, was.version)
   }
 
   // A broken file changes nothing that's in service.
@@ -92,7 +89,12 @@ pub fn plan(saved: Ledger?, in_service: Version?, source: Sound?, today: Date) -
     accounts_for(next, served)
   }
 
-  claim if fails { saved is some(was) and is_stale(in_service, was) }
+  // A save is refused only if no serial at all would do.
+  claim if fails {
+    saved is some(was)
+      and in_service is some(served)
+      and serials.are_too_far_apart(was.version.serial, served.serial)
+  }
 
   sound = source else {
     // If a run stopped just after it wrote the copy, the ledger still has to be brought up to date.
@@ -102,6 +104,7 @@ pub fn plan(saved: Ledger?, in_service: Version?, source: Sound?, today: Date) -
 
   // With no ledger, the count goes on from the copy, or else from the engineer's own serial.
   var ledger = saved else Ledger { version: in_service else sound.version }
+  last = ledger.version.serial
 
   // Servers may know the engineer's serial with other records, so it's never published as it is.
   var needs_serial = saved is none and in_service is none
@@ -118,11 +121,9 @@ pub fn plan(saved: Ledger?, in_service: Version?, source: Sound?, today: Date) -
   }
 
   if needs_serial or ledger.version.zone != sound.version.zone {
-    serial = serials.next(ledger.version.serial, today)
-    if in_service is some(served) and not serials.is_after(serial, served.serial) {
-      fail NoHigherSerial { in_service: served.serial, last: ledger.version.serial }
-    }
-
+    served_serial = in_service?.serial else last
+    serial = serials.next_after_both(last, served_serial, today)
+      else fail NoHigherSerial { in_service: served_serial, last }
     ledger.move_to(Version { serial, zone: sound.version.zone })
   }
 

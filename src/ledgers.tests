@@ -48,6 +48,15 @@ test "a change is refused if no serial would be higher for every secondary" {
   expect plan(was, numbered(1, "a TXT 1"), sound("a TXT 2"), today) fails NoHigherSerial { .. }
 }
 
+test "so is one after the copy was set too far ahead for a secondary that missed the edit" {
+  was = installed(70, "a TXT 1")
+  edited = numbered(70 + each((1 << 31) - 1, 1 << 31), "a TXT 1")
+  expect plan(was, edited, sound("a TXT 2"), today) fails NoHigherSerial { .. }
+
+  farthest = numbered(68 + (1 << 31), "a TXT 1")
+  expect plan(was, farthest, sound("a TXT 2"), today)?.version.serial == 69 + (1 << 31)
+}
+
 const start = Moment.from_seconds(1_800_000_000)
 
 fn Ledger.publish(edit self, records: Str, now: Moment, lag: Duration = 0s) {

@@ -104,6 +104,20 @@ test "a damaged ledger or copy stops its zone, and the count goes on once it's r
   })
 }
 
+test "a copy whose serial is half way round stops its zone, until it or the ledger is removed" {
+  with_tool(() => {
+    _ = publish("a TXT 1")
+    write_file(published_copy, zone_file.render(Version { ..served(), serial: 2_147_483_689 }))
+    result = publish("a TXT 2")
+    expect result.exit_code == 1 and served().zone == samples.version("a TXT 1").zone
+    expect result.stderr.contains("above both the copy's 2147483689 and the ledger's 42")
+
+    (removed, serial) = each((published_copy, 43), ("out/.ledgers/example.com.json", 2_147_483_690))
+    remove_file(removed)
+    expect publish("a TXT 2").exit_code == 0 and served().serial == serial
+  })
+}
+
 test "two keepers at once act as if one ran after the other" {
   with_tool(() => check_concurrent("publish zones out", "publish zones out", busy: [
     "another zonekeeper",

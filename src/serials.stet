@@ -27,6 +27,27 @@ pub fn next(serial: u32, today: Date) -> u32 {
   serial +% 1
 }
 
+// Returns a serial that a secondary would fetch whichever of the two it has, if there is one.
+pub fn next_after_both(one: u32, other: u32, today: Date) -> u32? {
+  claim if result is some(serial) {
+    is_after(serial, one) and is_after(serial, other)
+  } else {
+    are_too_far_apart(one, other)
+  }
+
+  (lower, higher) = if is_after(one, other) { (other, one) } else { (one, other) }
+  usual = next(higher, today)
+  if is_after(usual, lower) { return usual }
+
+  // Today's date may be a step too far, where the very next number isn't.
+  least = higher +% 1
+  if is_after(least, lower) { least } else { none }
+}
+
+pub spec fn are_too_far_apart(one: u32, other: u32) -> Bool {
+  every serial: u32 { not (is_after(serial, one) and is_after(serial, other)) }
+}
+
 // The year rules out serials that count seconds since 1970, at least until 2033.
 fn is_dated(serial: u32) -> Bool {
   number = Int(serial)

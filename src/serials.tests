@@ -14,3 +14,9 @@ test "the next serial" {
 test "a clock that's far off still raises the serial" {
   expect next(2027010800, Date { year: each(0, 1970, 4200, 9999), month: 1, day: 1 }) == 2027010801
 }
+
+test "the date is passed over if some secondary would take it for a lower serial" {
+  today = Date { year: 2027, month: 1, day: 8 }
+  expect next_after_both(2020010100, 2019010100, today) == 2027010800
+  expect next_after_both(2020010100, 4170000000, today) == 2020010101
+}
