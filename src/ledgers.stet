@@ -1,4 +1,6 @@
 // What the keeper remembers about one zone, and the decision of what to publish.
+part serial_history
+
 import json { Json }
 import time { Date }
 import ./checks { Sound }
@@ -33,6 +35,10 @@ pub NoHigherSerial is Shown {
 // A secondary that holds `held` ends up with `offered`.
 spec fn is_fetched(offered: Version, held: Version) -> Bool {
   offered == held or serials.is_after(offered.serial, held.serial)
+}
+
+spec fn shares_no_serial(one: Version, other: Version) -> Bool {
+  one.serial != other.serial or one.zone == other.zone
 }
 
 spec fn accounts_for(ledger: Ledger, earlier: Version) -> Bool {
@@ -73,6 +79,19 @@ pub fn plan(saved: Ledger?, in_service: Version?, source: Sound?, today: Date) -
   // Nor does one that has the last version that was numbered, whatever became of the copy.
   claim if succeeds and result is some(next) and saved is some(was) {
     is_fetched(next.version, was.version)
+  }
+
+  // No serial stands for two different sets of records.
+  claim if succeeds and result is some(next) {
+    (if saved is some(was) { shares_no_serial(next.version, was.version) })
+      and (if in_service is some(served) { shares_no_serial(next.version, served) })
+  }
+
+  // The first copy is above the engineer's serial, which servers may have with other records.
+  claim if saved is none and in_service is none and source is some(sound) {
+    succeeds
+      and result is some(next)
+      and serials.is_after(next.version.serial, sound.version.serial)
   }
 
   // A broken file changes nothing that's in service.
