@@ -1,148 +1,198 @@
-// Compares ledgers with a model of caches that ask every question just before each publication. The
-// model has its own records and its own name server, and shares no code with the keeper.
+// Compares the old answers that the keeper reports with a model of caches, which ask every question
+// at the last moment that a server may still give the old reply.
 import time { Date }
-import ./checks
+import ./checks { Sound }
 import ./ledgers { Ledger }
 import ./old_answers { OldAnswer }
-import ./zone_file
+import ./worlds { Edit, Life, Reply, Row, Type, World, full_name }
+import ./zones { Version }
 
-// A name is a letter for each label, from the top down, so "ab" is b.a.example.
-table Owner | path: Str {
-  top       | ""
-  star      | "*"
-  a         | "a"
-  a_star    | "a*"
-  a_b       | "ab"
+fn sound(world: World) -> Sound? {
+  checks.check(world.text(), "example.") catch _ { none }
 }
 
-const questions: [Str] = ["", "*", "x", "xx", "a", "a*", "ax", "ab", "abx"]
-
-table Type | number: Int | first: Str  | second: Str {
-  a        | 1           | "192.0.2.1" | "192.0.2.2"
-  aaaa     | 28          | "::1"       | "::2"
-  cname    | 5           | "one.net."  | "two.net."
-  ns       | 2           | "one.net."  | "two.net."
+// Returns true if the reply is wrong now, or would be kept for longer than it should.
+fn is_outdated(reply: Reply, world: World) -> Bool {
+  now = world.ask(reply.question)
+  now.rows != reply.rows or now.seconds < reply.seconds
 }
 
-table Life | seconds: Int {
-  short    | 60
-  medium   | 900
-  long     | 86_400
-}
-
-data Row { owner: Owner, kind: Type, is_second: Bool, life: Life }
-data World { rows: Set<Row>, minimum: Life }
-
-fn Row.value(self) -> Str {
-  if @is_second { @kind.second } else { @kind.first }
-}
-
-fn full_name(path: Str) -> Text {
-  path.char_list().reversed().map(label => "{label}.").join("") + "example."
-}
-
-fn World.text(self) -> Text {
-  lines =
-    @rows.map(row => "{full_name(row.owner.path)} {row.life.seconds} {row.kind.name} {row.value()}")
-  "@ 1w SOA a. b. 1 1 1 1 {@minimum.seconds}\n{lines.join("\n")}"
-}
-
-fn World.rows_at(self, path: Str, kind: Type) -> List<Row> {
-  @rows.keys().filter(row => row.owner.path == path and row.kind == kind)
-}
-
-data Reply { records: Set<(Int, Text)>, seconds: Int }
-
-fn World.ask(self, path: Str, kind: Type) -> Reply {
-  rows = @find(path, kind)
-  records = Set.of(rows.map(row => (row.kind.number, "{row.value()}")))
-  Reply { records, seconds: (rows.first()?.life else @minimum).seconds }
-}
-
-fn World.find(self, path: Str, kind: Type) -> List<Row> {
-  var owner = "{path}"
-  for depth in 1..=path.size {
-    referral = @rows_at(path[..depth], :ns)
-    if not referral.is_empty() { return referral }
-    if not @rows.any(row => row.owner.path.starts_with(path[..depth])) {
-      owner = "{path[..depth - 1]}*"
-      break
-    }
-  }
-
-  @rows_at(owner, :cname) + @rows_at(owner, kind)
-}
-
-type Edit = add(Row) | remove(u8) | set_life(Owner, Life) | set_minimum(Life)
-
-fn World.after(self, change: Edit) -> World {
-  var rows = @rows.keys(), minimum = @minimum
-  match change {
-    :add(row) => rows.push(row)
-    :remove(at) => _ = rows.remove(Int(at) % rows.size)
-    :set_life(owner, life) => for edit row in rows {
-      if row.owner == owner { row.life = life }
-    }
-    :set_minimum(life) => minimum = life
-  }
-
-  World { rows: Set.of(rows), minimum }
-}
-
-data Cached { path: Text, kind: Type, reply: Reply, until: Moment }
-
-// Returns true if a reader of the report would take `answer` to be about this cached reply.
-fn tells_of(answer: OldAnswer, cached: Cached) -> Bool {
-  name = full_name(cached.path)
-  if not name.ends_with(answer.name.trim_prefix("*.")) { return false }
+// Returns true if a reader of the report would take `answer` to be about this reply.
+fn tells_of(answer: OldAnswer, reply: Reply) -> Bool {
+  name = full_name(reply.question.path)
   match answer.content {
-    :record(kind, value) | :from_wildcard(kind, value) =>
-      cached.reply.records.has((Int(kind), value))
-    :no_record(kind) =>
-      cached.reply.records.is_empty() and (kind == cached.kind.number or kind == Type.cname.number)
-    :nothing_within => cached.reply.records.is_empty()
+    :record(kind, value) => reply.rows.any(row => {
+      has_value(row, kind, value) and full_name(row.owner.path) == answer.name
+    })
+    :from_wildcard(kind, value) => name.ends_with(answer.name)
+      and reply.rows.any(row => has_value(row, kind, value) and row.owner.path.ends_with("*"))
+    :no_record(kind) => reply.rows.is_empty()
+      and (kind == reply.question.kind.number or kind == Type.cname.number)
+      and (name == answer.name
+        or (answer.name.strip_prefix("*") is some(parent) and name.ends_with(parent)))
+    :nothing_within => reply.rows.is_empty() and name.ends_with(answer.name)
+  }
+}
+
+fn has_value(row: Row, kind: u16, value: Str) -> Bool {
+  kind == row.kind.number
+    and row.value() == if row.kind is :soa { value.cut_last(' ').1 else "" } else { value }
+}
+
+// Every mix of what may stand at a name, below it and at a wildcard beside it.
+fn small_worlds() -> List<World> {
+  at_name: List<List<Type>> = [
+    [],
+    [:a],
+    [:cname],
+    [:ns],
+    [:ns, :ds],
+    [:ns, :a],
+    [:dname],
+    [:dname, :a],
+  ]
+  below: List<List<Row>> = [
+    [],
+    [Row { owner: :a_b, kind: :a }],
+    [Row { owner: :a_b, kind: :ns }],
+    [Row { owner: :a_star, kind: :a }],
+    [Row { owner: :a_star, kind: :cname }],
+  ]
+  beside: List<List<Row>> = [
+    [],
+    [Row { owner: :star, kind: :a, life: :long }],
+    [Row { owner: :star, kind: :cname, life: :long }],
+  ]
+
+  at_name.flat_map(kinds => below.flat_map(lower => beside.map(wildcard => {
+    World.new(kinds.map(kind => Row { owner: :a, kind }) + lower + wildcard)
+  })))
+}
+
+test "between any two small zones, every outdated reply is listed with its lifetime" {
+  zones = small_worlds().filter_map(world => sound(world).map(source => (world, source.version)))
+  expect zones.size == 78
+
+  for (before, was) in zones {
+    replies = before.replies()
+    for (after, now) in zones {
+      answers = old_answers.superseded(was, now.zone)
+      missed = replies.filter(
+        reply => is_outdated(reply, after)
+          and not answers.any(answer => answer.ttl == reply.seconds and tells_of(answer, reply))
+      )
+      expect (before.text(), after.text(), missed) == (before.text(), after.text(), [])
+    }
+  }
+}
+
+// What may happen to the published copy before a save.
+type Tampering = remove | restore_previous | change(Edit, raises_serial: Bool)
+
+// Where a publication may be cut short.
+type Stop = before_copy | after_copy
+
+data Step { first: Edit, second: Edit?, pause: Life?, tampering: Tampering?, stop: Stop? }
+
+data Numbered { world: World, serial: u32 }
+
+fn Numbered.version(self) -> Version? { Version { ..(try sound(@world)).version, serial: @serial } }
+
+data Cached { reply: Reply, until: Moment }
+
+type Model {
+  lag: Duration,
+  ledger: Ledger,
+  last: Numbered,      // the last version that the keeper numbered
+  previous: Numbered,  // the one before that
+  in_service: Numbered?,
+  now: Moment = Moment.epoch(),
+  still_given: List<Reply> = [],  // what servers may say until a publication finishes
+  caches: List<Cached> = [],
+}
+
+const today = Date { year: 2027, month: 1, day: 8 }
+
+fn Model.new(lag: Duration) -> Model {
+  first = Numbered { world: World([]), serial: 2 }
+  var ledger = ledgers.plan(none, none, sound(first.world), today) else panic("it's the first save")
+  ledger.confirm(Moment.epoch(), lag)
+  Model { lag, ledger, last: first, previous: first, in_service: first }
+}
+
+fn Model.tamper(edit self, tampering: Tampering) {
+  match tampering {
+    :remove => @in_service = none
+    :restore_previous => @in_service = @previous
+    :change(change, raises_serial) => if @in_service is some(served) {
+      world = served.world.after(change)
+      serial = served.serial + if raises_serial { 3 } else { 0 }
+      if sound(world) is not none { @in_service = Numbered { world, serial } }
+    }
+  }
+}
+
+fn Model.save(edit self, world: World, stop: Stop?) {
+  source = sound(world)
+  planned = ledgers.plan(@ledger, @in_service?.version(), source, today)
+  if source is not none { @number(world) }
+  if planned is some(next) {
+    @ledger = next
+    if stop != :before_copy { @in_service = @last }
+    if stop is none { @finish() }
+  }
+
+  expect @ledger.version == @last.version()
+  if source is not none and stop is none { expect @in_service == @last and @ledger.is_installed }
+}
+
+// Secondaries may have the last version that was numbered, or the copy, or some of each.
+fn Model.number(edit self, world: World) {
+  if world == @last.world and @in_service == @last { return }
+
+  var highest = @last
+  @still_given.append(@last.world.replies())
+  if @in_service is some(served) and served != @last {
+    @still_given.append(served.world.replies())
+    if served.serial >= @last.serial { highest = served }
+  }
+
+  if world != @last.world or highest != @last {
+    @previous = replace(edit @last, Numbered { world, serial: highest.serial + 1 })
+  }
+}
+
+fn Model.finish(edit self) {
+  @ledger.confirm(@now, @lag)
+  for reply in replace(edit @still_given, []) {
+    @caches.push(Cached { until: @now + @lag + Duration.from_seconds(reply.seconds), reply })
+  }
+}
+
+fn Model.compare(edit self) {
+  @caches.retain(cached => cached.until > @now)
+  if not @ledger.is_installed { return }
+
+  for cached in @caches {
+    if not is_outdated(cached.reply, @last.world) { continue }
+    expect @ledger.lingering.any(
+      entry => entry.expires >= cached.until and tells_of(entry.answer, cached.reply)
+    )
   }
 }
 
 test "the serial rises with each change, and every stale answer in a cache is reported" (
-  steps: List<(Edit, Edit?, Life?)>,
+  steps: List<Step>,
+  lag: Life?,
 ) {
-  name_server = Row { owner: :top, kind: :ns, is_second: false, life: :short }
-  var world = World { rows: Set.of([name_server]), minimum: :medium }
-  var now = Moment.epoch(), caches = List<Cached>()
-  var ledger = save(none, world, now)
+  var model = Model(Duration.from_seconds(lag?.seconds else 0))
+  for step in steps.first_items(20) {
+    model.now += Duration.from_seconds(step.pause?.seconds else 1)
+    if step.tampering is some(tampering) { model.tamper(tampering) }
 
-  for (first, second, pause) in steps.first_items(20) {
-    now += Duration.from_seconds(pause?.seconds else 1)
-    var next = world.after(first)
-    if second is some(change) and not next.rows.is_empty() { next = next.after(change) }
-
-    serial = ledger.version.serial
-    ledger = save(ledger, next, now) catch zone_file.Broken(_) { continue }
-    expect ledger.version.serial == serial + if next == world { 0 } else { 1 }
-
-    for path in questions {
-      for kind in Type.all {
-        reply = world.ask(path, kind)
-        caches.push(Cached { path, kind, until: now + Duration.from_seconds(reply.seconds), reply })
-      }
-    }
-
-    world = next
-    caches.retain(cached => cached.until > now)
-    for cached in caches {
-      if world.ask(cached.path, cached.kind).records == cached.reply.records { continue }
-      expect ledger.lingering.any(
-        entry => entry.expires >= cached.until and tells_of(entry.answer, cached)
-      )
-    }
+    var next = model.last.world.after(step.first)
+    if step.second is some(change) { next = next.after(change) }
+    model.save(next, step.stop)
+    model.compare()
   }
-}
-
-fn save(saved: Ledger?, world: World, now: Moment) -> Ledger {
-  source = checks.check(world.text(), "example.")
-  planned = ledgers.plan(saved, saved?.version, source, Date { year: 2027, month: 1, day: 8 })
-  var ledger = planned else saved else panic("the first save is always published")
-  ledger.confirm(now, 0s)
-  ledger
 }

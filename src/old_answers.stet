@@ -90,7 +90,15 @@ fn filled_gaps(was: Index, now: Index, changed: Set<(Name, Kind)>) -> List<OldAn
   var gaps = List<(Name, Content)>()
   for (name, kind) in changed {
     if was.has(name, kind) { continue }
-    old_records = was.answer(name, kind) else continue
+    old_records = was.answer(name, kind) else {
+      // This zone answered for a delegation's DS, and an alias in its place answers for every type.
+      if kind == kinds.cname and was.answer(name, kinds.ds) is some([]) {
+        gaps.push((name, :no_record(kinds.ds)))
+      }
+
+      continue
+    }
+
     if kind == kinds.ns or kind == kinds.dname {
       gaps.push((name, :nothing_within))
     } else if old_records.is_empty() {
