@@ -11,7 +11,7 @@
 3. A broken, contradictory, half-saved or missing file leaves the last good copy in service.
 4. The published copy is always whole, and means just what the engineer's file meant.
 5. An old answer's expiry comes from the lifetime it had when it was published, and no later edit brings it forward.
-6. Nobody is told that the old answers have expired while a cache may still hold one.
+6. Nobody is told that the old answers have expired while a cache may still hold one, and the all-clear doesn't wait for an answer that never changed.
 7. The engineers' own files are never written.
 
 ## Other rules
@@ -37,6 +37,7 @@
 
 **Expiry**
 - "No such record" lasts for the lesser of the old SOA's TTL and its minimum.
+- A record counts as changed if its TTL has, or if another of its name and type has. Once noted, it stays so even if a later save puts it back. A version whose publication was cut short counts as given out, and so does the ledger's last one when the copy is missing, stale or edited.
 - For a delegation, only this zone's own records are counted, and not the other servers' answers. Nothing is known of answers from before the first publication.
 - Times go by the machine's clock, and are printed in UTC, rounded up to a second.
 - An all-clear that fell due while the watcher was stopped is given when it starts. A crash may make it come twice.

@@ -34,6 +34,10 @@ fn tells_of(answer: OldAnswer, reply: Reply) -> Bool {
   }
 }
 
+fn is_entry_for(answer: OldAnswer, reply: Reply) -> Bool {
+  answer.ttl == reply.seconds and tells_of(answer, reply)
+}
+
 fn has_value(row: Row, kind: u16, value: Str) -> Bool {
   kind == row.kind.number
     and row.value() == if row.kind is :soa { value.cut_last(' ').1 else "" } else { value }
@@ -69,7 +73,7 @@ fn small_worlds() -> List<World> {
   })))
 }
 
-test "between any two small zones, every outdated reply is listed with its lifetime" {
+test "between any two small zones, just the outdated replies are listed, with their lifetimes" {
   zones = small_worlds().filter_map(world => sound(world).map(source => (world, source.version)))
   expect zones.size == 78
 
@@ -77,11 +81,12 @@ test "between any two small zones, every outdated reply is listed with its lifet
     replies = before.replies()
     for (after, now) in zones {
       answers = old_answers.superseded(was, now.zone)
-      missed = replies.filter(
-        reply => is_outdated(reply, after)
-          and not answers.any(answer => answer.ttl == reply.seconds and tells_of(answer, reply))
-      )
-      expect (before.text(), after.text(), missed) == (before.text(), after.text(), [])
+      outdated = replies.filter(reply => is_outdated(reply, after))
+      missed = outdated.filter(reply => not answers.any(answer => is_entry_for(answer, reply)))
+      needless = answers.filter(answer => not outdated.any(reply => is_entry_for(answer, reply)))
+      change = "{before.text()}\nbecomes\n{after.text()}"
+      expect (if missed.is_empty() and needless.is_empty() { "" } else { change }, missed, needless)
+        == ("", [], [])
     }
   }
 }
@@ -98,7 +103,10 @@ data Numbered { world: World, serial: u32 }
 
 fn Numbered.version(self) -> Version? { Version { ..(try sound(@world)).version, serial: @serial } }
 
-data Cached { reply: Reply, until: Moment }
+// A reply may have been outdated by some version, though a later one has put it back.
+data Given { reply: Reply, was_outdated: Bool = false }
+
+data Cached { given: Given, until: Moment }
 
 type Model {
   lag: Duration,
@@ -107,7 +115,7 @@ type Model {
   previous: Numbered,  // the one before that
   in_service: Numbered?,
   now: Moment = Moment.epoch(),
-  still_given: List<Reply> = [],  // what servers may say until a publication finishes
+  still_given: List<Given> = [],  // what servers may say until a publication finishes
   caches: List<Cached> = [],
 }
 
@@ -151,10 +159,14 @@ fn Model.number(edit self, world: World) {
   if world == @last.world and @in_service == @last { return }
 
   var highest = @last
-  @still_given.append(@last.world.replies())
+  @still_given.append(@last.world.replies().map(reply => Given { reply }))
   if @in_service is some(served) and served != @last {
-    @still_given.append(served.world.replies())
+    @still_given.append(served.world.replies().map(reply => Given { reply }))
     if served.serial >= @last.serial { highest = served }
+  }
+
+  for edit given in @still_given {
+    if is_outdated(given.reply, world) { given.was_outdated = true }
   }
 
   if world != @last.world or highest != @last {
@@ -164,8 +176,8 @@ fn Model.number(edit self, world: World) {
 
 fn Model.finish(edit self) {
   @ledger.confirm(@now, @lag)
-  for reply in replace(edit @still_given, []) {
-    @caches.push(Cached { until: @now + @lag + Duration.from_seconds(reply.seconds), reply })
+  for given in replace(edit @still_given, []) {
+    @caches.push(Cached { until: @now + @lag + Duration.from_seconds(given.reply.seconds), given })
   }
 }
 
@@ -173,15 +185,25 @@ fn Model.compare(edit self) {
   @caches.retain(cached => cached.until > @now)
   if not @ledger.is_installed { return }
 
+  // No expiry is early.
   for cached in @caches {
-    if not is_outdated(cached.reply, @last.world) { continue }
+    if not is_outdated(cached.given.reply, @last.world) { continue }
     expect @ledger.lingering.any(
-      entry => entry.expires >= cached.until and tells_of(entry.answer, cached.reply)
+      entry => entry.expires >= cached.until and tells_of(entry.answer, cached.given.reply)
+    )
+  }
+
+  // None is late, or for an answer that never changed.
+  outdated = @caches.filter(cached => cached.given.was_outdated)
+  for entry in @ledger.lingering {
+    if entry.expires <= @now { continue }
+    expect outdated.any(
+      cached => cached.until == entry.expires and is_entry_for(entry.answer, cached.given.reply)
     )
   }
 }
 
-test "the serial rises with each change, and every stale answer in a cache is reported" (
+test "the serial rises with each change, and just the stale answers in caches are reported" (
   steps: List<Step>,
   lag: Life?,
 ) {

@@ -124,26 +124,26 @@ pub fn plan(saved: Ledger?, in_service: Version?, source: Sound?, today: Date) -
   // With no ledger, the count goes on from the copy, or else from the engineer's own serial.
   var ledger = saved else Ledger { version: in_service else sound.version }
   last = ledger.version.serial
+  served_serial = in_service?.serial else last
+  is_out_of_step = in_service is some(served) and served != ledger.version
 
   // Servers may know the engineer's serial with other records, so it's never published as it is.
-  var needs_serial = saved is none and in_service is none
-  match in_service {
-    none => ledger.is_installed = false
-    some(served) if served == ledger.version => {}
-    some(served) if serials.is_after(ledger.version.serial, served.serial) =>
-      ledger.supersede(served)
-    // Someone has edited the copy, and servers may have taken it up.
-    some(served) => {
-      ledger.move_to(served)
-      needs_serial = true
-    }
-  }
+  is_first = saved is none and in_service is none
 
-  if needs_serial or ledger.version.zone != sound.version.zone {
-    served_serial = in_service?.serial else last
+  // Unless such a copy's serial is lower, someone has edited it, and servers may have taken it up.
+  is_edited = is_out_of_step and not serials.is_after(last, served_serial)
+
+  if is_first or is_edited or ledger.version.zone != sound.version.zone {
     serial = serials.next_after_both(last, served_serial, today)
       else fail NoHigherSerial { in_service: served_serial, last }
     ledger.move_to(Version { serial, zone: sound.version.zone })
+  }
+
+  // The copy is compared with the new version alone, so an answer that's being put back isn't
+  // noted.
+  match in_service {
+    none => ledger.is_installed = false
+    some(served) => if is_out_of_step { ledger.supersede(served) }
   }
 
   if ledger.is_installed { none } else { ledger }

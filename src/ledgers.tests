@@ -43,6 +43,23 @@ test "a copy that was edited by hand is followed by a higher serial" {
   expect next?.version == numbered(serial + 1, records)
 }
 
+test "a record that's put back over an edited or stale copy doesn't hold up the all-clear" {
+  was = installed(70, "a 1w TXT 1")
+  var undone = plan(was, numbered(each(69, 70, 90), "a 5m TXT urgent"), sound("a 1w TXT 1"), today)
+    else panic("the copy has to be replaced")
+  undone.confirm(start, 0s)
+  expect undone.expiry(start) == :at(start + 5m)
+
+  var adopted = plan(
+    installed(70, "a 5m TXT 2"),
+    numbered(69, "a 1w TXT 1"),
+    sound("a 1w TXT 1"),
+    today,
+  ) else panic("the serial has to rise")
+  adopted.confirm(start, 0s)
+  expect adopted.expiry(start) == :at(start + 5m)
+}
+
 test "a change is refused if no serial would be higher for every secondary" {
   was = installed(1 << 31, "a TXT 1")
   expect plan(was, numbered(1, "a TXT 1"), sound("a TXT 2"), today) fails NoHigherSerial { .. }

@@ -100,7 +100,7 @@ fn filled_gaps(was: Index, now: Index, changed: Set<(Name, Kind)>) -> List<OldAn
     }
 
     if kind == kinds.ns or kind == kinds.dname {
-      gaps.push((name, :nothing_within))
+      if not is_under_wildcard_alias(was, name) { gaps.push((name, :nothing_within)) }
     } else if old_records.is_empty() {
       gaps.push((name, :no_record(kind)))
     }
@@ -108,7 +108,10 @@ fn filled_gaps(was: Index, now: Index, changed: Set<(Name, Kind)>) -> List<OldAn
 
   // When a name is removed, a wildcard may begin to answer for it.
   for name, _ in was.kinds_by_name {
-    if now.source(name) is :wildcard(_) { gaps.push((name, :nothing_within)) }
+    :wildcard(wildcard) = now.source(name) else continue
+    if now.kinds_at(wildcard).any(kind => has_gap_within(was, name, kind)) {
+      gaps.push((name, :nothing_within))
+    }
   }
 
   // A gap that some later edit fills may already be cached, with the lifetime that it has so far.
@@ -116,6 +119,19 @@ fn filled_gaps(was: Index, now: Index, changed: Set<(Name, Kind)>) -> List<OldAn
   if negative_ttl(now.zone.soa) < ttl { gaps.push((was.zone.origin, :nothing_within)) }
 
   gaps.map(((name, content)) => OldAnswer { name, ttl, content })
+}
+
+// Such a name gets the alias for every type, and so do those below it.
+fn is_under_wildcard_alias(index: Index, name: Str) -> Bool {
+  index.source(name) is :wildcard(wildcard) and index.has(wildcard, kinds.cname)
+}
+
+// Returns true if a record of this type would fill a gap at `name`, which exists, or below it.
+fn has_gap_within(index: Index, name: Str, kind: Kind) -> Bool {
+  if index.source(name) is :own and not index.has(name, kinds.dname) { return true }
+
+  // Nothing below is this zone's to deny. An alias fills any gap, and a delegation has just a DS's.
+  index.answer(name, if kind == kinds.cname { kinds.ds } else { kind }) is some([])
 }
 
 pub fn OldAnswer.describe(self) -> Text {

@@ -20,6 +20,9 @@ test "each edit supersedes just these answers, with the lifetimes that they had"
     ("* 1d TXT 1", "* 1d TXT 1\na MX 0 .", `86400 a TXT "1" (from a wildcard); 600 a has no MX`),
     ("* TXT 1\na 5 MX 0 .", "* TXT 1", `600 any "no such record" at or below a; 5 a MX 0 .`),
     ("a 1d NS ns", "b.a TXT 1", "86400 a NS ns"),
+    ("* TXT 1\na 5 NS ns", "* TXT 1", "5 a NS ns"),
+    ("b.* TXT 1\na 5 TXT 1", "b.* TXT 1", `5 a TXT "1"`),
+    ("* 5 CNAME ns", "* 5 CNAME ns\na NS ns", "5 a CNAME ns (from a wildcard)"),
     ("a 5 NS ns", "a CNAME ns", "600 a has no DS; 5 a NS ns"),
     (
       "b.a AAAA ::1",
