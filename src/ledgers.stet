@@ -4,7 +4,7 @@ part serial_history
 import json { Json }
 import time { Date }
 import ./checks { Sound }
-import ./old_answers { OldAnswer, is_listed }
+import ./old_answers { OldAnswer }
 import ./serials
 import ./zones { Version }
 
@@ -42,9 +42,7 @@ spec fn shares_no_serial(one: Version, other: Version) -> Bool {
 }
 
 spec fn accounts_for(ledger: Ledger, earlier: Version) -> Bool {
-  every record in earlier.zone.records {
-    ledger.version.zone.records.has(record) or is_listed(record, ledger.pending)
-  }
+  old_answers.covers(ledger.pending, earlier.zone, ledger.version.zone)
 }
 
 // Returns the ledger whose version has to be put in service, or none if there's nothing to write.
@@ -108,6 +106,16 @@ pub fn plan(saved: Ledger?, in_service: Version?, source: Sound?, today: Date) -
     accounts_for(next, served)
   }
 
+  // That goes for the ledger's own last version too, whatever became of the copy.
+  claim if succeeds and result is some(next) and saved is some(was) {
+    accounts_for(next, was.version)
+  }
+
+  // If there's nothing to write after a sound save, the ledger and the copy already agree.
+  claim if succeeds and result is none and source is not none {
+    saved is some(was) and was.is_installed and in_service == was.version
+  }
+
   // A save is refused only if no serial at all would do.
   claim if fails {
     saved is some(was)
@@ -156,6 +164,10 @@ fn Ledger.move_to(edit self, take version: Version) {
 
 // A publication that keeps failing comes here at each try, so what's pending isn't added again.
 fn Ledger.supersede(edit self, earlier: Version) {
+  claim not @is_installed and identical(@version, old @version) and @lingering == old @lingering
+  claim every answer in old @pending { @pending.has(answer) }
+  claim accounts_for(self, earlier)
+
   @is_installed = false
   known = Set.of(@pending)
   @pending.append(

@@ -15,10 +15,7 @@ pub type Content =
   | nothing_within  // any "no such record", for the name or one below it
 
 pub fn superseded(before: Version, after: Zone) -> List<OldAnswer> {
-  // A record that's gone, or whose value or TTL has changed, is listed with the TTL that it had.
-  claim every record in before.zone.records {
-    after.records.has(record) or is_listed(record, result)
-  }
+  claim covers(result, before.zone, after)
 
   was = Index.new(before.zone)
   now = Index.new(after)
@@ -35,11 +32,57 @@ pub fn superseded(before: Version, after: Zone) -> List<OldAnswer> {
   answers
 }
 
-pub spec fn is_listed(record: Record, answers: [OldAnswer]) -> Bool {
+// A record is listed, with the TTL that it had, if it's gone or changed, or if another of its name
+// and type has come or gone.
+pub spec fn covers(answers: [OldAnswer], before: Zone, after: Zone) -> Bool {
+  opaque
+
+  (every record in before.records {
+    if is_changed(record.name, record.kind, before, after) { is_listed(record, answers) }
+  }) and (before.soa == after.soa or any answer in answers { is_soa(answer, before) })
+}
+
+pub proof fn nothing_to_cover(answers: [OldAnswer], before: Zone, after: Zone) {
+  about covers(answers, before, after)
+  claim if before == after { covers(answers, before, after) }
+}
+
+pub proof fn more_still_covers(
+  answers: [OldAnswer],
+  more: [OldAnswer],
+  before: Zone,
+  same: Zone,
+  after: Zone,
+) {
+  about covers(answers, before, after), covers(more, same, after)
+  claim if covers(answers, before, after) and before == same {
+    if every answer in answers { more.has(answer) } { covers(more, same, after) }
+  }
+}
+
+spec fn is_changed(name: Str, kind: Kind, before: Zone, after: Zone) -> Bool {
+  has_extra(before, name, kind, after) or has_extra(after, name, kind, before)
+}
+
+// `zone` has a record of this name and type that `other` lacks.
+spec fn has_extra(zone: Zone, name: Str, kind: Kind, other: Zone) -> Bool {
+  any record in zone.records {
+    record.name == name and record.kind == kind and not other.records.has(record)
+  }
+}
+
+spec fn is_soa(answer: OldAnswer, zone: Zone) -> Bool {
+  answer.name == zone.origin
+    and answer.ttl == zone.soa.ttl
+    and answer.content is :record(kind, _)
+    and kind == kinds.soa
+}
+
+spec fn is_listed(record: Record, answers: [OldAnswer]) -> Bool {
   any answer in answers { stands_for(answer, record) }
 }
 
-pub spec fn stands_for(answer: OldAnswer, record: Record) -> Bool {
+spec fn stands_for(answer: OldAnswer, record: Record) -> Bool {
   answer.name == record.name
     and answer.ttl == record.ttl
     and answer.content is :record(kind, value)
@@ -53,6 +96,8 @@ fn OldAnswer.of(record: Record) -> OldAnswer {
 
 // Returns each name and type whose records differ between the two zones.
 fn changed_sets(before: Zone, after: Zone) -> Set<(Name, Kind)> {
+  claim every key: (Name, Kind) { result.has(key) == is_changed(key.0, key.1, before, after) }
+
   differing =
     before.records.difference(after.records).union(after.records.difference(before.records))
   Set.of(differing.map(record => (record.name, record.kind)))
