@@ -1,7 +1,7 @@
 // Finds names in a zone as a name server does (RFC 1034 section 4.3.2, and RFC 4592).
 import ./kinds { Kind }
 import ./names { Name }
-import ./zones { Record, Zone }
+import ./zones { Record, Zone, leads_up_to }
 
 // A zone's records, by name and type.
 pub type Index {
@@ -10,6 +10,9 @@ pub type Index {
   // The types at each name that exists. A name with none exists if another lies below it.
   pub readonly kinds_by_name: Map<Name, List<Kind>>,
 }
+  claim every name: Text { @kinds_by_name.has(name) == @zone.has_name(name) }
+  claim every record in @zone.records { is_typed(@kinds_by_name, record.name, record.kind) }
+  claim has_only_types_of(@kinds_by_name, @zone) and has_only_records_of(@sets, @zone)
 
 // Where the answers for a name come from.
 pub type Source =
@@ -21,22 +24,107 @@ pub type Source =
   | absent
 
 pub fn Index.new(zone: Zone) -> Index {
-  var index = Index { zone, sets: Map(), kinds_by_name: Map() }
-  index.kinds_by_name[zone.origin] = [kinds.soa]
+  claim identical(result.zone, zone)
+
+  var sets = Map<(Name, Kind), List<read Record>>(), kinds_by_name = Map<Name, List<Kind>>()
+  kinds_by_name[zone.origin] = [kinds.soa]
   for record in zone.records {
-    index.add_name(record.name)
-    edit set = index.sets.get_or_insert((record.name, record.kind), [])
-    if set.is_empty() { index.kinds_by_name[record.name].push(record.kind) }
+    invariant has_parents(kinds_by_name, zone.origin)
+    invariant every name: Text {
+      if kinds_by_name.has(name) { zone.has_name(name) }
+    }
+
+    invariant has_only_types_of(kinds_by_name, zone)
+    invariant has_only_records_of(sets, zone)
+    invariant every key, set in sets { set.is_empty() or is_typed(kinds_by_name, key.0, key.1) }
+    invariant every done in zone.records {
+      _rest.has(done) or is_typed(kinds_by_name, done.name, done.kind)
+    }
+
+    add_name(edit kinds_by_name, record.name, zone.origin)
+    edit set = sets.get_or_insert((record.name, record.kind), [])
+    if set.is_empty() { kinds_by_name[record.name].push(record.kind) }
     set.push(record)
   }
 
-  index
+  prove every name: Text {
+    every record in zone.records {
+      if leads_up_to(record.name, name, zone.origin) { kinds_by_name.has(name) }
+    }
+  } by {
+    has_ancestors(kinds_by_name, record.name, name, zone.origin)
+  }
+
+  Index { zone, sets, kinds_by_name }
 }
 
-fn Index.add_name(edit self, name: Str) {
+spec fn has_parents(kinds_by_name: Map<Name, List<Kind>>, origin: Str) -> Bool {
+  kinds_by_name.has(origin) and every name: Text {
+    if kinds_by_name.has(name) and name != origin and names.parent(name) is some(above) {
+      kinds_by_name.has(above)
+    }
+  }
+}
+
+spec fn is_typed(kinds_by_name: Map<Name, List<Kind>>, name: Str, kind: Kind) -> Bool {
+  kinds_by_name.get(name) is some(present) and present.has(kind)
+}
+
+spec fn has_only_types_of(kinds_by_name: Map<Name, List<Kind>>, zone: Zone) -> Bool {
+  every name, present in kinds_by_name {
+    every kind in present { kind == kinds.soa or zone.has_type(name, kind) }
+  }
+}
+
+spec fn has_only_records_of(sets: Map<(Name, Kind), List<read Record>>, zone: Zone) -> Bool {
+  every key, set in sets {
+    every record in set {
+      zone.records.has(record) and record.name == key.0 and record.kind == key.1
+    }
+  }
+}
+
+proof fn has_ancestors(kinds_by_name: Map<Name, List<Kind>>, name: Str, top: Str, origin: Str) {
+  decreases name.size
+  require has_parents(kinds_by_name, origin)
+  claim if kinds_by_name.has(name) and leads_up_to(name, top, origin) { kinds_by_name.has(top) }
+
+  if names.parent(name) is some(above) { has_ancestors(kinds_by_name, above, top, origin) }
+}
+
+fn add_name(edit kinds_by_name: Map<Name, List<Kind>>, name: Str, origin: Str) {
+  proved require has_parents(kinds_by_name, origin)
+  claim has_parents(kinds_by_name, origin) and kinds_by_name.has(name)
+  claim every other: Text {
+    kinds_by_name.get(other) == (old kinds_by_name).get(other)
+      or (not (old kinds_by_name).has(other)
+        and kinds_by_name.get(other) is some([])
+        and leads_up_to(name, other, origin))
+  }
+
   var next: Str? = name
-  while next is some(each) and not @kinds_by_name.has(each) {
-    @kinds_by_name[each] = []
+  while next is some(each) and not kinds_by_name.has(each) {
+    invariant kinds_by_name.has(origin) and (kinds_by_name.has(name) or next == name)
+    invariant every other: Text {
+      if kinds_by_name.has(other) and other != origin and names.parent(other) is some(above) {
+        kinds_by_name.has(above) or next == above
+      }
+    }
+
+    invariant if next is some(at) {
+      every top: Text {
+        if leads_up_to(at, top, origin) { leads_up_to(name, top, origin) }
+      }
+    }
+
+    invariant every other: Text {
+      kinds_by_name.get(other) == (old kinds_by_name).get(other)
+        or (not (old kinds_by_name).has(other)
+          and kinds_by_name.get(other) is some([])
+          and leads_up_to(name, other, origin))
+    }
+
+    kinds_by_name[each] = []
     next = names.parent(each)
   }
 }
@@ -52,11 +140,26 @@ pub fn Index.kinds_at(self, name: Str) -> [Kind] { @kinds_by_name.get(name) else
 pub fn Index.has(self, name: Str, kind: Kind) -> Bool { @kinds_at(name).has(kind) }
 
 pub fn Index.source(self, name: Str) -> Source {
+  claim if result is :delegated(_) { @zone.delegates(name) }
+  claim if result is :own { @zone.has_name(name) and not @zone.delegates(name) }
+  claim if result is :wildcard(wildcard) {
+    names.is_wildcard(wildcard) and not @zone.has_name(name)
+  }
+
   if not names.is_within(name, @zone.origin) { return :outside }
 
   // This goes up from the name to the origin, so the highest delegation is the one that's kept.
   var found: Source? = none, at = name
   loop {
+    invariant at.size < name.size or (at == name and found is none)
+    invariant if @zone.delegates(at) or found is some(:delegated(_)) { @zone.delegates(name) }
+    invariant if found is none | some(:own) { @zone.delegates(name) == @zone.delegates(at) }
+    invariant if found is some(:own) { @zone.has_name(name) }
+    invariant if found is none and at != name { not @zone.has_name(name) }
+    invariant if found is some(:wildcard(wildcard)) {
+      names.is_wildcard(wildcard) and not @zone.has_name(name)
+    }
+
     if @kinds_by_name.get(at) is some(present) {
       if present.has(kinds.ns) and at != @zone.origin {
         found = :delegated(at)

@@ -67,6 +67,8 @@ pub fn wire_size(name: Str) -> Int {
 
 // Returns the name without its first label, or none for the root.
 pub fn parent(name: Str) -> Str? {
+  claim if result is some(above) { above.size < name.size }
+
   if name == root { return none }
   rest = try name.cut('.').1
   if rest.is_empty() { root } else { rest }

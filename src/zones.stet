@@ -28,3 +28,28 @@ pub fn Version.soa_record(self) -> Record {
   value = "{primary} {contact} {@serial} {refresh} {retry} {expire} {minimum}"
   Record { name: @zone.origin, kind: kinds.soa, ttl, value }
 }
+
+pub spec fn Zone.has_type(self, name: Str, kind: Kind) -> Bool {
+  any record in @records { record.name == name and record.kind == kind }
+}
+
+// A name exists if it has a record, or a name below it has.
+pub spec fn Zone.has_name(self, name: Str) -> Bool {
+  name == @origin or any record in @records { leads_up_to(record.name, name, @origin) }
+}
+
+// Going up from `name`, one comes to `top` without passing the origin.
+pub spec fn leads_up_to(name: Str, top: Str, origin: Str) -> Bool {
+  decreases name.size
+
+  name == top
+    or (name != origin and names.parent(name) is some(above) and leads_up_to(above, top, origin))
+}
+
+// There are NS records at `name` or above it, other than the zone's own.
+pub spec fn Zone.delegates(self, name: Str) -> Bool {
+  decreases name.size
+
+  name != @origin
+    and (@has_type(name, kinds.ns) or (names.parent(name) is some(above) and @delegates(above)))
+}
