@@ -45,6 +45,10 @@ spec fn accounts_for(ledger: Ledger, earlier: Version) -> Bool {
   old_answers.covers(ledger.pending, earlier.zone, ledger.version.zone)
 }
 
+spec fn outdates(ledger: Ledger, earlier: Version, answer: OldAnswer) -> Bool {
+  old_answers.is_outdated(answer, earlier.zone, ledger.version.zone)
+}
+
 // Returns the ledger whose version has to be put in service, or none if there's nothing to write.
 //
 // `in_service` is what the published copy holds now. `source` is none if the engineer's file is
@@ -111,6 +115,16 @@ pub fn plan(saved: Ledger?, in_service: Version?, source: Sound?, today: Date) -
     accounts_for(next, was.version)
   }
 
+  // Nothing else is noted but what the new version outdates in one of those two.
+  claim if succeeds and result is some(next) {
+    every answer in next.pending {
+      (saved is some(was) and (was.pending.has(answer) or outdates(next, was.version, answer)))
+        or (in_service is some(served) and outdates(next, served, answer))
+    }
+  }
+
+  claim if succeeds and result is some(next) and saved is none { next.lingering.is_empty() }
+
   // If there's nothing to write after a sound save, the ledger and the copy already agree.
   claim if succeeds and result is none and source is not none {
     saved is some(was) and was.is_installed and in_service == was.version
@@ -167,6 +181,9 @@ fn Ledger.supersede(edit self, earlier: Version) {
   claim not @is_installed and identical(@version, old @version) and @lingering == old @lingering
   claim every answer in old @pending { @pending.has(answer) }
   claim accounts_for(self, earlier)
+  claim every answer in @pending {
+    (old @pending).has(answer) or outdates(self, earlier, answer)
+  }
 
   @is_installed = false
   known = Set.of(@pending)
@@ -187,6 +204,13 @@ pub fn Ledger.confirm(edit self, now: Moment, lag: Duration) {
   // A later publication never cuts short what an earlier one left in caches.
   claim every entry in old @lingering { entry.expires <= now or @lingering.has(entry) }
 
+  // Nothing else lingers, and nothing for longer.
+  claim every entry in @lingering {
+    (old @lingering).has(entry)
+      or ((old @pending).has(entry.answer)
+        and entry.expires == now + lag + Duration.from_seconds(entry.answer.ttl))
+  }
+
   @forget_expired(now)
   @lingering.append(@pending.map(answer => {
     Lingering { answer, expires: now + lag + Duration.from_seconds(answer.ttl) }
@@ -198,6 +222,8 @@ pub fn Ledger.confirm(edit self, now: Moment, lag: Duration) {
 
 pub fn Ledger.forget_expired(edit self, now: Moment) {
   claim every entry in old @lingering { @lingering.has(entry) == (entry.expires > now) }
+  claim every entry in @lingering { (old @lingering).has(entry) }
+  claim identical(self, Ledger { ..old self, lingering: @lingering })
 
   @lingering.retain(entry => entry.expires > now)
 }

@@ -16,6 +16,8 @@ pub type Content =
 
 pub fn superseded(before: Version, after: Zone) -> List<OldAnswer> {
   claim covers(result, before.zone, after)
+  claim every answer in result { is_outdated(answer, before.zone, after) }
+  claim if before.zone == after { result.is_empty() }
 
   was = Index.new(before.zone)
   now = Index.new(after)
@@ -25,8 +27,8 @@ pub fn superseded(before: Version, after: Zone) -> List<OldAnswer> {
   if before.zone.soa != after.soa { answers.push(OldAnswer.of(before.soa_record())) }
   for record in before.zone.records {
     // Caches keep a name's records of one type together, so a new one outdates the others too.
-    is_outdated = not after.records.has(record) or changed.has((record.name, record.kind))
-    if is_outdated or is_handed_over(record.name, was, now) { answers.push(OldAnswer.of(record)) }
+    has_changed = not after.records.has(record) or changed.has((record.name, record.kind))
+    if has_changed or is_handed_over(record.name, was, now) { answers.push(OldAnswer.of(record)) }
   }
 
   answers
@@ -47,6 +49,29 @@ pub proof fn nothing_to_cover(answers: [OldAnswer], before: Zone, after: Zone) {
   claim if before == after { covers(answers, before, after) }
 }
 
+pub proof fn nothing_is_outdated(answer: OldAnswer, before: Zone, after: Zone) {
+  about is_outdated(answer, before, after)
+  claim if before == after { not is_outdated(answer, before, after) }
+
+  if before == after {
+    delegates_alike(before, after, answer.name)
+    prove before.has_name(answer.name) == after.has_name(answer.name)
+    prove every kind: Kind {
+      before.has_type(answer.name, kind) == after.has_type(answer.name, kind)
+    }
+
+    prove every kind: Kind { not is_changed(answer.name, kind, before, after) }
+  }
+}
+
+proof fn delegates_alike(one: Zone, other: Zone, name: Str) {
+  decreases name.size
+  require one == other
+  claim one.delegates(name) == other.delegates(name)
+
+  if names.parent(name) is some(above) { delegates_alike(one, other, above) }
+}
+
 pub proof fn more_still_covers(
   answers: [OldAnswer],
   more: [OldAnswer],
@@ -58,6 +83,42 @@ pub proof fn more_still_covers(
   claim if covers(answers, before, after) and before == same {
     if every answer in answers { more.has(answer) } { covers(more, same, after) }
   }
+}
+
+// All that may be listed: an answer with the lifetime that `before` gave it, at a name where the
+// two zones differ.
+pub spec fn is_outdated(answer: OldAnswer, before: Zone, after: Zone) -> Bool {
+  opaque
+
+  OldAnswer { name, ttl, content } = answer
+  match content {
+    :record(kind, _) => (is_soa(answer, before) and before.soa != after.soa)
+      or ((any record in before.records { stands_for(answer, record) })
+        and (is_changed(name, kind, before, after)
+          or (after.delegates(name) and not before.delegates(name))))
+    :from_wildcard(kind, value) => after.has_name(name)
+      and not before.has_name(name)
+      and any record in before.records {
+        names.is_wildcard(record.name)
+          and record.kind == kind
+          and record.value == value
+          and record.ttl == ttl
+      }
+    :no_record(kind) => ttl == gap_lifetime(before)
+      and (is_new(name, kind, before, after)
+        or (kind == kinds.ds and is_new(name, kinds.cname, before, after)))
+    :nothing_within => ttl == gap_lifetime(before)
+      and (is_new(name, kinds.ns, before, after)
+        or is_new(name, kinds.dname, before, after)
+        or (before.has_name(name) and not after.has_name(name))
+        or (name == before.origin and gap_lifetime(after) < ttl))
+  }
+}
+
+spec fn gap_lifetime(zone: Zone) -> Int { min(zone.soa.ttl, zone.soa.minimum) }
+
+spec fn is_new(name: Str, kind: Kind, before: Zone, after: Zone) -> Bool {
+  after.has_type(name, kind) and not before.has_type(name, kind)
 }
 
 spec fn is_changed(name: Str, kind: Kind, before: Zone, after: Zone) -> Bool {
@@ -110,11 +171,21 @@ fn is_handed_over(name: Str, was: Index, now: Index) -> Bool {
 
 // A wildcard stops answering for a name once that exists, whatever types it has.
 fn hidden_wildcards(was: Index, now: Index) -> List<OldAnswer> {
+  claim every answer in result { is_outdated(answer, was.zone, now.zone) }
+
   var answers = List<OldAnswer>()
   for name, _ in now.kinds_by_name {
+    invariant every answer in answers { is_outdated(answer, was.zone, now.zone) }
+
     :wildcard(wildcard) = was.source(name) else continue
     for kind in was.kinds_at(wildcard) {
+      invariant every answer in answers { is_outdated(answer, was.zone, now.zone) }
+
       for record in was.records(wildcard, kind) {
+        invariant every answer in answers { is_outdated(answer, was.zone, now.zone) }
+
+        prove was.zone.records.has(record) and record.name == wildcard and record.kind == kind
+        prove now.zone.has_name(name)
         answers.push(OldAnswer {
           name,
           ttl: record.ttl,
@@ -132,6 +203,9 @@ fn negative_ttl(soa: Soa) -> Ttl { min(soa.ttl, soa.minimum) }
 
 // Returns the answers of "no such record" that are no longer true.
 fn filled_gaps(was: Index, now: Index, changed: Set<(Name, Kind)>) -> List<OldAnswer> {
+  proved require every key in changed { is_changed(key.0, key.1, was.zone, now.zone) }
+  claim every answer in result { is_outdated(answer, was.zone, now.zone) }
+
   var gaps = List<(Name, Content)>()
   for (name, kind) in changed {
     if was.has(name, kind) { continue }
