@@ -30,6 +30,22 @@ pub fn Keeper.zones(self) -> List<Text> {
 }
 
 pub fn Keeper.refresh(self, zone: Str, seen: LastSeen? = none) -> Outcome {
+  // A plan's source is always this zone's file, read in full and found sound.
+  claim before ledgers.plan(_, _, source, _) {
+    if source is some(sound) {
+      last sources.load(path, name, given) returned loaded
+        and path == @source_file(zone)
+        and name == zone
+        and given == seen
+        and identical(loaded, sound)
+    } else {
+      sources.load failed _
+    }
+  }
+
+  claim before Keeper.publish(keeper, name, _) { keeper == self and name == zone }
+  claim if result is :current { sources.load returned _ and Keeper.publish returned _ }
+
   (source, outcome) = @load(zone, seen)
   if outcome is :unsettled { return outcome }
 
@@ -63,6 +79,33 @@ fn Keeper.load(self, zone: Str, seen: LastSeen?) -> (Sound?, Outcome) {
 }
 
 fn Keeper.publish(self, zone: Str, source: Sound?) {
+  // The plan is made from this zone's ledger and copy, as they were just read.
+  claim before ledgers.plan(saved, in_service, planned_from, _) {
+    identical(planned_from, source)
+      and (last Published.ledger(folder, name) returned ledger
+        and folder == @published
+        and name == zone
+        and identical(ledger, saved))
+      and (last Published.in_service(folder, name) returned served
+        and folder == @published
+        and name == zone
+        and identical(served, in_service))
+  }
+
+  // Just what it chose is installed, with the keeper's lag, and that's never left out.
+  claim before Published.install(folder, name, ledger, lag) {
+    folder == @published
+      and name == zone
+      and lag == @lag
+      and last ledgers.plan returned some(chosen)
+      and identical(chosen, ledger)
+  }
+
+  claim before reports.expiry { Published.install returned _ }
+  claim Published.install.calls.size <= 1
+  claim if succeeds { ledgers.plan returned none or Published.install returned _ }
+  claim never uses files except [files.read, Published.install]
+
   in_service = @published.in_service(zone)
   saved = @published.ledger(zone)
   if saved is none and in_service is not none { io.print_error(reports.lost_ledger(zone)) }
@@ -81,6 +124,31 @@ fn Keeper.publish(self, zone: Str, source: Sound?) {
 // Says so if the zone's last old answer has expired, and then forgets them, so that it's said once.
 // Returns when to ask again, if there's anything left to wait for.
 pub fn Keeper.announce_expiry(self, zone: Str) -> Moment? {
+  // The all-clear is for the ledger that's on the disk, and only if the copy agrees with it.
+  claim before reports.expiry(_, ledger, now) {
+    last Clock.now returned now
+      and (last Published.ledger(_, name) returned some(saved)
+        and name == zone
+        and identical(saved, ledger))
+      and last Published.is_in_step(_, name, checked) returned true
+      and name == zone
+      and identical(checked, ledger)
+  }
+
+  // The ledger is only rewritten to forget expired answers.
+  claim before Published.save_ledger(folder, name, saved) {
+    folder == @published
+      and name == zone
+      and last Published.ledger(_, read_name) returned some(was)
+      and read_name == zone
+      and identical(saved.version, was.version)
+      and saved.is_installed
+      and was.is_installed
+      and last Clock.now returned now
+      and was.expiry(now) is :passed
+      and every entry in saved.lingering { was.lingering.has(entry) }
+  }
+
   var ledger = try @published.ledger(zone)
   if ledger.lingering.is_empty() { return none }
 

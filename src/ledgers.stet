@@ -192,24 +192,29 @@ fn Ledger.supersede(edit self, earlier: Version) {
   )
 }
 
+pub spec fn is_confirmed(ledger: Ledger, planned: Ledger, now: Moment, lag: Duration) -> Bool {
+  ledger.is_installed
+    and identical(ledger.version, planned.version)
+    // Each old answer lasts for the lifetime that it was given out with.
+    and (every answer in planned.pending {
+      ledger.lingering.has(Lingering {
+        answer,
+        expires: now + lag + Duration.from_seconds(answer.ttl),
+      })
+    })
+    // A later publication never cuts short what an earlier one left in caches.
+    and (every entry in planned.lingering { entry.expires <= now or ledger.lingering.has(entry) })
+    // Nothing else lingers, and nothing for longer.
+    and every entry in ledger.lingering {
+      planned.lingering.has(entry)
+        or (planned.pending.has(entry.answer)
+          and entry.expires == now + lag + Duration.from_seconds(entry.answer.ttl))
+    }
+}
+
 // Records that the copy was in place by `now`, and that servers follow it within `lag`.
 pub fn Ledger.confirm(edit self, now: Moment, lag: Duration) {
-  claim @is_installed and identical(@version, old @version)
-
-  // Each old answer lasts for the lifetime that it was given out with.
-  claim every answer in old @pending {
-    @lingering.has(Lingering { answer, expires: now + lag + Duration.from_seconds(answer.ttl) })
-  }
-
-  // A later publication never cuts short what an earlier one left in caches.
-  claim every entry in old @lingering { entry.expires <= now or @lingering.has(entry) }
-
-  // Nothing else lingers, and nothing for longer.
-  claim every entry in @lingering {
-    (old @lingering).has(entry)
-      or ((old @pending).has(entry.answer)
-        and entry.expires == now + lag + Duration.from_seconds(entry.answer.ttl))
-  }
+  claim is_confirmed(self, old self, now, lag)
 
   @forget_expired(now)
   @lingering.append(@pending.map(answer => {

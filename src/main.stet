@@ -13,6 +13,11 @@ import ./zone_file { Broken }
 // Nothing is written but the published folder's copies and ledgers.
 claim never uses files except [files.read, Published.lock, Published.install, Published.save_ledger]
 
+// Those have no other callers, so the claims in keeper.stet cover every save.
+claim never uses Published.install except [Keeper.publish]
+claim never uses Published.save_ledger except [Published.install, Keeper.announce_expiry]
+claim never uses Keeper.publish except [Keeper.refresh]
+
 // Publishes hand-edited zone files, and raises their serials only when their meaning changes.
 type Zonekeeper =
   | watch(sources: cli.File, published: cli.File, WatchOptions)      // publish each settled save
@@ -111,6 +116,17 @@ fn status(folder: Published, named: List<Text>) -> Bool {
 }
 
 fn print_status(folder: Published, zone: Str) -> Bool {
+  // A status is of the ledger that's on the disk, and only if the copy agrees with it.
+  claim before reports.status(_, ledger, now) {
+    last Clock.now returned now
+      and (last Published.ledger(_, name) returned some(saved)
+        and name == zone
+        and identical(saved, ledger))
+      and last Published.is_in_step(_, name, checked) returned true
+      and name == zone
+      and identical(checked, ledger)
+  }
+
   ledger = folder.ledger(zone) else {
     io.print_error("{zone}: it has no ledger in that folder")
     return false
@@ -123,7 +139,20 @@ fn print_status(folder: Published, zone: Str) -> Bool {
   is_known
 }
 
+spec fn is_keeper_of(zone_keeper: Keeper, from: cli.File, to: cli.File, lag: Duration) -> Bool {
+  zone_keeper == Keeper { sources: from.path(), published: Published.new(to.path()), lag }
+}
+
 fn run(command: Zonekeeper) -> Bool {
+  // The folders and the lag are those on the command line, and the lock has been taken.
+  claim before Keeper.refresh(zone_keeper, _, _) {
+    Published.lock returned _ and match command {
+      :watch(from, to, options) => is_keeper_of(zone_keeper, from, to, options.lag)
+      :publish(from, to, options) => is_keeper_of(zone_keeper, from, to, options.lag)
+      :check(_) | :status(_, _) => false
+    }
+  }
+
   match command {
     :watch(from, to, options) => with_keeper(from.path(), to.path(), options.lag, zone_keeper => {
       watch(zone_keeper, options.settle)

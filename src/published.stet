@@ -23,6 +23,8 @@ fn Published.copy_file(self, zone: Str) -> Path { "{@top}/{sources.file_name(zon
 
 // Makes the folder if it's missing. Fails with :busy if another keeper is publishing there.
 pub fn Published.lock(self) -> io.Lock {
+  claim never uses files except [io.make_folders, io.lock, io.sync]
+
   io.make_folders(@ledger_folder())
   lock = io.lock("{@top}/", 0s)
 
@@ -38,10 +40,29 @@ pub fn Published.zones(self) -> List<Text> {
 }
 
 fn read_if_present(path: Path) -> List<u8>? {
+  // A file that can't be read is never taken for a missing one.
+  claim if succeeds and result is none { io.read failed io.Error { reason: :missing, .. } }
+  claim if succeeds and result is some(bytes) {
+    last io.read(from, _) returned contents and from == path and contents == bytes
+  }
+
   io.read(path) catch io.Error { reason: :missing, .. } { return none }
 }
 
 pub fn Published.ledger(self, zone: Str) -> Ledger? {
+  // A ledger reads back as it was saved.
+  claim if succeeds {
+    last read_if_present(path) returned found
+      and path == @ledger_file(zone)
+      and if found is some(bytes) {
+        result is not none and every saved: Ledger {
+          if json.spells(bytes, saved) { result == saved }
+        }
+      } else {
+        result is none
+      }
+  }
+
   path = @ledger_file(zone)
   saved = try read_if_present(path)
   json.decode_saved<Ledger>(saved) catch e {
@@ -50,6 +71,18 @@ pub fn Published.ledger(self, zone: Str) -> Ledger? {
 }
 
 pub fn Published.in_service(self, zone: Str) -> Version? {
+  claim if succeeds {
+    last read_if_present(path) returned found
+      and path == @copy_file(zone)
+      and if found is some(text) {
+        result is some(version)
+          and text.starts_with(zone_file.header)
+          and identical(version, zone_file.parse(text, sources.origin_of(zone)).version)
+      } else {
+        result is none
+      }
+  }
+
   path = @copy_file(zone)
   text = try read_if_present(path)
   if not text.starts_with(zone_file.header) {
@@ -65,19 +98,48 @@ pub fn Published.in_service(self, zone: Str) -> Version? {
 
 // Returns true if the ledger describes the copy that's in service.
 pub fn Published.is_in_step(self, zone: Str, ledger: Ledger) -> Bool {
+  claim if succeeds and result {
+    ledger.is_installed
+      and last Published.in_service(_, name) returned served
+      and name == zone
+      and served == ledger.version
+  }
+
   ledger.is_installed and @in_service(zone) == ledger.version
 }
 
 // Puts the ledger's version in service. After a crash at any point, the next run finishes the work.
 pub fn Published.install(self, zone: Str, edit ledger: Ledger, lag: Duration) {
-  // A serial is on record before any server can see it.
-  claim before Published.save_copy(_, _, version) {
-    last Published.save_ledger(_, _, saved) returned _ and saved.version.serial == version.serial
+  // The whole ledger is on record before any server can see its version.
+  claim before Published.save_copy(folder, name, version) {
+    folder == self
+      and name == zone
+      and identical(version, (old ledger).version)
+      and last Published.save_ledger(_, _, saved) returned _
+      and identical(saved, old ledger)
   }
 
   // Old answers are given out until the copy is in place, so their lifetimes count from after that.
-  claim before Ledger.confirm(_, now, _) { last Clock.now returned now }
   claim before Clock.now { Published.save_copy returned _ }
+  claim before Ledger.confirm(confirmed, now, used_lag) {
+    identical(confirmed, old ledger) and used_lag == lag and last Clock.now returned now
+  }
+
+  // What's saved is the ledger as it was given, or else as it is once the copy is in place.
+  claim before Published.save_ledger(folder, name, saved) {
+    folder == self
+      and name == zone
+      and (identical(saved, old ledger)
+        or (last Clock.now returned now and ledgers.is_confirmed(saved, old ledger, now, lag)))
+  }
+
+  claim never uses files except [Published.save_ledger, Published.save_copy]
+  claim if succeeds {
+    Published.save_copy returned _
+      and ledger.is_installed
+      and last Published.save_ledger(_, _, saved) returned _
+      and identical(saved, ledger)
+  }
 
   @save_ledger(zone, ledger)
   @save_copy(zone, ledger.version)
@@ -86,9 +148,23 @@ pub fn Published.install(self, zone: Str, edit ledger: Ledger, lag: Duration) {
 }
 
 pub fn Published.save_ledger(self, zone: Str, ledger: Ledger) {
+  claim before io.save(path, bytes, durable) {
+    path == @ledger_file(zone) and json.spells(bytes, ledger) and durable
+  }
+
+  claim if succeeds { io.save returned _ }
+  claim never uses files except [io.save]
+
   io.save(@ledger_file(zone), json.encode(ledger))
 }
 
 fn Published.save_copy(self, zone: Str, version: Version) {
+  claim before io.save(path, bytes, durable) {
+    path == @copy_file(zone) and bytes == zone_file.render(version) and durable
+  }
+
+  claim if succeeds { io.save returned _ }
+  claim never uses files except [io.save]
+
   io.save(@copy_file(zone), zone_file.render(version))
 }
