@@ -15,6 +15,15 @@ pub Untrusted is Shown {
   fn text(self) -> Text { "mend or remove {@path}: {@reason}" }
 }
 
+// Only a bug in reading or writing records can cause this.
+pub data Misspelled {}
+
+pub Misspelled is Shown {
+  fn text(self) -> Text {
+    "the copy wouldn't read back as the same records, so it wasn't published"
+  }
+}
+
 pub fn Published.new(top: Path) -> Published { Published { top } }
 
 fn Published.ledger_folder(self) -> Path { "{@top}/.ledgers" }
@@ -75,9 +84,7 @@ pub fn Published.in_service(self, zone: Str) -> Version? {
     last read_if_present(path) returned found
       and path == @copy_file(zone)
       and if found is some(text) {
-        result is some(version)
-          and text.starts_with(zone_file.header)
-          and identical(version, zone_file.parse(text, sources.origin_of(zone)).version)
+        result is some(version) and read_copy(text, zone) == version
       } else {
         result is none
       }
@@ -85,15 +92,26 @@ pub fn Published.in_service(self, zone: Str) -> Version? {
 
   path = @copy_file(zone)
   text = try read_if_present(path)
-  if not text.starts_with(zone_file.header) {
-    fail Untrusted { path: path.display(), reason: "zonekeeper didn't write it" }
-  }
-
-  file = zone_file.parse(text, sources.origin_of(zone)) catch broken {
+  version = read_copy(text, zone) catch broken {
     fail Untrusted { path: path.display(), reason: "it's damaged ({broken.problems[0].message})" }
   }
 
+  version else fail Untrusted { path: path.display(), reason: "zonekeeper didn't write it" }
+}
+
+// Returns none if the text is somebody's own work.
+fn read_copy(text: [u8], zone: Str) -> Version? {
+  if not text.starts_with(zone_file.header) { return none }
+  file = zone_file.parse(text, sources.origin_of(zone))
   take file.version
+}
+
+// A copy that read back as anything else would stop its zone, or get a new serial at each save.
+fn write_copy(version: Version, zone: Str) -> Text {
+  text = zone_file.render(version)
+  read_back = read_copy(text, zone) catch _ { none }
+  if read_back != version { fail Misspelled {} }
+  text
 }
 
 // Returns true if the ledger describes the copy that's in service.
@@ -110,11 +128,11 @@ pub fn Published.is_in_step(self, zone: Str, ledger: Ledger) -> Bool {
 
 // Puts the ledger's version in service. After a crash at any point, the next run finishes the work.
 pub fn Published.install(self, zone: Str, edit ledger: Ledger, lag: Duration) {
-  // The whole ledger is on record before any server can see its version.
-  claim before Published.save_copy(folder, name, version) {
+  // The copy reads back as the ledger's version, and the whole ledger is on record before it.
+  claim before Published.save_copy(folder, name, text) {
     folder == self
       and name == zone
-      and identical(version, (old ledger).version)
+      and read_copy(text, zone) == (old ledger).version
       and last Published.save_ledger(_, _, saved) returned _
       and identical(saved, old ledger)
   }
@@ -141,8 +159,9 @@ pub fn Published.install(self, zone: Str, edit ledger: Ledger, lag: Duration) {
       and identical(saved, ledger)
   }
 
+  text = write_copy(ledger.version, zone)
   @save_ledger(zone, ledger)
-  @save_copy(zone, ledger.version)
+  @save_copy(zone, text)
   ledger.confirm(Clock.now(), lag)
   @save_ledger(zone, ledger)
 }
@@ -158,13 +177,13 @@ pub fn Published.save_ledger(self, zone: Str, ledger: Ledger) {
   io.save(@ledger_file(zone), json.encode(ledger))
 }
 
-fn Published.save_copy(self, zone: Str, version: Version) {
+fn Published.save_copy(self, zone: Str, text: Str) {
   claim before io.save(path, bytes, durable) {
-    path == @copy_file(zone) and bytes == zone_file.render(version) and durable
+    path == @copy_file(zone) and bytes == text and durable
   }
 
   claim if succeeds { io.save returned _ }
   claim never uses files except [io.save]
 
-  io.save(@copy_file(zone), zone_file.render(version))
+  io.save(@copy_file(zone), text)
 }
