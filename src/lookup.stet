@@ -139,6 +139,10 @@ pub fn Index.kinds_at(self, name: Str) -> [Kind] { @kinds_by_name.get(name) else
 
 pub fn Index.has(self, name: Str, kind: Kind) -> Bool { @kinds_at(name).has(kind) }
 
+pub fn Index.has_wildcards(self) -> Bool {
+  @kinds_by_name.any((name, _) => names.is_wildcard(name))
+}
+
 pub fn Index.source(self, name: Str) -> Source {
   claim if result is :delegated(_) { @zone.delegates(name) }
   claim if result is :own { @zone.has_name(name) and not @zone.delegates(name) }

@@ -19,16 +19,22 @@ pub fn superseded(before: Version, after: Zone) -> List<OldAnswer> {
   claim every answer in result { is_outdated(answer, before.zone, after) }
   claim if before.zone == after { result.is_empty() }
 
+  if before.zone == after { return [] }
+
   was = Index.new(before.zone)
   now = Index.new(after)
   changed = changed_sets(before.zone, after)
 
   var answers = hidden_wildcards(was, now) + filled_gaps(was, now, changed)
   if before.zone.soa != after.soa { answers.push(OldAnswer.of(before.soa_record())) }
+
+  may_hand_over = changed.any(((_, kind)) => kind == kinds.ns)
   for record in before.zone.records {
     // Caches keep a name's records of one type together, so a new one outdates the others too.
     has_changed = not after.records.has(record) or changed.has((record.name, record.kind))
-    if has_changed or is_handed_over(record.name, was, now) { answers.push(OldAnswer.of(record)) }
+    if has_changed or (may_hand_over and is_handed_over(record.name, was, now)) {
+      answers.push(OldAnswer.of(record))
+    }
   }
 
   answers
@@ -173,6 +179,8 @@ fn is_handed_over(name: Str, was: Index, now: Index) -> Bool {
 fn hidden_wildcards(was: Index, now: Index) -> List<OldAnswer> {
   claim every answer in result { is_outdated(answer, was.zone, now.zone) }
 
+  if not was.has_wildcards() { return [] }
+
   var answers = List<OldAnswer>()
   for name, _ in now.kinds_by_name {
     invariant every answer in answers { is_outdated(answer, was.zone, now.zone) }
@@ -226,10 +234,12 @@ fn filled_gaps(was: Index, now: Index, changed: Set<(Name, Kind)>) -> List<OldAn
   }
 
   // When a name is removed, a wildcard may begin to answer for it.
-  for name, _ in was.kinds_by_name {
-    :wildcard(wildcard) = now.source(name) else continue
-    if now.kinds_at(wildcard).any(kind => has_gap_within(was, name, kind)) {
-      gaps.push((name, :nothing_within))
+  if now.has_wildcards() {
+    for name, _ in was.kinds_by_name {
+      :wildcard(wildcard) = now.source(name) else continue
+      if now.kinds_at(wildcard).any(kind => has_gap_within(was, name, kind)) {
+        gaps.push((name, :nothing_within))
+      }
     }
   }
 
