@@ -1,7 +1,9 @@
 // Reads and writes zone files.
+part record_order
+
 import ./kinds
 import ./names { Name }
-import ./syntax { Entry, Mistake, Problem }
+import ./syntax { Entry, Mistake, Problem, Word }
 import ./values { Ttl, Words }
 import ./zones { Record, Soa, Version, Zone }
 
@@ -53,7 +55,8 @@ fn Reader.read_entry(edit self, entry: Entry) {
     @owner = names.parse(first, @origin)
   }
 
-  @read_record(edit words, entry.line)
+  name = @owner else fail Mistake { message: "the first record needs a name, so don't indent it" }
+  @add(parse_record(name, words.rest, @origin, @default_ttl), entry.line)
 }
 
 fn Reader.read_directive(edit self, directive: [u8], edit words: Words) {
@@ -68,8 +71,25 @@ fn Reader.read_directive(edit self, directive: [u8], edit words: Words) {
   words.finish()
 }
 
-fn Reader.read_record(edit self, edit words: Words, line: Int) {
-  name = @owner else fail Mistake { message: "the first record needs a name, so don't indent it" }
+type AnyRecord = soa(owner: Name, serial: u32, Soa) | other(Record)
+
+fn Reader.add(edit self, take found: AnyRecord, line: Int) {
+  match take found {
+    :other(record) => if @records.put(record) { @lines.push(line) }
+    :soa(name, serial, soa) => {
+      if name != @zone_name {
+        fail Mistake { message: "the SOA is for {name}, but the file is named for {@zone_name}" }
+      }
+
+      if @soa is not none { fail Mistake { message: "there's already an SOA record" } }
+      @soa = (serial, soa)
+    }
+  }
+}
+
+// This isn't given the records above, so it can't come to depend on them.
+fn parse_record(name: Str, rest: [Word], origin: Str, default_ttl: Ttl?) -> AnyRecord {
+  var words = Words { rest }
 
   // The TTL and the class are both optional, and come in either order.
   var stated_ttl: Ttl? = none, word = words.next()
@@ -86,30 +106,23 @@ fn Reader.read_record(edit self, edit words: Words, line: Int) {
   kind = kinds.parse(word) else fail Mistake.about(word, "isn't a known record type")
 
   // RFC 1035 would take the TTL of the record above, but then reordering would change the meaning.
-  ttl = (stated_ttl else @default_ttl)
+  ttl = (stated_ttl else default_ttl)
     else fail Mistake { message: "the record has no TTL, and there's no $TTL above it" }
 
-  if kind == kinds.soa { return @read_soa(name, ttl, edit words) }
-  value = values.parse(kind, edit words, @origin)
-  if @records.put(Record { name, kind, ttl, value }) { @lines.push(line) }
+  if kind == kinds.soa { return parse_soa(name, ttl, edit words, origin) }
+  :other(Record { name, kind, ttl, value: values.parse(kind, edit words, origin) })
 }
 
-fn Reader.read_soa(edit self, name: Str, ttl: Ttl, edit words: Words) {
-  if name != @zone_name {
-    fail Mistake { message: "the SOA is for {name}, but the file is named for {@zone_name}" }
-  }
-
-  if @soa is not none { fail Mistake { message: "there's already an SOA record" } }
-
-  primary = names.parse(words.next(), @origin)
-  contact = names.parse(words.next(), @origin)
+fn parse_soa(name: Str, ttl: Ttl, edit words: Words, origin: Str) -> AnyRecord {
+  primary = names.parse(words.next(), origin)
+  contact = names.parse(words.next(), origin)
   serial = u32(values.parse_number(words.next(), u32.max_value()))
   refresh = values.parse_ttl(words.next())
   retry = values.parse_ttl(words.next())
   expire = values.parse_ttl(words.next())
   minimum = values.parse_ttl(words.next())
   words.finish()
-  @soa = (serial, Soa { ttl, primary, contact, refresh, retry, expire, minimum })
+  :soa(name, serial, Soa { ttl, primary, contact, refresh, retry, expire, minimum })
 }
 
 // This marks a published copy. A file without it is somebody's own work.
