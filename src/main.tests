@@ -72,6 +72,27 @@ test "a change is published, and a reordering or a broken file isn't" {
   })
 }
 
+test "a change to any part of the SOA but its serial is published" {
+  with_tool(() => {
+    _ = publish("")
+    write_file(source, samples.text().replace(" 41 ", " 99 "))
+    expect run_command("publish zones out").stdout.contains("no change, so serial 42")
+
+    (before, after) = each(
+      ("@ SOA", "@ 5m SOA"),
+      ("SOA ns", "SOA ns2"),
+      ("admin", "noc"),
+      ("2h", "3h"),
+      ("30m", "20m"),
+      ("2w", "3w"),
+      ("10m", "11m"),
+    )
+    write_file(source, samples.text().replace(before, after))
+    expect run_command("publish zones out").stdout.lines()[0]
+      == "example.com: published serial 43 (1 added, 1 removed)"
+  })
+}
+
 test "one bad zone doesn't hold up the others" {
   with_tool(() => {
     write_file("zones/a.example.zone", "")

@@ -31,9 +31,9 @@ const examples: [(Int, Str)] = [
   (60, "CDNSKEY 257 3 0 AA=="),
   (61, "OPENPGPKEY mQIN"),
   (64, `SVCB 256 a. mandatory=alpn,key99 alpn="h3,h2" no-default-alpn dohpath="/q{?dns}" key99`),
-  (65, `HTTPS 256 . port=443 ipv4hint=192.0.2.1,192.0.2.2 ech=AA== ipv6hint=::1 key99="a b"`),
+  (65, `HTTPS 256 . port=443 ipv4hint=192.0.2.1,192.0.2.2 ech=AA== ipv6hint=::1 key65534="a B"`),
   (99, `SPF "v=spf1" "-all"`),
-  (256, `URI 65535 65535 "ftp://a.example.net/"`),
+  (256, `URI 65535 65535 "ftp://a.example.net/Pub"`),
   (257, `CAA 128 issue "ca.example.net; a=b"`),
   (999, `TYPE999 \# 2 00ff`),
 ]
@@ -200,17 +200,27 @@ fn meanings(known: Known, raw: [List<u8>]) -> List<List<u8>> {
   })
 }
 
+type Change = flip_bits(at: u8, mask: u8) | upper_case | add_byte(u8) | add_space
+
+fn Change.apply(self, edit bytes: List<u8>) {
+  match self {
+    :flip_bits(at, mask) => if not bytes.is_empty() { bytes[Int(at) % bytes.size] ^= mask }
+    :upper_case => bytes = bytes.upper_ascii()
+    :add_byte(byte) => bytes.push(byte)
+    :add_space => bytes.push(' ')
+  }
+}
+
 test "two records are the same just when they mean the same, however they're written" (
   raw: [List<u8>; 7],
-  change: (u8, u8, u8)?,
+  change: (u8, Change)?,
   seed: Int,
 ) {
   var writer = Writer { rng: random.new(seed) }
   for known in Known.all {
     var changed = raw
-    if change is some((which, at, mask)) {
-      edit bytes = changed[Int(which) % (known.fields.size + 1)]
-      if bytes.is_empty() { bytes.push(mask) } else { bytes[Int(at) % bytes.size] ^= mask }
+    if change is some((which, how)) {
+      how.apply(edit changed[Int(which) % (known.fields.size + 1)])
     }
 
     both = [meanings(known, raw), meanings(known, changed)]

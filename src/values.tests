@@ -67,7 +67,13 @@ test "strings and values may be just as long as DNS allows" {
 }
 
 test "a digest has to be as long as its hash makes it" {
-  (front, size) = each(("DS 1 13 2", 32), ("SSHFP 4 1", 20), ("TLSA 3 1 2", 64))
+  (front, size) = each(
+    ("DS 1 13 2", 32),
+    ("CDS 1 13 4", 48),
+    ("SSHFP 4 1", 20),
+    ("SMIMEA 3 1 1", 32),
+    ("TLSA 3 1 2", 64),
+  )
   _ = respell("{front} {"ab".repeat(size)}")
   expect respell("{front} {"ab".repeat(size + each(-1, 1))}") fails Mistake { .. }
 }
