@@ -26,6 +26,21 @@ pub data Unsettled {}
 pub data LastSeen { stat: io.Stat?, is_unclosed: Bool }
 
 pub fn load(path: Path, zone: Str, seen: LastSeen? = none) -> Sound {
+  // What's checked is the whole file, and it's never read while it's known to be open for writing.
+  claim before io.File.read_all {
+    last io.is_open_for_writing(asked) returned is_open
+      and asked == path
+      and (is_open == false or (is_open is none and seen?.is_unclosed != true))
+  }
+
+  claim before checks.check(source, _) {
+    last io.File.read_all returned contents and contents == source
+  }
+
+  claim if succeeds {
+    last checks.check returned sound and identical(sound, result)
+  }
+
   origin = origin_of(zone)
   file = file_details.open_regular_file(path)
   source = file.fail_if_changed(() => {

@@ -30,6 +30,24 @@ END
 expect_exit 0 "$PROGRAM" check zones/example.com.zone
 expect_text out 'example.com: ok, 4 records'
 
+# A file that's still open for writing isn't published, though its first part is a sound zone.
+exec 3>> zones/example.com.zone
+expect_exit 1 "$PROGRAM" publish zones published
+expect_text err "it's still being written"
+test ! -e published/example.com.zone
+echo 'mail A 192.0.2.25' >&3
+exec 3>&-
+expect_exit 0 "$PROGRAM" publish zones published
+expect_text out 'published serial 42 (5 records)'
+
+# A link where a copy should be doesn't let the keeper write to the engineer's file.
+cp published/example.com.zone zones/example.com.zone
+echo 'new 60 TXT 1' >> zones/example.com.zone
+cp zones/example.com.zone before
+ln -sf ../zones/example.com.zone published/example.com.zone
+expect_exit 1 "$PROGRAM" publish zones published
+cmp before zones/example.com.zone
+
 # A named pipe is refused, and not waited for.
 mkfifo pipe.zone
 expect_exit 1 "$PROGRAM" check pipe.zone
