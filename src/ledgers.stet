@@ -1,5 +1,5 @@
 // What the keeper remembers about one zone, and the decision of what to publish.
-part serial_history
+part proofs/serial_history
 
 import json { Json }
 import time { Date }
@@ -161,8 +161,7 @@ pub fn plan(saved: Ledger?, in_service: Version?, source: Sound?, today: Date) -
     ledger.move_to(Version { serial, zone: sound.version.zone })
   }
 
-  // The copy is compared with the new version alone, so an answer that's being put back isn't
-  // noted.
+  // The copy is compared only with the new version, so what's being put back isn't noted.
   match in_service {
     none => ledger.is_installed = false
     some(served) => if is_out_of_step { ledger.supersede(served) }

@@ -1,4 +1,6 @@
 // Finds names in a zone as a name server does (RFC 1034 section 4.3.2, and RFC 4592).
+part proofs/lookup
+
 import ./kinds { Kind }
 import ./names { Name }
 import ./zones { Record, Zone, leads_up_to }
@@ -10,6 +12,7 @@ pub type Index {
   // The types at each name that exists. A name with none exists if another lies below it.
   pub readonly kinds_by_name: Map<Name, List<Kind>>,
 }
+  // The index agrees with the zone's records.
   claim every name: Text { @kinds_by_name.has(name) == @zone.has_name(name) }
   claim every record in @zone.records { is_typed(@kinds_by_name, record.name, record.kind) }
   claim has_only_types_of(@kinds_by_name, @zone) and has_only_records_of(@sets, @zone)
@@ -58,40 +61,6 @@ pub fn Index.new(zone: Zone) -> Index {
   Index { zone, sets, kinds_by_name }
 }
 
-spec fn has_parents(kinds_by_name: Map<Name, List<Kind>>, origin: Str) -> Bool {
-  kinds_by_name.has(origin) and every name: Text {
-    if kinds_by_name.has(name) and name != origin and names.parent(name) is some(above) {
-      kinds_by_name.has(above)
-    }
-  }
-}
-
-spec fn is_typed(kinds_by_name: Map<Name, List<Kind>>, name: Str, kind: Kind) -> Bool {
-  kinds_by_name.get(name) is some(present) and present.has(kind)
-}
-
-spec fn has_only_types_of(kinds_by_name: Map<Name, List<Kind>>, zone: Zone) -> Bool {
-  every name, present in kinds_by_name {
-    every kind in present { kind == kinds.soa or zone.has_type(name, kind) }
-  }
-}
-
-spec fn has_only_records_of(sets: Map<(Name, Kind), List<read Record>>, zone: Zone) -> Bool {
-  every key, set in sets {
-    every record in set {
-      zone.records.has(record) and record.name == key.0 and record.kind == key.1
-    }
-  }
-}
-
-proof fn has_ancestors(kinds_by_name: Map<Name, List<Kind>>, name: Str, top: Str, origin: Str) {
-  decreases name.size
-  require has_parents(kinds_by_name, origin)
-  claim if kinds_by_name.has(name) and leads_up_to(name, top, origin) { kinds_by_name.has(top) }
-
-  if names.parent(name) is some(above) { has_ancestors(kinds_by_name, above, top, origin) }
-}
-
 fn add_name(edit kinds_by_name: Map<Name, List<Kind>>, name: Str, origin: Str) {
   proved require has_parents(kinds_by_name, origin)
   claim has_parents(kinds_by_name, origin) and kinds_by_name.has(name)
@@ -115,13 +84,6 @@ fn add_name(edit kinds_by_name: Map<Name, List<Kind>>, name: Str, origin: Str) {
       every top: Text {
         if leads_up_to(at, top, origin) { leads_up_to(name, top, origin) }
       }
-    }
-
-    invariant every other: Text {
-      kinds_by_name.get(other) == (old kinds_by_name).get(other)
-        or (not (old kinds_by_name).has(other)
-          and kinds_by_name.get(other) is some([])
-          and leads_up_to(name, other, origin))
     }
 
     kinds_by_name[each] = []

@@ -1,4 +1,6 @@
 // Works out which of the answers that caches may hold are made wrong by a new version.
+part proofs/old_answers
+
 import ./kinds { Kind }
 import ./lookup { Index }
 import ./names { Name }
@@ -40,123 +42,6 @@ pub fn superseded(before: Version, after: Zone) -> List<OldAnswer> {
   answers
 }
 
-// A record is listed, with the TTL that it had, if it's gone or changed, or if another of its name
-// and type has come or gone.
-pub spec fn covers(answers: [OldAnswer], before: Zone, after: Zone) -> Bool {
-  opaque
-
-  (every record in before.records {
-    if is_changed(record.name, record.kind, before, after) { is_listed(record, answers) }
-  }) and (before.soa == after.soa or any answer in answers { is_soa(answer, before) })
-}
-
-pub proof fn nothing_to_cover(answers: [OldAnswer], before: Zone, after: Zone) {
-  about covers(answers, before, after)
-  claim if before == after { covers(answers, before, after) }
-}
-
-pub proof fn nothing_is_outdated(answer: OldAnswer, before: Zone, after: Zone) {
-  about is_outdated(answer, before, after)
-  claim if before == after { not is_outdated(answer, before, after) }
-
-  if before == after {
-    delegates_alike(before, after, answer.name)
-    prove before.has_name(answer.name) == after.has_name(answer.name)
-    prove every kind: Kind {
-      before.has_type(answer.name, kind) == after.has_type(answer.name, kind)
-    }
-
-    prove every kind: Kind { not is_changed(answer.name, kind, before, after) }
-  }
-}
-
-proof fn delegates_alike(one: Zone, other: Zone, name: Str) {
-  decreases name.size
-  require one == other
-  claim one.delegates(name) == other.delegates(name)
-
-  if names.parent(name) is some(above) { delegates_alike(one, other, above) }
-}
-
-pub proof fn more_still_covers(
-  answers: [OldAnswer],
-  more: [OldAnswer],
-  before: Zone,
-  same: Zone,
-  after: Zone,
-) {
-  about covers(answers, before, after), covers(more, same, after)
-  claim if covers(answers, before, after) and before == same {
-    if every answer in answers { more.has(answer) } { covers(more, same, after) }
-  }
-}
-
-// All that may be listed: an answer with the lifetime that `before` gave it, at a name where the
-// two zones differ.
-pub spec fn is_outdated(answer: OldAnswer, before: Zone, after: Zone) -> Bool {
-  opaque
-
-  OldAnswer { name, ttl, content } = answer
-  match content {
-    :record(kind, _) => (is_soa(answer, before) and before.soa != after.soa)
-      or ((any record in before.records { stands_for(answer, record) })
-        and (is_changed(name, kind, before, after)
-          or (after.delegates(name) and not before.delegates(name))))
-    :from_wildcard(kind, value) => after.has_name(name)
-      and not before.has_name(name)
-      and any record in before.records {
-        names.is_wildcard(record.name)
-          and record.kind == kind
-          and record.value == value
-          and record.ttl == ttl
-      }
-    :no_record(kind) => ttl == gap_lifetime(before)
-      and (is_new(name, kind, before, after)
-        or (kind == kinds.ds and is_new(name, kinds.cname, before, after)))
-    :nothing_within => ttl == gap_lifetime(before)
-      and (is_new(name, kinds.ns, before, after)
-        or is_new(name, kinds.dname, before, after)
-        or (before.has_name(name) and not after.has_name(name))
-        or (name == before.origin and gap_lifetime(after) < ttl))
-  }
-}
-
-spec fn gap_lifetime(zone: Zone) -> Int { min(zone.soa.ttl, zone.soa.minimum) }
-
-spec fn is_new(name: Str, kind: Kind, before: Zone, after: Zone) -> Bool {
-  after.has_type(name, kind) and not before.has_type(name, kind)
-}
-
-spec fn is_changed(name: Str, kind: Kind, before: Zone, after: Zone) -> Bool {
-  has_extra(before, name, kind, after) or has_extra(after, name, kind, before)
-}
-
-// `zone` has a record of this name and type that `other` lacks.
-spec fn has_extra(zone: Zone, name: Str, kind: Kind, other: Zone) -> Bool {
-  any record in zone.records {
-    record.name == name and record.kind == kind and not other.records.has(record)
-  }
-}
-
-spec fn is_soa(answer: OldAnswer, zone: Zone) -> Bool {
-  answer.name == zone.origin
-    and answer.ttl == zone.soa.ttl
-    and answer.content is :record(kind, _)
-    and kind == kinds.soa
-}
-
-spec fn is_listed(record: Record, answers: [OldAnswer]) -> Bool {
-  any answer in answers { stands_for(answer, record) }
-}
-
-spec fn stands_for(answer: OldAnswer, record: Record) -> Bool {
-  answer.name == record.name
-    and answer.ttl == record.ttl
-    and answer.content is :record(kind, value)
-    and kind == record.kind
-    and value == record.value
-}
-
 fn OldAnswer.of(record: Record) -> OldAnswer {
   OldAnswer { name: record.name, ttl: record.ttl, content: :record(record.kind, record.value) }
 }
@@ -187,13 +72,7 @@ fn hidden_wildcards(was: Index, now: Index) -> List<OldAnswer> {
 
     :wildcard(wildcard) = was.source(name) else continue
     for kind in was.kinds_at(wildcard) {
-      invariant every answer in answers { is_outdated(answer, was.zone, now.zone) }
-
       for record in was.records(wildcard, kind) {
-        invariant every answer in answers { is_outdated(answer, was.zone, now.zone) }
-
-        prove was.zone.records.has(record) and record.name == wildcard and record.kind == kind
-        prove now.zone.has_name(name)
         answers.push(OldAnswer {
           name,
           ttl: record.ttl,
@@ -270,4 +149,80 @@ pub fn OldAnswer.describe(self) -> Text {
     :no_record(kind) => "{@name} has no {kinds.mnemonic(kind)}"
     :nothing_within => "any \"no such record\" at or below {@name}"
   }
+}
+
+// A record is listed, with the TTL that it had, if it's gone or changed, or if another of its name
+// and type has come or gone.
+pub spec fn covers(answers: [OldAnswer], before: Zone, after: Zone) -> Bool {
+  opaque
+
+  (every record in before.records {
+    if is_changed(record.name, record.kind, before, after) { is_listed(record, answers) }
+  }) and (before.soa == after.soa or any answer in answers { is_soa(answer, before) })
+}
+
+// All that may be listed: an answer with the lifetime that `before` gave it, at a name where the
+// two zones differ.
+pub spec fn is_outdated(answer: OldAnswer, before: Zone, after: Zone) -> Bool {
+  opaque
+
+  OldAnswer { name, ttl, content } = answer
+  match content {
+    :record(kind, _) => (is_soa(answer, before) and before.soa != after.soa)
+      or ((any record in before.records { stands_for(answer, record) })
+        and (is_changed(name, kind, before, after)
+          or (after.delegates(name) and not before.delegates(name))))
+    :from_wildcard(kind, value) => after.has_name(name)
+      and not before.has_name(name)
+      and any record in before.records {
+        names.is_wildcard(record.name)
+          and record.kind == kind
+          and record.value == value
+          and record.ttl == ttl
+      }
+    :no_record(kind) => ttl == gap_lifetime(before)
+      and (is_new(name, kind, before, after)
+        or (kind == kinds.ds and is_new(name, kinds.cname, before, after)))
+    :nothing_within => ttl == gap_lifetime(before)
+      and (is_new(name, kinds.ns, before, after)
+        or is_new(name, kinds.dname, before, after)
+        or (before.has_name(name) and not after.has_name(name))
+        or (name == before.origin and gap_lifetime(after) < ttl))
+  }
+}
+
+spec fn gap_lifetime(zone: Zone) -> Int { min(zone.soa.ttl, zone.soa.minimum) }
+
+spec fn is_new(name: Str, kind: Kind, before: Zone, after: Zone) -> Bool {
+  after.has_type(name, kind) and not before.has_type(name, kind)
+}
+
+spec fn is_changed(name: Str, kind: Kind, before: Zone, after: Zone) -> Bool {
+  has_extra(before, name, kind, after) or has_extra(after, name, kind, before)
+}
+
+// `zone` has a record of this name and type that `other` lacks.
+spec fn has_extra(zone: Zone, name: Str, kind: Kind, other: Zone) -> Bool {
+  any record in zone.records {
+    record.name == name and record.kind == kind and not other.records.has(record)
+  }
+}
+
+spec fn is_soa(answer: OldAnswer, zone: Zone) -> Bool {
+  answer.name == zone.origin
+    and answer.ttl == zone.soa.ttl
+    and answer.content is :record(kind, _)
+    and kind == kinds.soa
+}
+
+spec fn is_listed(record: Record, answers: [OldAnswer]) -> Bool {
+  any answer in answers { stands_for(answer, record) }
+}
+
+spec fn stands_for(answer: OldAnswer, record: Record) -> Bool {
+  answer.name == record.name
+    and answer.ttl == record.ttl
+    and answer.content is :record(kind, value)
+    and kind == record.kind
+    and value == record.value
 }

@@ -1,5 +1,5 @@
 // Reads and writes zone files.
-part record_order
+part proofs/record_order
 
 import ./kinds
 import ./names { Name }

@@ -87,3 +87,11 @@ test "a damaged file is refused, or else its copy means the same" (damage: List<
 
   expect parse(render(file.version), origin).version == file.version
 }
+
+// The proof about swapping records would say nothing if no two were ever accepted.
+test "two records that the proof swaps are both read" {
+  var scanner = syntax.Scanner.new("a 60 TXT 1\n@ 60 SOA a b 1 1 1 1 1")
+  (some(one), some(other)) = (scanner.next_entry(), scanner.next_entry()) else panic("it has two")
+  reader = Reader { zone_name: origin, origin }.after(one, other)
+  expect reader is some(both) and both.records.size == 1 and both.soa is not none
+}
