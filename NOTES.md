@@ -4,6 +4,7 @@
 - **When do servers start to give the new answers?** The spec doesn't say who reloads the primary, or how soon secondaries follow. The keeper only writes the copy, and counts lifetimes from the moment that it's in place, plus `--lag` (0 unless given).
 - **Does the SOA's old serial count as an old answer?** Taken as no. Otherwise every change would seem to linger for the SOA's lifetime, however short the changed record's was.
 - **Do the engineers use `$INCLUDE` or `$GENERATE`?** Taken as no. A file with either is refused, and never published in part.
+- **Should a zone whose ledger was removed ever get an all-clear?** Taken as yes, with a warning when the ledger is made again. Its earlier lifetimes can't be known, so rule 6 doesn't hold for answers from before that. If the copy is gone too, the count starts again from the source's serial, and rule 2 doesn't hold either.
 
 ## Rules that always hold
 1. Reordering records, changing comments or spelling a record another way never raises the serial.

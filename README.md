@@ -44,18 +44,36 @@ The keeper doesn't reload your name server. Give `watch` and `publish` the time 
 The exit code is 1 if a zone was refused or couldn't be handled, and 2 if the command couldn't run. Keep the published folder, with its `.ledgers/`: that's where the serials and expiries are. Files with `$INCLUDE`, `$GENERATE` or signatures are refused. [NOTES.md](NOTES.md) has the finer rules.
 
 ## What's proved
-These are about records that have already been read, in src/ledgers.stet unless another file is named.
+These are about records that have already been read. They know only the ledger and the copy that the keeper finds at a save. An edit to the copy that's gone by then is unknown to it. If a ledger is removed, so are its expiries, and the all-clear may come early.
+
+**Serials** (src/ledgers.stet)
 - A save with the records that are in service keeps the serial, unless someone has tampered with the copy or the ledger.
-- What's chosen for publishing has exactly the save's records. If it differs from the copy in service, its serial is higher as secondaries compare them, even across the wrap at 2³². For a copy whose serial is behind the ledger's, that's checked on every call instead, and the save is refused if it wouldn't hold.
-- Without a sound file, nothing is chosen but what's already in service.
-- Every removed or changed record but the SOA is noted with the TTL that it had, and expires that long after publication, plus the lag. Later publications don't drop it early.
-- A ledger gives the all-clear exactly when publishing has finished and all its noted answers have expired.
-- The ledger is saved before the copy, and the time of publication is read after the copy is saved (src/published.stet). No other module writes files.
+- What's chosen for publishing has exactly the save's records. Without a sound file, nothing is chosen but what's already in service.
+- If it differs from the copy, or from the ledger's last version, its serial is higher than that one's as secondaries compare them, even across the wrap at 2³². The choice fails only if no serial is higher than both.
+- So while a ledger is kept, no serial that the keeper gives out stands for two sets of records, until the count has gone all the way round.
+
+**Old answers** (src/ledgers.stet and src/old_answers.stet)
+- Every removed or changed record is noted with the TTL that it had, and so are the others of its name and type, and an SOA that changed in more than its serial. That holds for the copy and for the ledger's last version, even if the copy is missing, stale or edited.
+- Nothing else is noted but a record below a new delegation, a wildcard's record for a name that's new, and a "no such record" where a type was added, a name was removed or the lifetime of such answers fell. Each has the lifetime that the old zone gave it. Whether one of those three is really needed, or is missing, is only tested.
+- A noted answer expires exactly that long after publication, plus the lag. Later publications don't drop it early.
+- A ledger gives the all-clear exactly when publishing has finished and all its noted answers have expired. `status` and the watcher's announcement report from it only after finding that the copy agrees.
+
+**From the decision to the disk** (src/main.stet, src/keeper.stet and src/published.stet)
+- The choice is made from the zone's own source, ledger and copy. A source isn't read while it's known to be open for writing.
+- Just what was chosen is saved, with the lag from the command line, and a publication that doesn't fail has saved both files. The whole ledger is saved before the copy, and the time of publication is read after the copy is saved.
+- A ledger that reads back at all has what was saved. No other code saves files, except to forget a ledger's expired answers.
+
+**Order** (src/proofs/record_order.stet)
+- Swapping two neighboring records that each have their own name doesn't change the records that are read. That starts from lines that are already split into words.
+
+## What's checked on every call
+- A copy is read back before it's saved, and isn't published unless that gives the chosen serial and records. That uses the keeper's own reader. The copies haven't been loaded by a real name server.
+- The runtime refuses any write outside the published folder.
 
 ## What's only tested
-- Reading and writing zone files, including that order, comments and spelling don't change the records, and finding contradictions. The copies haven't been loaded by a real name server.
-- Finding the other old answers: "no such record", a wildcard's, the SOA, and records outdated by a new neighbor or delegation. src/caches.tests compares most of these with a model of caches.
-- That what was chosen is what reaches the disk.
-- Settling, locking, recovery from kills, power cuts and full disks, and all that's printed.
+- Reading and writing zone files: that comments and spelling don't change the records, that different values stay different, and that each accepted value passes the check above. src/spellings.tests tries every known type.
+- Finding contradictions.
+- Finding the old answers that aren't changed records. src/caches.tests compares the ledger with a model of caches, for expiries that are early, late or needless. It has wildcards, delegations, DNAME, DS, a lag, lost, stale and edited copies, and publications that stop part way.
+- That a sound save gets as far as being published, settling, holding the lock, recovery from kills, power cuts and full disks, and the words that are printed.
 
 A change to a zone of a million records took 12 s and 1.6 GB, during which other zones wait. Looking over 5,000 small zones took 0.3 s.
