@@ -50,7 +50,7 @@ These are about records that have already been read. They know only the ledger a
 - A save with the records that are in service keeps the serial, unless someone has tampered with the copy or the ledger.
 - What's chosen for publishing has exactly the save's records. Without a sound file, nothing is chosen but what's already in service.
 - If it differs from the copy, or from the ledger's last version, its serial is higher than that one's as secondaries compare them, even across the wrap at 2³². The choice fails only if no serial is higher than both.
-- So while a ledger is kept, no serial that the keeper gives out stands for two sets of records, until the count has gone all the way round.
+- So while a ledger is kept, the keeper never gives one serial to two sets of records, until the count has gone all the way round.
 
 **Old answers** (src/ledgers.stet and src/old_answers.stet)
 - Every removed or changed record is noted with the TTL that it had, and so are the others of its name and type, and an SOA that changed in more than its serial. That holds for the copy and for the ledger's last version, even if the copy is missing, stale or edited.
