@@ -40,6 +40,19 @@ exec 3>&-
 expect_exit 0 "$PROGRAM" publish zones published
 expect_text out 'published serial 42 (5 records)'
 
+# Nor is one that's reached through a link.
+mv zones/example.com.zone zones/shared
+for target in shared "$PWD/zones/shared"; do
+  ln -sf "$target" zones/example.com.zone
+  exec 3>> zones/shared
+  expect_exit 1 "$PROGRAM" publish zones published
+  expect_text err "it's still being written"
+  exec 3>&-
+  expect_exit 0 "$PROGRAM" publish zones published
+  expect_exit 0 "$PROGRAM" check zones/example.com.zone
+done
+rm zones/example.com.zone
+
 # A link where a copy should be doesn't let the keeper write to the engineer's file.
 cp published/example.com.zone zones/example.com.zone
 echo 'new 60 TXT 1' >> zones/example.com.zone
