@@ -14,12 +14,12 @@ test "a file that has changed since its settling time began isn't read" {
 
 test "where Linux won't say who has a file open, a write with no close holds it back" {
   io.save("a", samples.text())
-  file_details.make_symlink("a", "link")
-  expect io.is_open_for_writing("link") is none
+  Fs.user = 1000
+  expect io.is_open_for_writing("a") is none
 
-  stat = io.stat("link")
-  _ = load("link", "example.com", LastSeen { stat, is_unclosed: false })
-  expect load("link", "example.com", LastSeen { stat, is_unclosed: true }) fails Unsettled {}
+  stat = io.stat("a")
+  _ = load("a", "example.com", LastSeen { stat, is_unclosed: false })
+  expect load("a", "example.com", LastSeen { stat, is_unclosed: true }) fails Unsettled {}
 }
 
 // A classless reverse zone (RFC 2317) has a slash, which a file's name can't.

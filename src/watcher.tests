@@ -6,29 +6,83 @@ import ./samples
 
 with Fs, Disk, FileInfo, FileControl = FakeDisk.new()
 
-// Linux won't say who has a link open, so the watcher has only the events to go by.
-fn watcher_in_mid_write() -> Watcher {
-  io.make_folders("zones")
-  io.make_folders("out/.ledgers")
-  io.save("zones/shared", samples.text())
-  file_details.make_symlink("shared", "zones/example.com.zone")
+const source = "example.com.zone"
 
+fn new_watcher() -> Watcher {
   zone_keeper = Keeper { sources: "zones", published: Published.new("out"), lag: 0s }
-  var watcher = Watcher { keeper: zone_keeper, settle: 0s, next_sweep: Clock.monotonic() }
-  watcher.receive(:written)
-  watcher
+  Watcher { keeper: zone_keeper, settle: 0s, next_sweep: Clock.monotonic() }
 }
 
-fn Watcher.receive(edit self, kind: unix.ChangeKind) {
-  @handle(unix.Change { id: 1, kind, name: copy "example.com.zone".bytes })
+// How a zone's source leads to the file that the engineer saves.
+type Route = same_name | link | two_links | absolute_link | hard_link
+
+// Returns the name that the file is saved by.
+fn make_source(route: Route) -> Str {
+  io.make_folders("zones")
+  io.make_folders("out/.ledgers")
+  name = if route is :same_name { source } else { "shared" }
+  io.save("zones/{name}", samples.text())
+  match route {
+    :same_name => {}
+    :link => file_details.make_symlink("shared", "zones/{source}")
+    :two_links => {
+      file_details.make_symlink("shared", "zones/between")
+      file_details.make_symlink("between", "zones/{source}")
+    }
+    :absolute_link => file_details.make_symlink("/here/zones/shared", "zones/{source}")
+    :hard_link => file_details.make_hard_link("zones/shared", "zones/{source}")
+  }
+
+  name
+}
+
+// Linux won't tell this user who has the engineers' files open.
+fn become_stranger() { Fs.user = 1000 }
+
+fn Watcher.receive(edit self, kind: unix.ChangeKind, name: Str) {
+  @handle(unix.Change { id: 1, kind, name: copy name.bytes })
+  @sweep()
   @refresh_settled()
 }
 
-test "a write holds its file back until it's closed, or its close may have been lost" {
-  var watcher = watcher_in_mid_write()
-  watcher.receive(:metadata_changed)
-  expect not io.exists("out/example.com.zone")
+fn is_published() -> Bool { io.exists("out/{source}") }
 
-  watcher.receive(each(:closed_after_write, :events_lost))
-  expect io.exists("out/example.com.zone")
+test "however a source leads to its file, it's published only once that's closed" {
+  name = make_source(each(Route.all))
+  var writer: io.File? = io.open_to_write("zones/{name}")
+  var watcher = new_watcher()
+
+  // The file's owner needs no event, as when the write began before the watch.
+  if each(true, false) {
+    become_stranger()
+    watcher.receive(:written, name)
+  }
+
+  watcher.receive(:metadata_changed, name)
+  expect not is_published()
+
+  _ = writer.take()
+  watcher.receive(:closed_after_write, name)
+  expect is_published()
+}
+
+test "a write holds its file back until it's closed, or its close may have been lost" {
+  name = make_source(:same_name)
+  become_stranger()
+  var watcher = new_watcher()
+  watcher.receive(:written, name)
+  watcher.receive(:metadata_changed, name)
+  expect not is_published()
+
+  watcher.receive(each(:closed_after_write, :events_lost), name)
+  expect is_published()
+}
+
+test "a write to another file, such as an editor's own, holds nothing back" {
+  _ = make_source(each(Route.all))
+  io.save("zones/.swap", "")
+  become_stranger()
+  var watcher = new_watcher()
+  watcher.receive(:written, ".swap")
+  expect is_published()
 }
