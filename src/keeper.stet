@@ -17,7 +17,7 @@ pub type Outcome =
   | unsettled  // The source is still being written.
   | failed     // Something else is wrong, and it's worth trying again.
 
-pub fn Keeper.source_file(self, zone: Str) -> Path { "{@sources}/{sources.file_name(zone)}" }
+fn Keeper.source_file(self, zone: Str) -> Path { "{@sources}/{sources.file_name(zone)}" }
 
 // Returns the zones that have a source or have been published, in order.
 pub fn Keeper.zones(self) -> List<Text> {

@@ -1,6 +1,7 @@
 // The engineers' files. Each is named for its zone, as example.com.zone is.
 import file_details
 import io
+import system
 import ./checks { Sound }
 import ./names { Name }
 import ./syntax { Problem }
@@ -28,8 +29,10 @@ pub data LastSeen { stat: io.Stat?, is_unclosed: Bool }
 pub fn load(path: Path, zone: Str, seen: LastSeen? = none) -> Sound {
   // What's checked is the whole file, and it's never read while it's known to be open for writing.
   claim before io.File.read_all {
-    last io.is_open_for_writing(asked) returned is_open
-      and asked == path
+    last io.real_path(given) returned real
+      and given == path
+      and last io.is_open_for_writing(asked) returned is_open
+      and asked == system.any_path(real)
       and (is_open == false or (is_open is none and seen?.is_unclosed != true))
   }
 
@@ -46,8 +49,11 @@ pub fn load(path: Path, zone: Str, seen: LastSeen? = none) -> Sound {
   source = file.fail_if_changed(() => {
     if seen is some(last) and last.stat != file.stat() { fail Unsettled {} }
 
+    // A link has no writers, so ask about the file that it leads to, which is already open here.
+    target = system.any_path(io.real_path(path))
+
     // Linux only tells root and the file's owner. Anyone else has just the events to go by.
-    is_open = io.is_open_for_writing(path) else seen?.is_unclosed
+    is_open = io.is_open_for_writing(target) else seen?.is_unclosed
     if is_open == true { fail Unsettled {} }
     file.read_all()
   }) catch io.Error { reason: :changed, .. } {

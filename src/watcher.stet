@@ -6,7 +6,7 @@ import tasks
 import unix
 import ./keeper { Keeper }
 import ./reports
-import ./sources
+import ./sources { LastSeen }
 
 // inotify misses edits that come over NFS or through a link, so the files are also looked at.
 const sweep_interval = 10s
@@ -18,7 +18,6 @@ const retry_interval = 30s
 type Source {
   stat: io.Stat? = none,
   due: MonotonicTime? = none,  // when to read it, unless it changes again first
-  is_unclosed: Bool = false,   // A write was reported, and its close hasn't been.
   is_wait_reported: Bool = false,
 }
 
@@ -27,7 +26,8 @@ type Watcher {
   settle: Duration,
   next_sweep: MonotonicTime,
   sources: Map<Text, Source> = Map(),
-  expiries: Map<Text, Moment> = Map(),  // when to see whether a zone's answers have expired
+  unclosed: Map<Text, io.Stat> = Map(),  // by name, the files with a write and no close reported
+  expiries: Map<Text, Moment> = Map(),   // when to see whether a zone's answers have expired
 }
 
 // Publishes each save once it has been left alone for `settle`, until the task is canceled.
@@ -65,13 +65,24 @@ fn Watcher.handle(edit self, change: unix.Change) {
   if change.kind is :events_lost {
     // The sweep then takes every file for a new one.
     @sources.clear()
+    @unclosed.clear()
     return @sweep()
   }
 
   name = system.decode_file_name(change.name)
-  zone = sources.zone_of(name) else return
-  @touch(zone)
-  if change.kind is not :metadata_changed { @sources[zone].is_unclosed = change.kind is :written }
+  if sources.zone_of(name) is some(zone) { @touch(zone) }
+
+  // A write is reported under the file's own name, though any zone's source may be a link to it.
+  if change.kind is :written and @stat(name) is some(stat) {
+    @unclosed[name] = stat
+  } else if change.kind is not :metadata_changed {
+    _ = @unclosed.swap_remove(name)
+  }
+}
+
+fn Watcher.last_seen(self, source: Source) -> LastSeen {
+  is_unclosed = source.stat is some(stat) and @unclosed.any((_, file) => file.is_same_file(stat))
+  LastSeen { stat: source.stat, is_unclosed }
 }
 
 fn Watcher.sweep(edit self) {
@@ -82,19 +93,20 @@ fn Watcher.sweep(edit self) {
   }
 
   for zone in zones {
-    is_unchanged = @sources.get(zone) is some(source) and source.stat == @stat(zone)
+    is_unchanged =
+      @sources.get(zone) is some(source) and source.stat == @stat(sources.file_name(zone))
     if not is_unchanged { @touch(zone) }
   }
 }
 
 // If the file can't be looked at, the keeper says why when it tries to read it.
-fn Watcher.stat(self, zone: Str) -> io.Stat? {
-  io.stat(@keeper.source_file(zone)) catch _ { none }
+fn Watcher.stat(self, name: Str) -> io.Stat? {
+  io.stat("{@keeper.sources}/{name}") catch _ { none }
 }
 
 // Starts the zone's settling time again.
 fn Watcher.touch(edit self, zone: Str) {
-  stat = @stat(zone)
+  stat = @stat(sources.file_name(zone))
   edit source = @sources.get_or_insert(zone, Source {})
   source.stat = stat
   source.due = Clock.monotonic() + @settle
@@ -106,7 +118,7 @@ fn Watcher.refresh_settled(edit self) {
     if not tasks.yield_now() { return }
 
     // A signal lets the publication that's under way finish.
-    seen = sources.LastSeen { stat: source.stat, is_unclosed: source.is_unclosed }
+    seen = @last_seen(source)
     outcome = tasks.uncanceled(forever, () => @keeper.refresh(zone, seen))
     @sources[zone].is_wait_reported = outcome is :unsettled
     if outcome is not :unsettled { @expiries[zone] = Clock.now() }
