@@ -111,6 +111,16 @@ test "a file that the keeper didn't write is never replaced" {
   })
 }
 
+test "swapping the folders doesn't replace a source that began as a published copy" {
+  with_tool(() => {
+    _ = publish("")
+    edited = zone_file.render(served()) + "new 60 TXT unpublished ; by hand\n"
+    write_file(source, edited)
+    _ = run_command("publish out zones")
+    expect read_file(source) == edited
+  })
+}
+
 test "a damaged ledger or copy stops its zone, and the count goes on once it's removed" {
   with_tool(() => {
     _ = publish("a TXT 1")
