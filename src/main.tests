@@ -1,7 +1,7 @@
 // These tests run the real main on a simulated machine.
 import server/scenarios {
   CommandResult, check_concurrent, checkpoint, move_clock, power_loss, read_file, remove_file,
-  run_command, write_file,
+  run_command, start_command, wait, write_file,
 }
 import ./samples
 import ./zones { Version }
@@ -118,6 +118,20 @@ test "swapping the folders doesn't replace a source that began as a published co
     write_file(source, edited)
     _ = run_command("publish out zones")
     expect read_file(source) == edited
+  })
+}
+
+test "no mix-up of the two folders changes or adds a source" {
+  with_tool(() => {
+    _ = publish("a TXT 1")
+    as_published = zone_file.render(served())
+    text: Text? = each(samples.text("a TXT 2"), as_published, as_published + "b 60 TXT 3\n", none)
+    if text is some(saved) { write_file(source, saved) } else { remove_file(source) }
+
+    folders = ["zones", "./zones/", "out"]
+    _ = start_command("{each("publish", "watch")} {each(folders)} {each(folders)}")
+    wait(2s)
+    expect read_file(source) == text
   })
 }
 
