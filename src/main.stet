@@ -41,6 +41,7 @@ Zonekeeper is cli.Cli
 
 table CannotStart | message: Str {
   same_folder     | "the sources and the published copies need separate folders"
+  swapped         | "the first folder has .ledgers, so it holds published copies and not sources"
   locked          | "another zonekeeper is publishing to that folder"
 }
 
@@ -74,6 +75,7 @@ fn with_keeper(
 ) -> Bool {
   _ = io.Folder.open_to_read(from)  // A mistyped name shouldn't leave a new folder behind.
   if io.is_same_file(from, to) { fail CannotStart.same_folder }
+  if Published.new(from).has_ledgers() { fail CannotStart.swapped }
 
   folder = Published.new(to)
   _lock = folder.lock() catch io.Error { reason: :busy, .. } { fail CannotStart.locked }

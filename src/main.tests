@@ -106,7 +106,11 @@ test "a file that the keeper didn't write is never replaced" {
     expect run_command("publish zones zones/").exit_code == 2
 
     swapped = run_command("publish out zones")
-    expect swapped.exit_code == 1 and swapped.stderr.contains("zonekeeper didn't write it")
+    expect swapped.exit_code == 2 and swapped.stderr.contains("copies and not sources")
+
+    write_file("drafts/example.com.zone", samples.text("a TXT 1"))
+    mistaken = run_command("publish drafts zones")
+    expect mistaken.exit_code == 1 and mistaken.stderr.contains("zonekeeper didn't write it")
     expect read_file(source) == samples.text("")
   })
 }

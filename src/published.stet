@@ -48,6 +48,11 @@ pub fn Published.zones(self) -> List<Text> {
     .filter_map(name => name.strip_suffix(".json").map(zone => "{zone}"))
 }
 
+pub fn Published.has_ledgers(self) -> Bool {
+  zones = @zones() catch io.Error { reason: :missing, .. } { return false }
+  not zones.is_empty()
+}
+
 fn read_if_present(path: Path) -> List<u8>? {
   // A file that can't be read is never taken for a missing one.
   claim if succeeds and result is none { io.read failed io.Error { reason: :missing, .. } }
