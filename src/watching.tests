@@ -1,7 +1,8 @@
 // These tests run the watch command on a simulated machine. test/watch.sh uses a real one.
+import io
 import server/scenarios {
-  HostProcess, move_clock, power_loss, read_file, remove_file, run_command, set_disk_fault,
-  start_command, wait, write_file,
+  HostProcess, main_host, move_clock, power_loss, read_file, remove_file, run_command,
+  set_disk_fault, start_command, wait, write_file,
 }
 import ./main
 import ./samples
@@ -93,6 +94,23 @@ test "only one keeper runs, and the next one picks up what was saved in between"
 
     save("a TXT 2")
     _ = start_watcher()
+    expect is_served(43, "a TXT 2")
+  })
+}
+
+test "a watcher doesn't publish beside another once its folder has been made anew" {
+  with_watcher(first => {
+    main_host().run_function(() => io.rename("out", "old"))
+    _ = start_watcher()
+    save("a TXT 2")
+    expect first.exit_code() == 2
+  })
+}
+
+test "a watcher makes the ledgers again if their folder is removed" {
+  with_watcher(_ => {
+    main_host().run_function(() => io.remove_tree("out/.ledgers"))
+    save("a TXT 2")
     expect is_served(43, "a TXT 2")
   })
 }
