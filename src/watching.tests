@@ -4,6 +4,7 @@ import server/scenarios {
   HostProcess, main_host, move_clock, power_loss, read_file, remove_file, run_command,
   set_disk_fault, start_command, wait, write_file,
 }
+import system
 import ./main
 import ./samples
 import ./zone_file
@@ -112,6 +113,33 @@ test "a watcher makes the ledgers again if their folder is removed" {
     main_host().run_function(() => io.remove_tree("out/.ledgers"))
     save("a TXT 2")
     expect is_served(43, "a TXT 2")
+  })
+}
+
+type Upheaval = removed | moved | replaced
+
+test "whatever becomes of its files, a watcher goes on as the only keeper, or else exits" {
+  with_watcher(process => {
+    name = each("", "/.ledgers", "/.ledgers/example.com.json", "/example.com.zone")
+    upheaval = each(Upheaval.all)
+    main_host().run_function(() => {
+      path = system.any_path("out{name}")
+      is_folder = io.stat(path)?.kind == :folder
+      if upheaval is :removed { return io.remove_tree(path) }
+      io.rename(path, "aside")
+      if upheaval is :replaced {
+        if is_folder { io.make_folders(path) } else { io.copy_file("aside", path) }
+      }
+    })
+
+    wait(11s)  // A sweep comes first.
+    save("a TXT 2")
+    if name == "" {
+      expect process.exit_code() == 2 and read_file("out/example.com.zone") is none
+    } else {
+      expect is_served(43, "a TXT 2") and run_command("publish zones out").exit_code == 2
+      expect not process.stderr().contains("no such file")
+    }
   })
 }
 
