@@ -21,7 +21,7 @@
 - A source may be a link to a file in the same folder. Edits that inotify misses, as behind a link or over NFS, are found within 10 s.
 - A file counts as half-saved while it's open for writing, under any of its names. Linux only tells that to root and the file's owner. For anyone else, `watch` goes by the writes and closes that it has seen in the sources' folder, and `publish` can't tell. A file that was cut short, closed and is still a sound zone is published.
 - Removing a source isn't an error, and leaves its copy. To retire a zone, remove its copy and its ledger too.
-- After a failure such as a full disk, `watch` tries that zone again every 30 s. It exits with 2 if the sources' folder is moved or removed.
+- After a failure such as a full disk, `watch` tries that zone again every 30 s. It exits with 2 if either folder is moved or removed, as when the published one is restored from a backup.
 - Only one keeper may publish to a folder at a time, and it can't be the sources' folder. A folder with ledgers can't be the sources, which catches the two being swapped. If some other folder of sources is named as the published one, any file there that has the keeper's first line is taken for a copy.
 
 **Reading**

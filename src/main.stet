@@ -75,7 +75,7 @@ fn with_keeper(
 ) -> Bool {
   _ = io.Folder.open_to_read(from)  // A mistyped name shouldn't leave a new folder behind.
   if io.is_same_file(from, to) { fail CannotStart.same_folder }
-  if Published.new(from).has_ledgers() { fail CannotStart.swapped }
+  if not Published.new(from).zones_if_any().is_empty() { fail CannotStart.swapped }
 
   folder = Published.new(to)
   _lock = folder.lock() catch io.Error { reason: :busy, .. } { fail CannotStart.locked }

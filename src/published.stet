@@ -42,15 +42,25 @@ pub fn Published.lock(self) -> io.Lock {
   lock
 }
 
+pub fn Published.stat(self) -> io.Stat? { io.stat(@top) }
+
+// The lock stays with its folder, so it keeps nobody out of another that has taken the name.
+pub fn Published.fail_if_replaced(self, locked: io.Stat?) {
+  // A disk that can't be read may recover, and meanwhile each zone reports its own failure.
+  found = @stat() catch _ { return }
+  now = found else fail io.error(@top, :missing)
+  if not (locked is some(was) and was.is_same_file(now)) { fail io.error(@top, :changed) }
+}
+
 // Returns the zones that have a ledger.
 pub fn Published.zones(self) -> List<Text> {
   io.list_names(@ledger_folder())
     .filter_map(name => name.strip_suffix(".json").map(zone => "{zone}"))
 }
 
-pub fn Published.has_ledgers(self) -> Bool {
-  zones = @zones() catch io.Error { reason: :missing, .. } { return false }
-  not zones.is_empty()
+// The same, but for a folder that may have no .ledgers.
+pub fn Published.zones_if_any(self) -> List<Text> {
+  @zones() catch io.Error { reason: :missing, .. } { [] }
 }
 
 fn read_if_present(path: Path) -> List<u8>? {
@@ -177,8 +187,9 @@ pub fn Published.save_ledger(self, zone: Str, ledger: Ledger) {
   }
 
   claim if succeeds { io.save returned _ }
-  claim never uses files except [io.save]
+  claim never uses files except [files.read, io.make_folders, io.save]
 
+  if not io.exists(@ledger_folder()) { io.make_folders(@ledger_folder()) }
   io.save(@ledger_file(zone), json.encode(ledger))
 }
 

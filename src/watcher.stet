@@ -32,10 +32,13 @@ type Watcher {
 
 // Publishes each save once it has been left alone for `settle`, until the task is canceled.
 pub fn run(zone_keeper: Keeper, settle: Duration) {
+  locked = zone_keeper.published.stat()
+
   // The watch begins before the first sweep, so that no save falls between the two.
   var watch = file_watch.watch_tree_filtered(zone_keeper.sources, [], is_subfolder)
   var watcher = Watcher { keeper: zone_keeper, settle, next_sweep: Clock.monotonic() }
   while not tasks.is_canceled() {
+    zone_keeper.published.fail_if_replaced(locked)
     if Clock.monotonic() >= watcher.next_sweep { watcher.sweep() }
     watcher.refresh_settled()
     watcher.announce_expiries()
