@@ -22,6 +22,7 @@ test "each contradiction is reported at its line" {
     ("a CNAME b\nb CNAME c\nc CNAME b", "7: the alias c leads back to itself"),
     ("* CNAME other", "5: the alias * leads back to itself"),
     ("@ MX 10 a\na CNAME ns", "5: MX records can't point at an alias, which a is"),
+    ("@ NS b.a\na DNAME example.net.", "5: NS records can't point below a DNAME, as b.a is"),
     ("@ MX 10 mail.example.net", "5: mail.example.net has no address in this zone"),
     ("@ NS a\na TXT x", "5: a has no address in this zone"),
     ("_sip._udp SRV 0 0 5060 a", "5: a has no address in this zone"),
