@@ -4,7 +4,7 @@ import time { Date }
 import ./checks { Sound }
 import ./ledgers { Ledger }
 import ./old_answers { OldAnswer }
-import ./worlds { Edit, Life, Reply, Row, Type, World, full_name }
+import ./worlds { Edit, Life, Reply, Row, Type, World, full_name, small_worlds }
 import ./zones { Version }
 
 fn sound(world: World) -> Sound? {
@@ -41,36 +41,6 @@ fn is_entry_for(answer: OldAnswer, reply: Reply) -> Bool {
 fn has_value(row: Row, kind: u16, value: Str) -> Bool {
   kind == row.kind.number
     and row.value() == if row.kind is :soa { value.cut_last(' ').1 else "" } else { value }
-}
-
-// Every mix of what may stand at a name, below it and at a wildcard beside it.
-fn small_worlds() -> List<World> {
-  at_name: List<List<Type>> = [
-    [],
-    [:a],
-    [:cname],
-    [:ns],
-    [:ns, :ds],
-    [:ns, :a],
-    [:dname],
-    [:dname, :a],
-  ]
-  below: List<List<Row>> = [
-    [],
-    [Row { owner: :a_b, kind: :a }],
-    [Row { owner: :a_b, kind: :ns }],
-    [Row { owner: :a_star, kind: :a }],
-    [Row { owner: :a_star, kind: :cname }],
-  ]
-  beside: List<List<Row>> = [
-    [],
-    [Row { owner: :star, kind: :a, life: :long }],
-    [Row { owner: :star, kind: :cname, life: :long }],
-  ]
-
-  at_name.flat_map(kinds => below.flat_map(lower => beside.map(wildcard => {
-    World.new(kinds.map(kind => Row { owner: :a, kind }) + lower + wildcard)
-  })))
 }
 
 test "between any two small zones, just the outdated replies are listed, with their lifetimes" {

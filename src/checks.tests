@@ -1,4 +1,5 @@
 import ./samples
+import ./worlds { Question }
 
 fn problems(source: Str) -> Text {
   _ = check(source, samples.origin) catch broken {
@@ -50,4 +51,20 @@ test "what only looks odd is accepted" {
     "a DNAME example.net.\na TXT x",
   )
   expect problems(samples.text(records)) == ""
+}
+
+fn is_sound(source: Str) -> Bool {
+  _ = check(source, "example.") catch _ { return false }
+  true
+}
+
+test "a host is accepted just if a server would give its address, or refer to other servers" {
+  front = each("NS", "MX 10", "SRV 0 0 25")
+  for world in worlds.small_worlds().filter(world => is_sound(world.text())) {
+    for path in worlds.paths {
+      is_found = world.ask(Question { path, kind: :a }).rows.any(row => row.kind is :a | :ns)
+      source = "{world.text()}\n@ 60 {front} {worlds.full_name(path)}"
+      expect (source, is_sound(source)) == (source, is_found)
+    }
+  }
 }

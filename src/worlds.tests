@@ -40,6 +40,36 @@ pub fn World.new(rows: [Row]) -> World {
   World { rows: Set.of(top + rows) }
 }
 
+// Every mix of what may stand at a name, below it and at a wildcard beside it.
+pub fn small_worlds() -> List<World> {
+  at_name: List<List<Type>> = [
+    [],
+    [:a],
+    [:cname],
+    [:ns],
+    [:ns, :ds],
+    [:ns, :a],
+    [:dname],
+    [:dname, :a],
+  ]
+  below: List<List<Row>> = [
+    [],
+    [Row { owner: :a_b, kind: :a }],
+    [Row { owner: :a_b, kind: :ns }],
+    [Row { owner: :a_star, kind: :a }],
+    [Row { owner: :a_star, kind: :cname }],
+  ]
+  beside: List<List<Row>> = [
+    [],
+    [Row { owner: :star, kind: :a, life: :long }],
+    [Row { owner: :star, kind: :cname, life: :long }],
+  ]
+
+  at_name.flat_map(kinds => below.flat_map(lower => beside.map(wildcard => {
+    World.new(kinds.map(kind => Row { owner: :a, kind }) + lower + wildcard)
+  })))
+}
+
 pub fn full_name(path: Str) -> Text {
   path.char_list().reversed().map(label => "{label}.").join("") + "example."
 }
@@ -78,7 +108,7 @@ pub data Question { path: Text, kind: Type, is_for_glue: Bool = false }
 // With no rows, it's "no such record".
 pub data Reply { question: Question, rows: Set<Row>, seconds: Int }
 
-const paths: [Str] = ["", "*", "*x", "x", "xx", "a", "a*", "a*x", "ax", "ab", "abx"]
+pub const paths: [Str] = ["", "*", "*x", "x", "xx", "a", "a*", "a*x", "ax", "ab", "abx"]
 
 // Returns all that a server with this zone could tell a cache.
 pub fn World.replies(self) -> List<Reply> {
