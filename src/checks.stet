@@ -96,6 +96,10 @@ fn bad_target(index: Index, record: Record) -> Text? {
     return if has_glue { none } else { "{host} needs an address here, as glue" }
   }
 
+  if index.source(host) is :renamed(_) {
+    return "{kinds.mnemonic(record.kind)} records can't point below a DNAME, as {host} is"
+  }
+
   ipv4 = try index.answer(host, kinds.a)
   ipv6 = try index.answer(host, kinds.aaaa)
   if ipv4 is [first, ..] and first.kind == kinds.cname {
