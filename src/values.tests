@@ -43,6 +43,7 @@ test "a bad value is refused with its reason" {
     ("MX 65536 mail", "'65536' isn't a number from 0 to 65535"),
     ("TXT", "the line ends too soon"),
     ("TLSA 3 1 0 abc", "'abc' isn't hex"),
+    ("DNSKEY 256 3 13 aGVsbG", "'aGVsbG' isn't base64"),
     (`TLSA 3 1 0 ""`, "'' is empty"),
     ("CAA 0 is-sue x", "'is-sue' isn't a tag of letters and digits"),
     (`TXT \# 1 00`, `write TXT records in their usual form, without \#`),
