@@ -186,7 +186,8 @@ fn parse_hex(word: [u8]) -> Spelled {
 }
 
 fn parse_base64(word: [u8]) -> Spelled {
-  bytes = codec.from_base64(word) else fail Mistake.about(word, "isn't base64")
+  bytes = codec.from_base64_exact(word, codec.Base64Options { url: false, padded: true })
+    else fail Mistake.about(word, "isn't base64")
   if bytes.is_empty() { fail Mistake.about(word, "is empty") }
   Spelled { text: codec.base64(bytes), size: bytes.size }
 }
