@@ -28,6 +28,10 @@ test "what's left open is a problem at its line" {
   expect scan(['a', 0]) fails Problem { message: `unexpected control character \000`, .. }
 }
 
+test "a carriage return alone doesn't join two lines" {
+  expect scan("a TXT x\rb A 192.0.2.1") fails Problem { line: some(1), .. }
+}
+
 test "escapes" {
   expect unescape(`a\.\065\\`) == `a.A\`
   expect unescape(each(`\256`, `\12`, `\1a1`, `a\`)) fails Mistake { .. }
