@@ -73,6 +73,19 @@ test "order, comments, spelling, repeats and the serial don't change the meaning
     == samples.version(plain.join("\n")).zone
 }
 
+test "however its lines end, a file is refused or else has the records that an editor shows" {
+  endings = ["\n", "\r\n", "\r\r\n", "\r \n", "\r ; note\n", "\r", "\r\r", "\n\r"]
+  one = each(endings)
+  other = each(endings)
+  (last, middle) = each(("b TXT 3", " TXT 2"), (" TXT 3", "b TXT 2"))
+  file = parse(samples.text("a TXT 1{one}{middle}{other}{last}"), origin) catch _ {
+    expect not (one.ends_with("\n") and other.ends_with("\n"))
+    return
+  }
+
+  expect file.version == samples.version("a TXT 1\n{middle}\n{last}")
+}
+
 test "a damaged file is refused, or else its copy means the same" (damage: List<(u16, u8?)>) {
   var source = copy sample.bytes
   for (position, new_byte) in damage.first_items(3) {
