@@ -28,6 +28,7 @@
 - A record needs its own TTL, or a `$TTL` above it. Taking the previous record's, as RFC 1035 does, would make order matter.
 - TTLs and the SOA's other fields are part of the meaning. The case of names and exact repeats aren't. Copies are sorted, have lower-case names and leave out the comments.
 - Each copy is read back before anything is saved. If it wouldn't give the same records, which only a bug can cause, that zone's publication fails and the last good copy stays.
+- A line ends with LF or CR LF. A word after a lone CR is refused, except inside parentheses. A comment runs on to the LF.
 - Base64 needs its padding and the usual alphabet. A key that was cut at a multiple of four characters can't be told from a whole one.
 - Only class IN is read. src/kinds.stet lists the types that are known by name. Others, such as LOC, are written as `TYPE29 \# LENGTH HEX`.
 - These are contradictions: no SOA or a second one, no NS at the top, a name outside the zone, a CNAME beside other records, two CNAMEs or DNAMEs at a name, a loop of CNAMEs, different TTLs for one name and type, a null MX beside another, an NS, MX or SRV whose host in this zone is an alias, is below a DNAME or has no address, missing glue, a record other than an address hidden by a delegation, any below a DNAME, a DS with no delegation, and a wildcard NS or DNAME. A CNAME to a missing name is allowed.

@@ -42,6 +42,7 @@ fn Scanner.scan_entry(edit self) -> Entry {
   var is_in_parentheses = false
   while @source.get(@at) is some(byte) {
     match byte {
+      '\r' if not is_in_parentheses => @skip_carriage_return()
       ' ' | '\t' | '\r' => @at += 1
       ';' => @at += @source[@at..].find_or_end('\n')
       '\n' => {
@@ -64,6 +65,16 @@ fn Scanner.scan_entry(edit self) -> Entry {
   }
 
   entry
+}
+
+const blank = ascii_set(" \t\r")
+
+// Some programs take a carriage return for a new line and some for a space, so no word may follow.
+fn Scanner.skip_carriage_return(edit self) {
+  @at = @source.skip(@at, blank)
+  if @source.get(@at) is some(byte) and byte is not '\n' | ';' {
+    fail @problem("a carriage return has no line feed after it")
+  }
 }
 
 const ends_quoted = ascii_set("\"\r\n")
