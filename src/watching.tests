@@ -187,3 +187,14 @@ test "there's no all-clear while the copy isn't the one that was published" {
     expect all_clears(process) == 0 and process.stdout().contains("no expiry is known")
   })
 }
+
+test "the all-clear comes once a missing copy has been put back" {
+  with_watcher(process => {
+    save("a TXT 2")
+    remove_file("out/example.com.zone")
+    move_clock(2h)
+    wait(11s)
+    save("a TXT 2")
+    expect all_clears(process) == 1
+  })
+}
