@@ -198,3 +198,29 @@ test "the all-clear comes once a missing copy has been put back" {
     expect all_clears(process) == 1
   })
 }
+
+test "whatever happens meanwhile, the last word on old answers is one all-clear" {
+  with_watcher(first => {
+    save("a TXT 2")
+    restarts = each(false, true)
+    if restarts { first.signal(:kill) }
+
+    copy_file = "out/example.com.zone"
+    match each("kept", "removed", "stale") {
+      "removed" => remove_file(copy_file)
+      "stale" =>
+        write_file(copy_file, zone_file.render(samples.version(each("a TXT 1", "a TXT 2"))))
+      else => {}
+    }
+
+    move_clock(each(0s, 2h))
+    wait(11s)
+    save(each("a TXT 2", "a TXT 3"))
+    process = if restarts { start_watcher() } else { first }
+    move_clock(2h)
+    wait(11s)
+    last_words =
+      process.stdout().lines().filter(line => not line.contains("no change")).last_items(2)
+    expect last_words.map(line => line.ends_with("should have expired")) is [false, true] | [true]
+  })
+}
