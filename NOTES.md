@@ -44,4 +44,4 @@
 - A record counts as changed if its TTL has, or if another of its name and type has. Once noted, it stays so even if a later save puts it back. A version whose publication was cut short counts as given out, and so does the ledger's last one when the copy is missing, stale or edited.
 - For a delegation, only this zone's own records are counted, and not the other servers' answers. Nothing is known of answers from before the first publication.
 - Times go by the machine's clock, and are printed in UTC, rounded up to a second.
-- An all-clear that fell due while the watcher was stopped is given when it starts. A crash may make it come twice.
+- An all-clear that fell due while the watcher was stopped is given when it starts, and one that fell due while the copy was missing is given when it's put back. A crash, or an old TTL of 0, may make it come twice.

@@ -112,10 +112,12 @@ fn Keeper.publish(self, zone: Str, source: Sound?) {
 
   next = ledgers.plan(saved, in_service, source, time.date(Clock.now()))
   if take next is some(planned) {
+    // Installing forgets the answers that have expired, so this is the last chance to say so.
+    has_old_answers = not planned.pending.is_empty() or not planned.lingering.is_empty()
     var ledger = planned
     @published.install(zone, edit ledger, @lag)
     Console.print(reports.published(zone, in_service, ledger))
-    if not ledger.lingering.is_empty() { Console.print(reports.expiry(zone, ledger, Clock.now())) }
+    if has_old_answers { Console.print(reports.expiry(zone, ledger, Clock.now())) }
   } else if in_service is some(served) {
     Console.print(reports.kept(zone, served, has_sound_source: source is not none))
   }
