@@ -238,6 +238,15 @@ test "status lists each old answer until it expires" {
   })
 }
 
+test "status doesn't pass over a zone whose ledger is missing" {
+  with_tool(() => {
+    _ = publish("")
+    remove_file("out/.ledgers/example.com.json")
+    expect run_command("status out")
+      == CommandResult { exit_code: 1, stderr: "example.com: it has no ledger in that folder\n" }
+  })
+}
+
 test "status gives no all-clear for a copy that someone has edited" {
   with_tool(() => {
     _ = publish("")
