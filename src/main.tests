@@ -247,6 +247,22 @@ test "status doesn't pass over a zone whose ledger is missing" {
   })
 }
 
+test "status says the same of a zone whether or not it's named, and nothing of others' files" {
+  with_tool(() => {
+    _ = publish("")
+    write_file("out/theirs.example.zone", samples.text())
+    write_file("out/old.zone/notes", "")
+    path = each(published_copy, "out/.ledgers/example.com.json")
+    match each("kept", "removed", "damaged") {
+      "removed" => remove_file(path)
+      "damaged" => write_file(path, "junk")
+      else => {}
+    }
+
+    expect run_command("status out") == run_command("status out example.com")
+  })
+}
+
 test "status gives no all-clear for a copy that someone has edited" {
   with_tool(() => {
     _ = publish("")
