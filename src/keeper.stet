@@ -21,7 +21,7 @@ fn Keeper.source_file(self, zone: Str) -> Path { "{@sources}/{sources.file_name(
 
 // Returns the zones that have a source or have been published, in order.
 pub fn Keeper.zones(self) -> List<Text> {
-  var zones = Set.of(@published.zones_if_any())
+  var zones = Set.of(@published.zones())
   for name in io.list_names(@sources) {
     if sources.zone_of(name) is some(zone) { zones.add(zone) }
   }

@@ -75,7 +75,7 @@ fn with_keeper(
 ) -> Bool {
   _ = io.Folder.open_to_read(from)  // A mistyped name shouldn't leave a new folder behind.
   if io.is_same_file(from, to) { fail CannotStart.same_folder }
-  if not Published.new(from).zones_if_any().is_empty() { fail CannotStart.swapped }
+  if not Published.new(from).zones().is_empty() { fail CannotStart.swapped }
 
   folder = Published.new(to)
   _lock = folder.lock() catch io.Error { reason: :busy, .. } { fail CannotStart.locked }
@@ -103,7 +103,7 @@ fn watch(zone_keeper: Keeper, settle: Duration) {
 }
 
 fn status(folder: Published, named: List<Text>) -> Bool {
-  zones = if named.is_empty() { folder.zones() } else { named }
+  zones = if named.is_empty() { folder.all_zones() } else { named }
   var is_ok = true
   for zone in zones {
     is_known = print_status(folder, zone) catch failure {

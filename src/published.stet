@@ -54,13 +54,27 @@ pub fn Published.fail_if_replaced(self, locked: io.Stat?) {
 
 // Returns the zones that have a ledger.
 pub fn Published.zones(self) -> List<Text> {
-  io.list_names(@ledger_folder())
-    .filter_map(name => name.strip_suffix(".json").map(zone => "{zone}"))
+  names = io.list_names(@ledger_folder()) catch io.Error { reason: :missing, .. } { return [] }
+  names.filter_map(name => name.strip_suffix(".json").map(zone => "{zone}"))
 }
 
-// The same, but for a folder that may have no .ledgers.
-pub fn Published.zones_if_any(self) -> List<Text> {
-  @zones() catch io.Error { reason: :missing, .. } { [] }
+// Returns the zones that have a ledger or a copy, in order. Fails unless a keeper has used the
+// folder.
+pub fn Published.all_zones(self) -> List<Text> {
+  _ = io.Folder.open_to_read(@ledger_folder())
+  var zones = Set.of(@zones())
+  for name in io.list_names(@top) {
+    zone = sources.zone_of(name) else continue
+    if not zones.has(zone) and @may_have_copy(zone) { zones.add(zone) }
+  }
+
+  zones.into_list().sorted()
+}
+
+// The name server's folder may also hold zones that aren't the keeper's.
+fn Published.may_have_copy(self, zone: Str) -> Bool {
+  text = io.read(@copy_file(zone)) catch e { return e.reason is not :missing | :is_folder }
+  text.starts_with(zone_file.header)
 }
 
 fn read_if_present(path: Path) -> List<u8>? {
