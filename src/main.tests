@@ -100,6 +100,13 @@ test "one bad zone doesn't hold up the others" {
   })
 }
 
+test "a subfolder isn't a zone, whatever its name" {
+  with_tool(() => {
+    write_file("zones/old.zone/example.com.zone", "junk")
+    expect publish("") == CommandResult { stdout: "example.com: published serial 42 (3 records)\n" }
+  })
+}
+
 test "a file that the keeper didn't write is never replaced" {
   with_tool(() => {
     _ = publish("")
