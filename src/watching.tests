@@ -1,4 +1,5 @@
 // These tests run the watch command on a simulated machine. test/watch.sh uses a real one.
+import file_details
 import io
 import server/scenarios {
   HostProcess, main_host, move_clock, power_loss, read_file, remove_file, run_command,
@@ -63,10 +64,15 @@ test "a burst of saves is published once, when it has settled" {
   })
 }
 
-test "editors' own files are ignored, and an idle watcher says nothing" {
+test "editors' own files and subfolders are ignored, and an idle watcher says nothing" {
   with_watcher(process => {
-    for name in [".#example.com.zone", "example.com.zone~", "old/example.com.zone"] {
-      write_file("zones/{name}", "junk")
+    for name in [".#example.com.zone", "example.com.zone~"] { write_file("zones/{name}", "junk") }
+
+    folder = each("old", "old.zone", ".old.zone", ".ledgers")
+    write_file("zones/{folder}/example.com.zone", "junk")
+    if each(false, true) {
+      main_host()
+        .run_function(() => file_details.make_symlink(system.any_path(folder), "zones/link.zone"))
     }
 
     wait(1m)
