@@ -63,7 +63,7 @@ fn Keeper.load(self, zone: Str, seen: LastSeen?) -> (Sound?, Outcome) {
   sound = sources.load(@source_file(zone), zone, seen) catch failure {
     match failure {
       Unsettled(_) => return (none, :unsettled)
-      io.Error { reason: :missing, .. } => return (none, :no_source)
+      io.Error { reason: :missing | :is_folder, .. } => return (none, :no_source)
       io.Error(e) => {
         io.print_error("{file}: {e.reason}")
         return (none, :failed)
