@@ -36,8 +36,13 @@ pub fn load(path: Path, zone: Str, seen: LastSeen? = none) -> Sound {
       and (is_open == false or (is_open is none and seen?.is_unclosed != true))
   }
 
-  claim before checks.check(source, _) {
-    last io.File.read_all returned contents and contents == source
+  claim before file_details.open_regular_file(opened) { opened == path }
+  claim before checks.check(source, read_as) {
+    last io.File.read_all returned contents
+      and contents == source
+      and last origin_of(name) returned origin_of_name
+      and name == zone
+      and origin_of_name == read_as
   }
 
   claim if succeeds {
