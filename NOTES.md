@@ -5,6 +5,11 @@
 - **Does the SOA's old serial count as an old answer?** Taken as no. Otherwise every change would seem to linger for the SOA's lifetime, however short the changed record's was.
 - **Do the engineers use `$INCLUDE` or `$GENERATE`?** Taken as no. A file with either is refused, and never published in part.
 - **Should a zone whose ledger was removed ever get an all-clear?** Taken as yes, with a warning when the ledger is made again. Its earlier lifetimes can't be known, so rule 6 doesn't hold for answers from before that. If the copy is gone too, the count starts again from the source's serial, and rule 2 doesn't hold either.
+- **Should a higher serial in the source count?** Taken as no. So after the published folder is restored from an older backup, a source is renamed, or a copy with a hand-raised serial is removed, the next serial can be one that secondaries already have or have passed, with no warning. The way out is to raise the serial in the copy. Following the source's would be easier, but then a mistyped serial would be published.
+- **Should a save that shrinks a zone need confirming?** Taken as no. A file that's cut short and closed, as by a dropped connection, is published if it's still a sound zone. Refusing a file with no final newline would catch most such cuts, and also some editors' whole files.
+- **Does the keeper run as root, or as the files' owner?** Taken as yes, where half-saved files matter. As anyone else, `publish` takes a file that's still open, and so does `watch` if it missed the write: before it started, among lost events, over NFS, in a subfolder or before a rename. It could refuse such files instead.
+- **Should the all-clear wait for answers that the keeper never saw?** Taken as no. Those from before the first publication aren't counted, and nor are a child zone's when its delegation is removed, so rule 6 doesn't hold for them. An option could give their longest lifetime.
+- **Is an alias that loops through a DNAME a contradiction?** Taken as no, so it's published, and only the names in the loop fail.
 
 ## Rules that always hold
 1. Reordering records, changing comments or spelling a record another way never raises the serial.
@@ -17,7 +22,7 @@
 
 ## Other rules
 **Files**
-- A source is `ZONE.zone`, directly in the folder. Other names, hidden files and subfolders are ignored. Write a slash in a zone's name as `\047`. The history goes by the file's name, so a renamed file starts anew.
+- A source is `ZONE.zone`, directly in the folder. Other names, hidden files and subfolders are ignored. Write a slash in a zone's name as `\047`. The history goes by the file's name, so a renamed file starts anew, even if only its case has changed.
 - A source may be a link to a file in the same folder. Edits that inotify misses, as behind a link or over NFS, are found within 10 s.
 - A file counts as half-saved while it's open for writing, under any of its names. Linux only tells that to root and the file's owner. For anyone else, `watch` goes by the writes and closes that it has seen in the sources' folder, and `publish` can't tell. A file that was cut short, closed and is still a sound zone is published.
 - Removing a source isn't an error, and leaves its copy. To retire a zone, remove its copy and its ledger too.
@@ -35,7 +40,7 @@
 
 **Serials**
 - The source's serial is used only the first time, and the first copy has the next one after it. So it has to be the one that's in service then. Editing it later does nothing.
-- A serial in the form YYYYMMDDnn moves on to today's date in UTC, if every secondary would take that as higher. Otherwise it goes up by one.
+- A serial in the form YYYYMMDDnn moves on to today's date in UTC, if every secondary would take that as higher. Otherwise it goes up by one. One that counts past a month's last day is no longer a date, and only counts up from then on.
 - A copy that was removed or edited by hand is replaced at the zone's next sound save, or at the next start if the source is sound. If secondaries may have taken up the edit, the serial goes above it. If the edit moved the serial so far (about 2³¹) that none is above both it and the ledger's, changes are refused until the copy or the ledger is removed.
 - A damaged copy or ledger, or a copy without the keeper's first line, stops that zone until it's mended or removed. A removed ledger is made again from the copy, with a warning that earlier expiries are lost. Until then, `status` reports that it has none, and exits with 1.
 

@@ -44,10 +44,10 @@ The keeper doesn't reload your name server. Give `watch` and `publish` the time 
 The exit code is 1 if a zone was refused or couldn't be handled, and 2 if the command couldn't run. Keep the published folder, with its `.ledgers/`: that's where the serials and expiries are. Files with `$INCLUDE`, `$GENERATE` or signatures are refused. [NOTES.md](NOTES.md) has the finer rules.
 
 ## What's proved
-These are about records that have already been read. They know only the ledger and the copy that the keeper finds at a save. An edit to the copy that's gone by then is unknown to it. If a ledger is removed, so are its expiries, and the all-clear may come early.
+These are about records that have already been read. They know only the ledger and the copy that the keeper finds at a save. An edit to the copy that's gone by then is unknown to it. If a ledger is removed or rolled back to a backup, the all-clear may come early, and if the copy goes with it, a serial may be used twice.
 
 **Serials** (src/ledgers.stet)
-- A save with the records that are in service keeps the serial, unless someone has tampered with the copy or the ledger.
+- A save with the records that are in service keeps the serial, unless a publication was cut short, or someone has tampered with the copy or the ledger.
 - What's chosen for publishing has exactly the save's records. Without a sound file, nothing is chosen but what's already in service.
 - If it differs from the copy, or from the ledger's last version, its serial is higher than that one's as secondaries compare them, even across the wrap at 2³². The choice fails only if no serial is higher than both.
 - So while a ledger is kept, the keeper never gives one serial to two sets of records, until the count has gone all the way round.
@@ -59,7 +59,7 @@ These are about records that have already been read. They know only the ledger a
 - A ledger gives the all-clear exactly when publishing has finished and all its noted answers have expired. `status` and the watcher's announcement report from it only after finding that the copy agrees.
 
 **From the decision to the disk** (src/main.stet, src/keeper.stet and src/published.stet)
-- The choice is made from the zone's own source, ledger and copy. A source isn't read while it's known to be open for writing.
+- The choice is made from the zone's own source, ledger and copy. A source isn't read while Linux says that it, or the file that it links to, is open for writing.
 - Just what was chosen is saved, with the lag from the command line, and a publication that doesn't fail has saved both files. The whole ledger is saved before the copy, and the time of publication is read after the copy is saved.
 - A ledger that reads back at all has what was saved. No other code saves files, except to forget a ledger's expired answers.
 
@@ -74,6 +74,6 @@ These are about records that have already been read. They know only the ledger a
 - Reading and writing zone files: that comments and spelling don't change the records, that different values stay different, and that each accepted value passes the check above. src/spellings.tests tries every known type.
 - Finding contradictions.
 - Finding the old answers that aren't changed records. src/caches.tests compares the ledger with a model of caches, for expiries that are early, late or needless. It has wildcards, delegations, DNAME, DS, a lag, lost, stale and edited copies, and publications that stop part way.
-- That a sound save gets as far as being published, settling, holding the lock, recovery from kills, power cuts and full disks, and the words that are printed.
+- That a sound save gets as far as being published, that the all-clear is ever announced, settling, noticing an open file where Linux won't say, holding the lock, leaving the sources alone when the folders are mixed up, recovery from kills, power cuts and full disks, and the words that are printed.
 
 A change to a zone of a million records took 12 s and 1.6 GB, during which other zones wait. Looking over 5,000 small zones took 0.3 s.
