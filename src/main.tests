@@ -72,6 +72,33 @@ test "a change is published, and a reordering or a broken file isn't" {
   })
 }
 
+// A zone whose answers expire at once, with its name server's address last.
+fn brief_zone(serial: u32, www: Str) -> Text {
+  "$TTL 0\n@ SOA ns admin {serial} 2h 30m 2w 0\n  NS ns\nwww A {www}\nns A 192.0.2.53\n"
+}
+
+const cut_short = "the last line has no newline, so the file may have been cut short"
+
+test "a file that was cut short in an address or a comment is refused" {
+  with_tool(() => {
+    whole = brief_zone(41, "192.0.2.1")
+    write_file(source, whole)
+    expect run_command("publish zones out")
+      == CommandResult { stdout: "example.com: published serial 42 (4 records)\n" }
+
+    (cut, line) = each(("{whole.trim_suffix("3\n")}", 5), (whole + "; mail serv", 6))
+    write_file(source, cut)
+    expect run_command("publish zones out") == CommandResult {
+      exit_code: 1,
+      stdout: "example.com: no usable source, so serial 42 stays in service\n",
+      stderr: "example.com.zone:{line}: {cut_short}\n",
+    }
+
+    expect run_command("check {source}")
+      == CommandResult { exit_code: 1, stderr: "{source}:{line}: {cut_short}\n" }
+  })
+}
+
 test "a change to any part of the SOA but its serial is published" {
   with_tool(() => {
     _ = publish("")

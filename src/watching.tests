@@ -55,6 +55,18 @@ test "each save that changes the meaning is published, and no other" {
   })
 }
 
+test "a save that was cut short waits for the rest" {
+  with_watcher(process => {
+    write_file(source, samples.text("a TXT 23").trim_suffix("3\n"))
+    wait(2s)
+    expect is_served(42, "a TXT 1")
+    expect process.stderr().starts_with("example.com.zone:5: the last line has no newline")
+
+    save("a TXT 23")
+    expect is_served(43, "a TXT 23")
+  })
+}
+
 test "a burst of saves is published once, when it has settled" {
   with_watcher(_ => {
     for number in 2..=9 { save("a TXT {number}", then_wait: 800ms) }
