@@ -10,6 +10,9 @@ import ./zones { Record, Version }
 pub type Sound { pub readonly version: Version }
 
 pub fn check(source: [u8], origin: Str) -> Sound {
+  // A source that stops in the middle of a line is never sound.
+  claim if succeeds { source.last() == '\n' }
+
   file = zone_file.parse(source, origin)
   problems = contradictions(file)
   if not problems.is_empty() { fail Broken { problems } }

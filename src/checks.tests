@@ -68,3 +68,27 @@ test "a host is accepted just if a server would give its address, or refer to ot
     }
   }
 }
+
+test "wherever a file is cut, it's refused, or else has only records of the whole file" {
+  rest = """
+    www 300 A 192.0.2.100 ; the shop
+
+    @ MX ( 10 ; the only one
+           mail.example.net. )
+    note TXT "two words" more \t
+      AAAA 2001:db8::1234
+    ; the end
+    """
+  text = samples.text(rest).replace("\n", each("\n", "\r\n"))
+  whole = check(text, samples.origin).version.zone
+  for size in 1..text.size {
+    front = text[..size]
+    if not front.ends_with("\n") {
+      expect problems(front)
+        == "{front.lines().size}: "
+          + "the last line has no newline, so the file may have been cut short"
+    } else if problems(front) == "" {
+      expect whole.records.has_all(check(front, samples.origin).version.zone.records)
+    }
+  }
+}
