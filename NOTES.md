@@ -6,7 +6,6 @@
 - **Do the engineers use `$INCLUDE` or `$GENERATE`?** Taken as no. A file with either is refused, and never published in part.
 - **Should a zone whose ledger was removed ever get an all-clear?** Taken as yes, with a warning when the ledger is made again. Its earlier lifetimes can't be known, so rule 6 doesn't hold for answers from before that. If the copy is gone too, the count starts again from the source's serial, and rule 2 doesn't hold either.
 - **Should a higher serial in the source count?** Taken as no. So after the published folder is restored from an older backup, a source is renamed, or a copy with a hand-raised serial is removed, the next serial can be one that secondaries already have or have passed, with no warning. The way out is to raise the serial in the copy. Following the source's would be easier, but then a mistyped serial would be published.
-- **Should a save that shrinks a zone need confirming?** Taken as no. A file that's cut short and closed, as by a dropped connection, is published if it's still a sound zone. Refusing a file with no final newline would catch most such cuts, and also some editors' whole files.
 - **Does the keeper run as root, or as the files' owner?** Taken as yes, where half-saved files matter. As anyone else, `publish` takes a file that's still open, and so does `watch` if it missed the write: before it started, among lost events, over NFS, in a subfolder or before a rename. It could refuse such files instead.
 - **Should the all-clear wait for answers that the keeper never saw?** Taken as no. Those from before the first publication aren't counted, and nor are a child zone's when its delegation is removed, so rule 6 doesn't hold for them. An option could give their longest lifetime.
 - **Is an alias that loops through a DNAME a contradiction?** Taken as no, so it's published, and only the names in the loop fail.
@@ -14,7 +13,7 @@
 ## Rules that always hold
 1. Reordering records, changing comments or spelling a record another way never raises the serial.
 2. Every published change raises the serial, as a secondary compares serials. No serial stands for two different sets of records, even after a crash.
-3. A broken, contradictory, half-saved or missing file leaves the last good copy in service.
+3. A broken, contradictory, half-saved or missing file leaves the last good copy in service. A source that stops in the middle of a line never reaches service.
 4. The published copy is always whole, and means just what the engineer's file meant.
 5. An old answer's expiry comes from the lifetime it had when it was published, and no later edit brings it forward.
 6. Nobody is told that the old answers have expired while a cache may still hold one, and the all-clear doesn't wait for an answer that never changed.
@@ -24,7 +23,8 @@
 **Files**
 - A source is `ZONE.zone`, directly in the folder. Other names, hidden files and subfolders are ignored. Write a slash in a zone's name as `\047`. The history goes by the file's name, so a renamed file starts anew, even if only its case has changed.
 - A source may be a link to a file in the same folder. Edits that inotify misses, as behind a link or over NFS, are found within 10 s.
-- A file counts as half-saved while it's open for writing, under any of its names. Linux only tells that to root and the file's owner. For anyone else, `watch` goes by the writes and closes that it has seen in the sources' folder, and `publish` can't tell. A file that was cut short, closed and is still a sound zone is published.
+- A file counts as half-saved while it's open for writing, under any of its names. Linux only tells that to root and the file's owner. For anyone else, `watch` goes by the writes and closes that it has seen in the sources' folder, and `publish` can't tell.
+- A source with no final line feed is refused for that alone, and its other mistakes are reported once it has one. An empty one is refused for having no SOA. A copy needs no final line feed.
 - Removing a source isn't an error, and leaves its copy. To retire a zone, remove its copy and its ledger too.
 - After a failure such as a full disk, `watch` tries that zone again every 30 s. It exits with 2 if either folder is moved or removed, as when the published one is restored from a backup.
 - Only one keeper may publish to a folder at a time, and it can't be the sources' folder. A folder with ledgers can't be the sources, which catches the two being swapped. If some other folder of sources is named as the published one, any file there that has the keeper's first line is taken for a copy.

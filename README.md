@@ -43,8 +43,11 @@ The keeper doesn't reload your name server. Give `watch` and `publish` the time 
 
 The exit code is 1 if a zone was refused or couldn't be handled, and 2 if the command couldn't run. Keep the published folder, with its `.ledgers/`: that's where the serials and expiries are. Files with `$INCLUDE`, `$GENERATE` or signatures are refused. [NOTES.md](NOTES.md) has the finer rules.
 
+## Limits
+- A source has to end with a line feed, even after a comment or blanks, or it's refused as possibly cut short. A cut at a line's end can't be noticed: if what's left is a sound zone, it's published.
+
 ## What's proved
-These are about records that have already been read. They know only the ledger and the copy that the keeper finds at a save. An edit to the copy that's gone by then is unknown to it. If a ledger is removed or rolled back to a backup, the all-clear may come early, and if the copy goes with it, a serial may be used twice.
+Most of these are about records that have already been read. They know only the ledger and the copy that the keeper finds at a save. An edit to the copy that's gone by then is unknown to it. If a ledger is removed or rolled back to a backup, the all-clear may come early, and if the copy goes with it, a serial may be used twice.
 
 **Serials** (src/ledgers.stet)
 - A save with the records that are in service keeps the serial, unless a publication was cut short, or someone has tampered with the copy or the ledger.
@@ -62,6 +65,9 @@ These are about records that have already been read. They know only the ledger a
 - The choice is made from the zone's own source, ledger and copy. A source isn't read while Linux says that it, or the file that it links to, is open for writing.
 - Just what was chosen is saved, with the lag from the command line, and a publication that doesn't fail has saved both files. The whole ledger is saved before the copy, and the time of publication is read after the copy is saved.
 - A ledger that reads back at all has what was saved. No other code saves files, except to forget a ledger's expired answers.
+
+**Cut-short files** (src/checks.stet)
+- A source whose last byte isn't a line feed is never found sound, so it's never chosen for publishing.
 
 **Order** (src/proofs/record_order.stet)
 - Swapping two neighboring records that each have their own name doesn't change the records that are read. That starts from lines that are already split into words.

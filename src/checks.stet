@@ -13,10 +13,20 @@ pub fn check(source: [u8], origin: Str) -> Sound {
   // A source that stops in the middle of a line is never sound.
   claim if succeeds { source.last() == '\n' }
 
+  if source.last() is some(byte) and byte != '\n' { fail Broken { problems: [cut_short(source)] } }
+
   file = zone_file.parse(source, origin)
   problems = contradictions(file)
   if not problems.is_empty() { fail Broken { problems } }
   Sound { version: take file.version }
+}
+
+// Any other mistake may only come of the cut, so this is reported alone.
+fn cut_short(source: [u8]) -> Problem {
+  Problem {
+    line: source.count(byte => byte == '\n') + 1,
+    message: "the last line has no newline, so the file may have been cut short",
+  }
 }
 
 fn contradictions(file: ZoneFile) -> List<Problem> {

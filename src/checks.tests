@@ -38,6 +38,7 @@ test "each contradiction is reported at its line" {
 }
 
 expect problems(samples.text().replace("@ NS ns", "")) == "0: example.com. has no NS record"
+expect problems("") == "0: there's no SOA record"
 
 test "what only looks odd is accepted" {
   records = each(
@@ -63,7 +64,7 @@ test "a host is accepted just if a server would give its address, or refer to ot
   for world in worlds.small_worlds().filter(world => is_sound(world.text())) {
     for path in worlds.paths {
       is_found = world.ask(Question { path, kind: :a }).rows.any(row => row.kind is :a | :ns)
-      source = "{world.text()}\n@ 60 {front} {worlds.full_name(path)}"
+      source = "{world.text()}@ 60 {front} {worlds.full_name(path)}\n"
       expect (source, is_sound(source)) == (source, is_found)
     }
   }

@@ -77,10 +77,10 @@ pub fn full_name(path: Str) -> Text {
 pub fn World.text(self) -> Text {
   lines = @rows.map(row => {
     front = if row.kind is :soa { "a. b. 1 1 1 1 " } else { "" }
-    "{full_name(row.owner.path)} {row.life.seconds} {row.kind.name} {front}{row.value()}"
+    "{full_name(row.owner.path)} {row.life.seconds} {row.kind.name} {front}{row.value()}\n"
   })
 
-  lines.join("\n")
+  lines.join("")
 }
 
 pub type Edit = add(Row) | remove(u8) | change_value(u8) | set_life(Owner, Life)
