@@ -272,6 +272,37 @@ test "status lists each old answer until it expires" {
   })
 }
 
+test "a lost ledger's answers linger for the copy's longest TTL, through later edits" {
+  with_tool(() => {
+    _ = publish("www 1d A 192.0.2.1")
+    _ = publish("www 1d A 192.0.2.2")
+    remove_file("out/.ledgers/example.com.json")
+    expect run_command("publish zones out --lag 30s") == CommandResult {
+      stdout: """
+        example.com: published serial 43 (0 added, 0 removed)
+        example.com: old answers may linger until 2027-03-02T09:00:31Z (in 1d30s)
+
+        """,
+      stderr: "example.com: the ledger is missing, "
+        + "so answers that were superseded earlier may linger unreported\n",
+    }
+
+    move_clock(1h)
+    expect publish("www 1d A 192.0.2.2\nnew TXT 1").stdout.contains("until 2027-03-02T09:00:31Z")
+    expect run_command("status out").stdout == """
+      example.com: serial 44 is in service
+        answers from before the ledger was lost: TTL 1d, until 2027-03-02T09:00:31Z (in 23h30s)
+        new.example.com. has no TXT: TTL 10m, until 2027-03-01T10:10:01Z (in 10m)
+      example.com: old answers may linger until 2027-03-02T09:00:31Z (in 23h30s)
+
+      """
+
+    move_clock(23h + 30s)
+    expect run_command("status out").stdout
+      == "example.com: serial 44 is in service\nexample.com: every old answer should have expired\n"
+  })
+}
+
 test "status doesn't pass over a zone whose ledger is missing" {
   with_tool(() => {
     _ = publish("")

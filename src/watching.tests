@@ -196,6 +196,22 @@ test "the all-clear outlasts a power cut" {
   })
 }
 
+test "after a ledger is lost, the all-clear waits for the copy's longest TTL, across a restart" {
+  with_watcher(first => {
+    remove_file("out/.ledgers/example.com.json")
+    save("a TXT 1\nb TXT 2")  // Its own old answer lasts 10m, and the copy's TTLs are 1h.
+    move_clock(30m)
+    wait(11s)
+    first.signal(:kill)
+    second = start_watcher()
+    move_clock(29m)
+    wait(40s)
+    expect all_clears(first) == 0 and all_clears(second) == 0
+    wait(10s)
+    expect all_clears(second) == 1
+  })
+}
+
 test "there's no all-clear while the copy isn't the one that was published" {
   with_watcher(process => {
     save("a TXT 2")
