@@ -61,8 +61,8 @@ test "between any two small zones, just the outdated replies are listed, with th
   }
 }
 
-// What may happen to the published copy before a save.
-type Tampering = remove | restore_previous | change(Edit, raises_serial: Bool)
+// What may happen to the published copy, or to the ledger, before a save.
+type Tampering = remove | restore_previous | change(Edit, raises_serial: Bool) | remove_ledger
 
 // Where a publication may be cut short.
 type Stop = before_copy | after_copy
@@ -80,13 +80,16 @@ data Cached { given: Given, until: Moment }
 
 type Model {
   lag: Duration,
-  ledger: Ledger,
+  ledger: Ledger?,
   last: Numbered,      // the last version that the keeper numbered
   previous: Numbered,  // the one before that
   in_service: Numbered?,
   now: Moment = Moment.epoch(),
   still_given: List<Given> = [],  // what servers may say until a publication finishes
   caches: List<Cached> = [],
+  // How long the answers that went with a lost ledger are taken to last, and then until when.
+  lost_seconds: Int? = none,
+  lost_until: Moment? = none,
 }
 
 const today = Date { year: 2027, month: 1, day: 8 }
@@ -101,6 +104,7 @@ fn Model.new(lag: Duration) -> Model {
 fn Model.tamper(edit self, tampering: Tampering) {
   match tampering {
     :remove => @in_service = none
+    :remove_ledger => @ledger = none
     :restore_previous => @in_service = @previous
     :change(change, raises_serial) => if @in_service is some(served) {
       world = served.world.after(change)
@@ -113,15 +117,35 @@ fn Model.tamper(edit self, tampering: Tampering) {
 fn Model.save(edit self, world: World, stop: Stop?) {
   source = sound(world)
   planned = ledgers.plan(@ledger, @in_service?.version(), source, today)
-  if source is not none { @number(world) }
+  if source is not none {
+    if @ledger is none { @start_again(world) }
+    @number(world)
+  }
+
   if planned is some(next) {
     @ledger = next
     if stop != :before_copy { @in_service = @last }
     if stop is none { @finish() }
   }
 
-  expect @ledger.version == @last.version()
-  if source is not none and stop is none { expect @in_service == @last and @ledger.is_installed }
+  if @ledger is some(ledger) { expect ledger.version == @last.version() }
+  if source is not none and stop is none {
+    expect @in_service == @last and @ledger?.is_installed == true
+  }
+}
+
+// With no ledger, the copy is all that can be known of the past.
+fn Model.start_again(edit self, world: World) {
+  @last = @in_service else Numbered { world, serial: 2 }
+  @still_given.clear()
+  @caches.clear()
+  @lost_seconds = if @in_service is some(served) {
+    served.world.rows.map(row => row.life.seconds).max()
+  } else {
+    none
+  }
+
+  @lost_until = none
 }
 
 // Secondaries may have the last version that was numbered, or the copy, or some of each.
@@ -145,7 +169,12 @@ fn Model.number(edit self, world: World) {
 }
 
 fn Model.finish(edit self) {
-  @ledger.confirm(@now, @lag)
+  edit ledger = @ledger else panic("it has just been planned")
+  ledger.confirm(@now, @lag)
+  if @lost_seconds.take() is some(seconds) {
+    @lost_until = @now + @lag + Duration.from_seconds(seconds)
+  }
+
   for given in replace(edit @still_given, []) {
     @caches.push(Cached { until: @now + @lag + Duration.from_seconds(given.reply.seconds), given })
   }
@@ -153,20 +182,29 @@ fn Model.finish(edit self) {
 
 fn Model.compare(edit self) {
   @caches.retain(cached => cached.until > @now)
-  if not @ledger.is_installed { return }
+  ledger = @ledger else return
+  if not ledger.is_installed { return }
 
   // No expiry is early.
+  if @lost_until is some(until) and until > @now {
+    expect ledger.expiry(@now) is :at(last) and last >= until
+  }
+
   for cached in @caches {
     if not is_outdated(cached.given.reply, @last.world) { continue }
-    expect @ledger.lingering.any(
+    expect ledger.lingering.any(
       entry => entry.expires >= cached.until and tells_of(entry.answer, cached.given.reply)
     )
   }
 
   // None is late, or for an answer that never changed.
   outdated = @caches.filter(cached => cached.given.was_outdated)
-  for entry in @ledger.lingering {
+  for entry in ledger.lingering {
     if entry.expires <= @now { continue }
+    if entry.expires == @lost_until and entry.answer.describe().ends_with("ledger was lost") {
+      continue
+    }
+
     expect outdated.any(
       cached => cached.until == entry.expires and is_entry_for(entry.answer, cached.given.reply)
     )

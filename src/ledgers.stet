@@ -115,6 +115,14 @@ pub fn plan(saved: Ledger?, in_service: Version?, source: Sound?, today: Date) -
     accounts_for(next, was.version)
   }
 
+  // Without a ledger nobody knows what caches hold, so the all-clear waits for every TTL in the
+  // copy.
+  claim if saved is none and in_service is some(served) and source is not none {
+    succeeds
+      and result is some(next)
+      and any answer in next.pending { served.zone.is_longest_ttl(answer.ttl) }
+  }
+
   // Nothing else is noted but what the new version outdates in one of those two.
   claim if succeeds and result is some(next) {
     every answer in next.pending {

@@ -29,6 +29,12 @@ pub fn Version.soa_record(self) -> Record {
   Record { name: @zone.origin, kind: kinds.soa, ttl, value }
 }
 
+pub spec fn Zone.is_longest_ttl(self, ttl: Int) -> Bool {
+  @soa.ttl <= ttl
+    and (every record in @records { record.ttl <= ttl })
+    and (@soa.ttl == ttl or any record in @records { record.ttl == ttl })
+}
+
 pub spec fn Zone.has_type(self, name: Str, kind: Kind) -> Bool {
   any record in @records { record.name == name and record.kind == kind }
 }
