@@ -4,7 +4,6 @@
 - **When do servers start to give the new answers?** The spec doesn't say who reloads the primary, or how soon secondaries follow. The keeper only writes the copy, and counts lifetimes from the moment that it's in place, plus `--lag` (0 unless given).
 - **Does the SOA's old serial count as an old answer?** Taken as no. Otherwise every change would seem to linger for the SOA's lifetime, however short the changed record's was.
 - **Do the engineers use `$INCLUDE` or `$GENERATE`?** Taken as no. A file with either is refused, and never published in part.
-- **Should a zone whose ledger was removed ever get an all-clear?** Taken as yes, with a warning when the ledger is made again. Its earlier lifetimes can't be known, so rule 6 doesn't hold for answers from before that. If the copy is gone too, the count starts again from the source's serial, and rule 2 doesn't hold either.
 - **Should a higher serial in the source count?** Taken as no. So after the published folder is restored from an older backup, a source is renamed, or a copy with a hand-raised serial is removed, the next serial can be one that secondaries already have or have passed, with no warning. The way out is to raise the serial in the copy. Following the source's would be easier, but then a mistyped serial would be published.
 - **Does the keeper run as root, or as the files' owner?** Taken as yes, where half-saved files matter. As anyone else, `publish` takes a file that's still open, and so does `watch` if it missed the write: before it started, among lost events, over NFS, in a subfolder or before a rename. It could refuse such files instead.
 - **Should the all-clear wait for answers that the keeper never saw?** Taken as no. Those from before the first publication aren't counted, and nor are a child zone's when its delegation is removed, so rule 6 doesn't hold for them. An option could give their longest lifetime.
@@ -16,7 +15,7 @@
 3. A broken, contradictory, half-saved or missing file leaves the last good copy in service. A source that stops in the middle of a line never reaches service.
 4. The published copy is always whole, and means just what the engineer's file meant.
 5. An old answer's expiry comes from the lifetime it had when it was published, and no later edit brings it forward.
-6. Nobody is told that the old answers have expired while a cache may still hold one, and the all-clear doesn't wait for an answer that never changed.
+6. Nobody is told that the old answers have expired while a cache may still hold one, and the all-clear doesn't wait for an answer that never changed. A ledger that's made again gives no all-clear before its copy's longest lifetime has passed.
 7. The engineers' own files are never written.
 
 ## Other rules
@@ -42,11 +41,12 @@
 - The source's serial is used only the first time, and the first copy has the next one after it. So it has to be the one that's in service then. Editing it later does nothing.
 - A serial in the form YYYYMMDDnn moves on to today's date in UTC, if every secondary would take that as higher. Otherwise it goes up by one. One that counts past a month's last day is no longer a date, and only counts up from then on.
 - A copy that was removed or edited by hand is replaced at the zone's next sound save, or at the next start if the source is sound. If secondaries may have taken up the edit, the serial goes above it. If the edit moved the serial so far (about 2³¹) that none is above both it and the ledger's, changes are refused until the copy or the ledger is removed.
-- A damaged copy or ledger, or a copy without the keeper's first line, stops that zone until it's mended or removed. A removed ledger is made again from the copy, with a warning that earlier expiries are lost. Until then, `status` reports that it has none, and exits with 1.
+- A damaged copy or ledger, or a copy without the keeper's first line, stops that zone until it's mended or removed. A removed ledger is made again from the copy at the zone's next sound save or start, with a warning that earlier expiries are lost. Until then, `status` reports that it has none, and exits with 1.
 
 **Expiry**
 - "No such record" lasts for the lesser of the old SOA's TTL and its minimum.
 - A record counts as changed if its TTL has, or if another of its name and type has. Once noted, it stays so even if a later save puts it back. A version whose publication was cut short counts as given out, and so does the ledger's last one when the copy is missing, stale or edited.
 - For a delegation, only this zone's own records are counted, and not the other servers' answers. Nothing is known of answers from before the first publication.
 - Times go by the machine's clock, and are printed in UTC, rounded up to a second.
+- For a lost ledger, the SOA's own TTL counts towards the longest, and its other fields don't. If the copy is gone too, the next publication is taken for the first, with no warning.
 - An all-clear that fell due while the watcher was stopped is given when it starts, and one that fell due while the copy was missing is given when it's put back. A crash, or an old TTL of 0, may make it come twice.

@@ -45,9 +45,10 @@ The exit code is 1 if a zone was refused or couldn't be handled, and 2 if the co
 
 ## Limits
 - A source has to end with a line feed, even after a comment or blanks, or it's refused as possibly cut short. A cut at a line's end can't be noticed: if what's left is a sound zone, it's published.
+- A lost ledger is made again from the copy. Earlier answers are then taken to linger for the longest TTL in that copy, from that publication plus the lag, and `status` lists them as `answers from before the ledger was lost`. An earlier TTL may have been longer, and then the all-clear comes early.
 
 ## What's proved
-Most of these are about records that have already been read. They know only the ledger and the copy that the keeper finds at a save. An edit to the copy that's gone by then is unknown to it. If a ledger is removed or rolled back to a backup, the all-clear may come early, and if the copy goes with it, a serial may be used twice.
+Most of these are about records that have already been read. They know only the ledger and the copy that the keeper finds at a save. An edit to the copy that's gone by then is unknown to it. If a ledger is rolled back to a backup, or is removed along with its copy, the all-clear may come early. If the copy goes with it, a serial may be used twice.
 
 **Serials** (src/ledgers.stet)
 - A save with the records that are in service keeps the serial, unless a publication was cut short, or someone has tampered with the copy or the ledger.
@@ -57,6 +58,7 @@ Most of these are about records that have already been read. They know only the 
 
 **Old answers** (src/ledgers.stet and src/old_answers.stet)
 - Every removed or changed record is noted with the TTL that it had, and so are the others of its name and type, and an SOA that changed in more than its serial. That holds for the copy and for the ledger's last version, even if the copy is missing, stale or edited.
+- When a ledger is made again from a copy, the lost answers are noted with exactly the longest TTL in that copy, its SOA's included.
 - Nothing else is noted but a record below a new delegation, a wildcard's record for a name that's new, and a "no such record" where a type was added, a name was removed or the lifetime of such answers fell. Each has the lifetime that the old zone gave it. Whether one of those three is really needed, or is missing, is only tested.
 - A noted answer expires exactly that long after publication, plus the lag. Later publications don't drop it early.
 - A ledger gives the all-clear exactly when publishing has finished and all its noted answers have expired. `status` and the watcher's announcement report from it only after finding that the copy agrees.
@@ -79,7 +81,7 @@ Most of these are about records that have already been read. They know only the 
 ## What's only tested
 - Reading and writing zone files: that comments and spelling don't change the records, that different values stay different, and that each accepted value passes the check above. src/spellings.tests tries every known type.
 - Finding contradictions.
-- Finding the old answers that aren't changed records. src/caches.tests compares the ledger with a model of caches, for expiries that are early, late or needless. It has wildcards, delegations, DNAME, DS, a lag, lost, stale and edited copies, and publications that stop part way.
+- Finding the old answers that aren't changed records. src/caches.tests compares the ledger with a model of caches, for expiries that are early, late or needless. It has wildcards, delegations, DNAME, DS, a lag, lost, stale and edited copies, lost ledgers, and publications that stop part way.
 - That a sound save gets as far as being published, that the all-clear is ever announced, settling, noticing an open file where Linux won't say, holding the lock, leaving the sources alone when the folders are mixed up, recovery from kills, power cuts and full disks, and the words that are printed.
 
 A change to a zone of a million records took 12 s and 1.6 GB, during which other zones wait. Looking over 5,000 small zones took 0.3 s.

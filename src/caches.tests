@@ -31,6 +31,7 @@ fn tells_of(answer: OldAnswer, reply: Reply) -> Bool {
       and (name == answer.name
         or (answer.name.strip_prefix("*") is some(parent) and name.ends_with(parent)))
     :nothing_within => reply.rows.is_empty() and name.ends_with(answer.name)
+    :forgotten => false
   }
 }
 
@@ -201,9 +202,7 @@ fn Model.compare(edit self) {
   outdated = @caches.filter(cached => cached.given.was_outdated)
   for entry in ledger.lingering {
     if entry.expires <= @now { continue }
-    if entry.expires == @lost_until and entry.answer.describe().ends_with("ledger was lost") {
-      continue
-    }
+    if entry.expires == @lost_until and entry.answer.content is :forgotten { continue }
 
     expect outdated.any(
       cached => cached.until == entry.expires and is_entry_for(entry.answer, cached.given.reply)

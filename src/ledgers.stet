@@ -49,6 +49,10 @@ spec fn outdates(ledger: Ledger, earlier: Version, answer: OldAnswer) -> Bool {
   old_answers.is_outdated(answer, earlier.zone, ledger.version.zone)
 }
 
+spec fn stands_for_lost(answer: OldAnswer, found: Version) -> Bool {
+  answer.content is :forgotten and found.zone.is_longest_ttl(answer.ttl)
+}
+
 // Returns the ledger whose version has to be put in service, or none if there's nothing to write.
 //
 // `in_service` is what the published copy holds now. `source` is none if the engineer's file is
@@ -120,14 +124,15 @@ pub fn plan(saved: Ledger?, in_service: Version?, source: Sound?, today: Date) -
   claim if saved is none and in_service is some(served) and source is not none {
     succeeds
       and result is some(next)
-      and any answer in next.pending { served.zone.is_longest_ttl(answer.ttl) }
+      and any answer in next.pending { stands_for_lost(answer, served) }
   }
 
-  // Nothing else is noted but what the new version outdates in one of those two.
+  // Nothing else is noted but what the new version outdates in the copy or the ledger.
   claim if succeeds and result is some(next) {
     every answer in next.pending {
       (saved is some(was) and (was.pending.has(answer) or outdates(next, was.version, answer)))
         or (in_service is some(served) and outdates(next, served, answer))
+        or (saved is none and in_service is some(found) and stands_for_lost(answer, found))
     }
   }
 
@@ -152,7 +157,11 @@ pub fn plan(saved: Ledger?, in_service: Version?, source: Sound?, today: Date) -
   }
 
   // With no ledger, the count goes on from the copy, or else from the engineer's own serial.
-  var ledger = saved else Ledger { version: in_service else sound.version }
+  var ledger = saved else match in_service {
+    some(found) => Ledger { version: found, pending: [old_answers.forgotten(found.zone)] }
+    none => Ledger { version: sound.version }
+  }
+
   last = ledger.version.serial
   served_serial = in_service?.serial else last
   is_out_of_step = in_service is some(served) and served != ledger.version

@@ -103,3 +103,17 @@ test "a publication that's tried again notes each answer once, and has no expiry
   expect plan(first, was.version, sound("a TXT 2"), today) == first
   expect first?.expiry(start) == :unknown
 }
+
+test "a remade ledger waits for the longest TTL that was found, whatever the save does to it" {
+  (soa_ttl, ttl, longest) = each(("1h", "1d", 24h), ("2d", "1d", 48h), ("5m", "5m", 1h))
+  text = samples.text("a {ttl} TXT 1").replace("@ SOA", "@ {soa_ttl} SOA")
+  found = checks.check(text, samples.origin).version
+  var ledger = plan(none, found, sound(each("a 5m TXT 1", "a 1w TXT 1")), today)
+    else panic("the ledger has to be made")
+  ledger.confirm(start, 1m)
+  expect ledger.expiry(start) == :at(start + 1m + longest)
+  expect ledger.lingering
+      .filter(entry => entry.answer.content is :forgotten)
+      .map(entry => entry.expires)
+    == [start + 1m + longest]
+}

@@ -303,6 +303,19 @@ test "a lost ledger's answers linger for the copy's longest TTL, through later e
   })
 }
 
+test "whatever fails while a ledger is made again, the all-clear waits for the old copy's TTL" {
+  with_tool(() => {
+    _ = publish("a 1d TXT 1")
+    remove_file("out/.ledgers/example.com.json")
+    write_file(source, samples.text(each("a 1d TXT 1", "a 5m TXT 1")))
+    _ = simulate(() => run_command("publish zones out"))
+    expect not run_command("status out").stdout.contains("expired")
+
+    expect run_command("publish zones out").exit_code == 0
+    expect run_command("status out").stdout.contains("before the ledger was lost: TTL 1d,")
+  })
+}
+
 test "status doesn't pass over a zone whose ledger is missing" {
   with_tool(() => {
     _ = publish("")

@@ -15,6 +15,7 @@ pub type Content =
   | from_wildcard(Kind, Text)  // what a wildcard gave for the name, and for those below it
   | no_record(Kind)
   | nothing_within  // any "no such record", for the name or one below it
+  | forgotten       // whatever a lost ledger had noted
 
 pub fn superseded(before: Version, after: Zone) -> List<OldAnswer> {
   claim covers(result, before.zone, after)
@@ -40,6 +41,11 @@ pub fn superseded(before: Version, after: Zone) -> List<OldAnswer> {
   }
 
   answers
+}
+
+// Stands for the answers that a lost ledger had noted. Only its copy hints at their lifetimes.
+pub fn forgotten(found: Zone) -> OldAnswer {
+  OldAnswer { name: found.origin, ttl: found.longest_ttl(), content: :forgotten }
 }
 
 fn OldAnswer.of(record: Record) -> OldAnswer {
@@ -148,6 +154,7 @@ pub fn OldAnswer.describe(self) -> Text {
     :from_wildcard(kind, value) => "{@name} {kinds.mnemonic(kind)} {value} (from a wildcard)"
     :no_record(kind) => "{@name} has no {kinds.mnemonic(kind)}"
     :nothing_within => "any \"no such record\" at or below {@name}"
+    :forgotten => "answers from before the ledger was lost"
   }
 }
 
@@ -188,6 +195,7 @@ pub spec fn is_outdated(answer: OldAnswer, before: Zone, after: Zone) -> Bool {
         or is_new(name, kinds.dname, before, after)
         or (before.has_name(name) and not after.has_name(name))
         or (name == before.origin and gap_lifetime(after) < ttl))
+    :forgotten => false
   }
 }
 

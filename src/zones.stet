@@ -29,6 +29,14 @@ pub fn Version.soa_record(self) -> Record {
   Record { name: @zone.origin, kind: kinds.soa, ttl, value }
 }
 
+pub fn Zone.longest_ttl(self) -> Ttl {
+  claim @is_longest_ttl(result)
+
+  var longest = @soa.ttl
+  for record in @records { longest = max(longest, record.ttl) }
+  longest
+}
+
 pub spec fn Zone.is_longest_ttl(self, ttl: Int) -> Bool {
   @soa.ttl <= ttl
     and (every record in @records { record.ttl <= ttl })
