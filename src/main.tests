@@ -1,7 +1,8 @@
 // These tests run the real main on a simulated machine.
+import io
 import server/scenarios {
-  CommandResult, check_concurrent, checkpoint, move_clock, power_loss, read_file, remove_file,
-  run_command, start_command, wait, write_file,
+  CommandResult, check_concurrent, checkpoint, main_host, move_clock, power_loss, read_file,
+  remove_file, run_command, start_command, wait, write_file,
 }
 import ./samples
 import ./zones { Version }
@@ -322,6 +323,22 @@ test "status doesn't pass over a zone whose ledger is missing" {
     remove_file("out/.ledgers/example.com.json")
     expect run_command("status out")
       == CommandResult { exit_code: 1, stderr: "example.com: it has no ledger in that folder\n" }
+  })
+}
+
+test "status names each copy when all of .ledgers is gone" {
+  with_tool(() => {
+    write_file("zones/example.net.zone", samples.text())
+    _ = publish("")
+    main_host().run_function(() => io.remove_tree("out/.ledgers"))
+    expect run_command("status out") == CommandResult {
+      exit_code: 1,
+      stderr: """
+        example.com: it has no ledger in that folder
+        example.net: it has no ledger in that folder
+
+        """,
+    }
   })
 }
 
