@@ -4,6 +4,7 @@ import server/scenarios {
   CommandResult, check_concurrent, checkpoint, main_host, move_clock, power_loss, read_file,
   remove_file, run_command, start_command, wait, write_file,
 }
+import system
 import ./samples
 import ./zones { Version }
 
@@ -338,6 +339,30 @@ test "status names each copy when all of .ledgers is gone" {
         example.net: it has no ledger in that folder
 
         """,
+    }
+  })
+}
+
+test "whatever is gone, status reports each zone that's left, and 2 means that nothing is" {
+  with_tool(() => {
+    _ = publish("")
+    write_file("out/theirs.example.zone", samples.text())
+    has_copy = each(true, false)
+    if not has_copy { remove_file(published_copy) }
+    gone = each("nothing", ".ledgers/example.com.json", ".ledgers")
+    main_host().run_function(() => io.remove_tree(system.any_path("out/{gone}")))
+
+    result = run_command("status out")
+    if has_copy or gone == "nothing" {
+      expect result == run_command("status out example.com")
+      expect result.exit_code == if has_copy and gone == "nothing" { 0 } else { 1 }
+    } else if gone == ".ledgers" {
+      expect result == CommandResult {
+        exit_code: 2,
+        stderr: "zonekeeper: out/.ledgers: no such file or folder\n",
+      }
+    } else {
+      expect result == CommandResult {}
     }
   })
 }
