@@ -41,7 +41,7 @@
 - The source's serial is used only the first time, and the first copy has the next one after it. So it has to be the one that's in service then. Editing it later does nothing.
 - A serial in the form YYYYMMDDnn moves on to today's date in UTC, if every secondary would take that as higher. Otherwise it goes up by one. One that counts past a month's last day is no longer a date, and only counts up from then on.
 - A copy that was removed or edited by hand is replaced at the zone's next sound save, or at the next start if the source is sound. If secondaries may have taken up the edit, the serial goes above it. If the edit moved the serial so far (about 2³¹) that none is above both it and the ledger's, changes are refused until the copy or the ledger is removed.
-- A damaged copy or ledger, or a copy without the keeper's first line, stops that zone until it's mended or removed. A removed ledger is made again from the copy at the zone's next sound save or start, with a warning that earlier expiries are lost. Until then, `status` reports that it has none, and exits with 1.
+- A damaged copy or ledger, or a copy without the keeper's first line, stops that zone until it's mended or removed. A removed ledger is made again from the copy at the zone's next sound save or start, with a warning that earlier expiries are lost. Until then, `status` reports that it has none, and exits with 1, even if all of `.ledgers` is gone. It takes a `.zone` file that it can't read for a copy. With no zone named, a folder that has neither copies nor `.ledgers` gives 2.
 
 **Expiry**
 - "No such record" lasts for the lesser of the old SOA's TTL and its minimum.

@@ -58,16 +58,16 @@ pub fn Published.zones(self) -> List<Text> {
   names.filter_map(name => name.strip_suffix(".json").map(zone => "{zone}"))
 }
 
-// Returns the zones that have a ledger or a copy, in order. Fails unless a keeper has used the
-// folder.
+// Returns the zones that have a ledger or a copy, in order. Fails if the folder has neither a copy
+// nor .ledgers, since then it's probably the wrong one.
 pub fn Published.all_zones(self) -> List<Text> {
-  _ = io.Folder.open_to_read(@ledger_folder())
   var zones = Set.of(@zones())
   for name in io.list_names(@top) {
     zone = sources.zone_of(name) else continue
     if not zones.has(zone) and @may_have_copy(zone) { zones.add(zone) }
   }
 
+  if zones.is_empty() { _ = io.Folder.open_to_read(@ledger_folder()) }
   zones.into_list().sorted()
 }
 
