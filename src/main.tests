@@ -101,6 +101,36 @@ test "a file that was cut short in an address or a comment is refused" {
   })
 }
 
+test "a change counts on from the source's serial, if secondaries would take that as higher" {
+  with_tool(() => {
+    all_clear = "example.com: every old answer should have expired\n"
+    for (serial, www, expected) in [
+      (41, "192.0.2.1", "published serial 42 (4 records)\n"),
+      (50, "192.0.2.1", "no change, so serial 42 stays in service\n"),
+      (50, "192.0.2.2", "published serial 51 (1 added, 1 removed)\n" + all_clear),
+      (4_000_000_000, "192.0.2.3", "published serial 52 (1 added, 1 removed)\n" + all_clear),
+    ] {
+      write_file(source, brief_zone(u32(serial), www))
+      expect run_command("publish zones out") == CommandResult { stdout: "example.com: {expected}" }
+    }
+  })
+}
+
+test "after a restore from a backup, raising the source's serial gets past the one in service" {
+  with_tool(() => {
+    _ = publish("a TXT 1")
+    backup = [published_copy, "out/.ledgers/example.com.json"].map(path => {
+      (path, read_file(path) else panic("it was just published"))
+    })
+
+    _ = publish("a TXT 2")
+    for (path, text) in backup { write_file(path, text) }
+    write_file(source, samples.text("a TXT 3").replace(" 41 ", " 50 "))
+    expect run_command("publish zones out").exit_code == 0
+    expect served() == Version { serial: 51, zone: samples.version("a TXT 3").zone }
+  })
+}
+
 test "a change to any part of the SOA but its serial is published" {
   with_tool(() => {
     _ = publish("")
