@@ -41,6 +41,13 @@ spec fn shares_no_serial(one: Version, other: Version) -> Bool {
   one.serial != other.serial or one.zone == other.zone
 }
 
+// `serial` is a larger number than `held` has, and a secondary with that would fetch the next one.
+spec fn can_count_on_from(serial: u32, held: Version?) -> Bool {
+  if held is some(version) {
+    serial > version.serial and serials.is_after(serial +% 1, version.serial)
+  }
+}
+
 spec fn accounts_for(ledger: Ledger, earlier: Version) -> Bool {
   old_answers.covers(ledger.pending, earlier.zone, ledger.version.zone)
 }
@@ -98,6 +105,30 @@ pub fn plan(saved: Ledger?, in_service: Version?, source: Sound?, today: Date) -
     succeeds
       and result is some(next)
       and serials.is_after(next.version.serial, sound.version.serial)
+  }
+
+  // A later serial is above the engineer's too, if it can be. After a restore, servers may have it.
+  // Otherwise the engineer's has no say.
+  claim if succeeds
+      and result is some(next)
+      and source is some(sound)
+      and (saved?.version else in_service) is some(last)
+      and next.version.serial != last.serial {
+    if can_count_on_from(sound.version.serial, last)
+        and can_count_on_from(sound.version.serial, in_service) {
+      serials.is_after(next.version.serial, sound.version.serial)
+    } else {
+      next.version.serial
+        == serials.next_after_both(last.serial, in_service?.serial else last.serial, today)
+    }
+  }
+
+  // Nor does the engineer's serial ever make a new one due, even if the copy or the ledger is gone.
+  claim if source is some(sound)
+      and (saved?.version else in_service) is some(last)
+      and last.zone == sound.version.zone
+      and (in_service is none or in_service == last) {
+    succeeds and if result is some(next) { next.version.serial == last.serial }
   }
 
   // A broken file changes nothing that's in service.

@@ -74,6 +74,49 @@ test "so is one after the copy was set too far ahead for a secondary that missed
   expect plan(was, farthest, sound("a TXT 2"), today)?.version.serial == 69 + (1 << 31)
 }
 
+fn sound_with_serial(serial: u32, records: Str) -> Sound {
+  checks.check(samples.text(records).replace(" 41 ", " {serial} "), samples.origin)
+}
+
+test "the source's serial counts just if it's the largest, and isn't too far ahead" {
+  half = 1 << 31
+  (in_ledger, in_copy, in_source, expected) = each(
+    (70, 70, 69, 71),
+    (70, 70, 70, 71),
+    (70, 70, 71, 72),
+    (70, 90, 80, 91),
+    (90, 70, 80, 91),
+    (70, 90, 95, 96),
+    (70, 70, 68 + half, 69 + half),
+    (70, 70, 69 + half, 71),
+    (70, 90, 69 + half, 91),  // It's too far for a secondary that missed the copy's edit.
+    (90, 70, 69 + half, 91),  // It's too far for one that has the stale copy.
+    (70, 70, 2026123107, 2027010800),
+    (70, 70, 2027010805, 2027010806),
+    (4294967290, 4294967290, 4294967295, 0),
+    (4294967290, 4294967290, 50, 4294967291),  // It's ahead, but a smaller number.
+    (3, 3, 4294967295, 4),
+  )
+  was = installed(u32(in_ledger), "a TXT 1")
+  found = numbered(u32(in_copy), "a TXT 1")
+  expect plan(was, found, sound_with_serial(u32(in_source), "a TXT 2"), today)?.version
+    == numbered(u32(expected), "a TXT 2")
+}
+
+test "whatever serial the source has, a change raises the serial and nothing else does" (
+  held: u32,
+  in_source: u32,
+) {
+  was = installed(held, "a TXT 1")
+  saved: Ledger? = each(was, none)
+  found: Version? = if saved is none { was.version } else { each(was.version, none) }
+  same = plan(saved, found, sound_with_serial(in_source, "a TXT 1"), today)
+  expect (same?.version else was.version) == was.version
+
+  changed = plan(saved, found, sound_with_serial(in_source, "a TXT 2"), today)
+  expect changed is some(next) and serials.is_after(next.version.serial, held)
+}
+
 const start = Moment.from_seconds(1_800_000_000)
 
 fn Ledger.publish(edit self, records: Str, now: Moment, lag: Duration = 0s) {
