@@ -4,14 +4,13 @@
 - **When do servers start to give the new answers?** The spec doesn't say who reloads the primary, or how soon secondaries follow. The keeper only writes the copy, and counts lifetimes from the moment that it's in place, plus `--lag` (0 unless given).
 - **Does the SOA's old serial count as an old answer?** Taken as no. Otherwise every change would seem to linger for the SOA's lifetime, however short the changed record's was.
 - **Do the engineers use `$INCLUDE` or `$GENERATE`?** Taken as no. A file with either is refused, and never published in part.
-- **Should a higher serial in the source count?** Taken as no. So after the published folder is restored from an older backup, a source is renamed, or a copy with a hand-raised serial is removed, the next serial can be one that secondaries already have or have passed, with no warning. The way out is to raise the serial in the copy. Following the source's would be easier, but then a mistyped serial would be published.
 - **Does the keeper run as root, or as the files' owner?** Taken as yes, where half-saved files matter. As anyone else, `publish` takes a file that's still open, and so does `watch` if it missed the write: before it started, among lost events, over NFS, in a subfolder or before a rename. It could refuse such files instead.
 - **Should the all-clear wait for answers that the keeper never saw?** Taken as no. Those from before the first publication aren't counted, and nor are a child zone's when its delegation is removed, so rule 6 doesn't hold for them. An option could give their longest lifetime.
 - **Is an alias that loops through a DNAME a contradiction?** Taken as no, so it's published, and only the names in the loop fail.
 
 ## Rules that always hold
 1. Reordering records, changing comments or spelling a record another way never raises the serial.
-2. Every published change raises the serial, as a secondary compares serials. No serial stands for two different sets of records, even after a crash.
+2. Whatever serial a source has, every published change raises the serial, as a secondary compares serials, and nothing else does. No serial stands for two different sets of records, even after a crash.
 3. A broken, contradictory, half-saved or missing file leaves the last good copy in service. A source that stops in the middle of a line never reaches service.
 4. The published copy is always whole, and means just what the engineer's file meant.
 5. An old answer's expiry comes from the lifetime it had when it was published, and no later edit brings it forward.
@@ -38,7 +37,8 @@
 - These are contradictions: no SOA or a second one, no NS at the top, a name outside the zone, a CNAME beside other records, two CNAMEs or DNAMEs at a name, a loop of CNAMEs, different TTLs for one name and type, a null MX beside another, an NS, MX or SRV whose host in this zone is an alias, is below a DNAME or has no address, missing glue, a record other than an address hidden by a delegation, any below a DNAME, a DS with no delegation, and a wildcard NS or DNAME. A CNAME to a missing name is allowed.
 
 **Serials**
-- The source's serial is used only the first time, and the first copy has the next one after it. So it has to be the one that's in service then. Editing it later does nothing.
+- The first copy has the next serial after the source's. So that has to be the one that's in service then, as it does after a source is renamed.
+- Whenever a new serial is due, it counts on from the source's if that's a larger number than both the copy's and the ledger's, and secondaries would take the result as higher than both. Otherwise the source's is ignored, with no warning. Editing it alone publishes nothing.
 - A serial in the form YYYYMMDDnn moves on to today's date in UTC, if every secondary would take that as higher. Otherwise it goes up by one. One that counts past a month's last day is no longer a date, and only counts up from then on.
 - A copy that was removed or edited by hand is replaced at the zone's next sound save, or at the next start if the source is sound. If secondaries may have taken up the edit, the serial goes above it. If the edit moved the serial so far (about 2³¹) that none is above both it and the ledger's, changes are refused until the copy or the ledger is removed.
 - A damaged copy or ledger, or a copy without the keeper's first line, stops that zone until it's mended or removed. A removed ledger is made again from the copy at the zone's next sound save or start, with a warning that earlier expiries are lost. Until then, `status` reports that it has none, and exits with 1, even if all of `.ledgers` is gone. It takes a `.zone` file that it can't read for a copy. With no zone named, a folder that has neither copies nor `.ledgers` gives 2.

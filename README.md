@@ -43,7 +43,17 @@ The keeper doesn't reload your name server. Give `watch` and `publish` the time 
 
 The exit code is 1 if a zone was refused or couldn't be handled, and 2 if the command couldn't run. Keep the published folder, with its `.ledgers/`: that's where the serials and expiries are. Files with `$INCLUDE`, `$GENERATE` or signatures are refused. [NOTES.md](NOTES.md) has the finer rules.
 
+## After a restore
+The keeper can't notice that the published folder was restored from a backup. It would count on from the backup's serial, which secondaries may already have or have passed. So before you start it again, for each zone:
+
+1. Find the highest serial that any of your servers has, and set the source's serial to that or more.
+2. Make sure that the source's records differ from the restored copy's, if only in a TTL. Editing the serial alone publishes nothing.
+3. Remove the zone's ledger, `.ledgers/ZONE.json`. It knows nothing of the edits since the backup, so its all-clear could come early.
+
+The next publication then counts on from the source's serial, so 50 gives 51. That goes for any change whose source has a larger number than both the copy and the ledger, unless it's so far ahead (about 2³¹) that secondaries would take it for a lower one. Then it's ignored.
+
 ## Limits
+- The keeper can't notice a mistyped serial. If it's larger and in reach, the next change counts on from it, and lowering it again does nothing. Each serial is only compared with the one before, so a secondary that misses jumps of 2³¹ or more in all won't fetch the result.
 - A source has to end with a line feed, even after a comment or blanks, or it's refused as possibly cut short. A cut at a line's end can't be noticed: if what's left is a sound zone, it's published.
 - A lost ledger is made again from the copy. Earlier answers are then taken to linger for the longest TTL in that copy, from that publication plus the lag, and `status` lists them as `answers from before the ledger was lost`. An earlier TTL may have been longer, and then the all-clear comes early.
 
@@ -54,7 +64,8 @@ Most of these are about records that have already been read. They know only the 
 - A save with the records that are in service keeps the serial, unless a publication was cut short, or someone has tampered with the copy or the ledger.
 - What's chosen for publishing has exactly the save's records. Without a sound file, nothing is chosen but what's already in service.
 - If it differs from the copy, or from the ledger's last version, its serial is higher than that one's as secondaries compare them, even across the wrap at 2³². The choice fails only if no serial is higher than both.
-- So while a ledger is kept, the keeper never gives one serial to two sets of records, until the count has gone all the way round.
+- A new serial is above the source's too, if that's a larger number than both and the next one after it is higher than both. Otherwise the source's has no effect, after the first publication. It never makes a new serial due. Just which number is chosen, such as today's date, is only tested.
+- So while a ledger is kept, the keeper never gives one serial to two sets of records, until the count has gone all the way round, which a few large jumps in the source's serial can bring about.
 
 **Old answers** (src/ledgers.stet and src/old_answers.stet)
 - Every removed or changed record is noted with the TTL that it had, and so are the others of its name and type, and an SOA that changed in more than its serial. That holds for the copy and for the ledger's last version, even if the copy is missing, stale or edited.

@@ -204,7 +204,7 @@ pub fn plan(saved: Ledger?, in_service: Version?, source: Sound?, today: Date) -
   is_edited = is_out_of_step and not serials.is_after(last, served_serial)
 
   if is_first or is_edited or ledger.version.zone != sound.version.zone {
-    serial = serials.next_after_both(last, served_serial, today)
+    serial = serials.next_after_all(sound.version.serial, last, served_serial, today)
       else fail NoHigherSerial { in_service: served_serial, last }
     ledger.move_to(Version { serial, zone: sound.version.zone })
   }

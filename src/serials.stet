@@ -35,13 +35,27 @@ pub fn next_after_both(one: u32, other: u32, today: Date) -> u32? {
     are_too_far_apart(one, other)
   }
 
-  (lower, higher) = if is_after(one, other) { (other, one) } else { (one, other) }
-  usual = next(higher, today)
-  if is_after(usual, lower) { return usual }
+  count_on(if is_after(one, other) { one } else { other }, one, other, today)
+}
+
+// Like `next_after_both`, but counts on from the engineer's serial if that's the largest number and
+// isn't too far ahead.
+pub fn next_after_all(in_source: u32, one: u32, other: u32, today: Date) -> u32? {
+  if in_source > max(one, other) and count_on(in_source, one, other, today) is some(serial) {
+    return serial
+  }
+
+  next_after_both(one, other, today)
+}
+
+// Returns the serial after `start`, if a secondary would fetch it whichever of the two it has.
+fn count_on(start: u32, one: u32, other: u32, today: Date) -> u32? {
+  usual = next(start, today)
+  if is_after(usual, one) and is_after(usual, other) { return usual }
 
   // Today's date may be a step too far, where the very next number isn't.
-  least = higher +% 1
-  if is_after(least, lower) { least } else { none }
+  least = start +% 1
+  if is_after(least, one) and is_after(least, other) { least } else { none }
 }
 
 pub spec fn are_too_far_apart(one: u32, other: u32) -> Bool {
