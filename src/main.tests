@@ -443,3 +443,20 @@ test "whatever fails, an old answer's day counts from when it left service, or l
     expect run_command("status out").stdout.contains("every old answer should have expired")
   })
 }
+
+test "a file's name can't forge a line of a report" {
+  with_tool(() => {
+    remove_file(source)
+    write_file("zones/a\nexample.com.zone", samples.text())
+    _ = run_command("publish zones out")
+    expect run_command("status out").stdout == """
+      a\\010example.com: serial 42 is in service
+      a\\010example.com: every old answer should have expired
+
+      """
+
+    write_file("a\u{1b}b.zone", brief_zone(41, "192.0.2.1"))
+    expect run_command("check a\u{1b}b.zone")
+      == CommandResult { stdout: "a\\027b: ok, 4 records\n" }
+  })
+}
