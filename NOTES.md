@@ -20,6 +20,7 @@
 ## Other rules
 **Files**
 - A source is `ZONE.zone`, directly in the folder. Other names, hidden files and subfolders are ignored. Write a slash in a zone's name as `\047`. The history goes by the file's name, so a renamed file starts anew, even if only its case has changed.
+- In what's printed, each ASCII control character in the name of a zone, a file or a folder is written as `\DDD`. A backslash is left as it is, so two files that spell one zone's name in those two ways print alike. An unknown option or command is quoted with `\xHH`.
 - A source may be a link to a file in the same folder. Edits that inotify misses, as behind a link or over NFS, are found within 10 s.
 - A file counts as half-saved while it's open for writing, under any of its names. Linux only tells that to root and the file's owner. For anyone else, `watch` goes by the writes and closes that it has seen in the sources' folder, and `publish` can't tell.
 - A source with no final line feed is refused for that alone, and its other mistakes are reported once it has one. An empty one is refused for having no SOA. A copy needs no final line feed.

@@ -41,7 +41,7 @@ example.com: old answers may linger until 2027-01-09T09:00:04Z (in 1d)
 
 The keeper doesn't reload your name server. Give `watch` and `publish` the time that your slowest server takes to follow a new copy, as in `--lag 5m`, and it's added to each expiry.
 
-The exit code is 1 if a zone was refused or couldn't be handled, and 2 if the command couldn't run. Keep the published folder, with its `.ledgers/`: that's where the serials and expiries are. Files with `$INCLUDE`, `$GENERATE` or signatures are refused. [NOTES.md](NOTES.md) has the finer rules.
+The exit code is 1 if a zone was refused or couldn't be handled, and 2 if the command couldn't run. Keep the published folder, with its `.ledgers/`: that's where the serials and expiries are. Files with `$INCLUDE`, `$GENERATE` or signatures are refused. A control character in a name is printed as a zone file would have it, such as `\010` for a line feed. [NOTES.md](NOTES.md) has the finer rules.
 
 ## After a restore
 The keeper can't notice that the published folder was restored from a backup. It would count on from the backup's serial, which secondaries may already have or have passed. So before you start it again, for each zone:
@@ -81,6 +81,9 @@ Most of these are about records that have already been read. They know only the 
 
 **Cut-short files** (src/checks.stet)
 - A source whose last byte isn't a line feed is never found sound, so it's never chosen for publishing.
+
+**Printing** (src/output.stet and src/main.stet)
+- No line that the keeper prints has an ASCII control character inside it, so a name can't begin a line of its own. That leaves out the help and mistakes in the command line, which Stet's library prints. That such a character comes out as `\010` does, and the rest unchanged, is only tested.
 
 **Order** (src/proofs/record_order.stet)
 - Swapping two neighboring records that each have their own name doesn't change the records that are read. That starts from lines that are already split into words.

@@ -3,6 +3,7 @@ import io
 import time
 import ./checks { Sound }
 import ./ledgers { NoHigherSerial }
+import ./output
 import ./published { Published, Untrusted }
 import ./reports
 import ./sources { LastSeen, Unsettled }
@@ -50,7 +51,12 @@ pub fn Keeper.refresh(self, zone: Str, seen: LastSeen? = none) -> Outcome {
   if outcome is :unsettled { return outcome }
 
   @publish(zone, source) catch failure {
-    io.print_error("{zone}: failed: {failure}")
+    reason = match failure {
+      io.Error(e) => reports.file_error(e)
+      else => "{failure}"
+    }
+
+    output.print_error("{zone}: failed: {reason}")
     return :failed
   }
 
@@ -65,11 +71,11 @@ fn Keeper.load(self, zone: Str, seen: LastSeen?) -> (Sound?, Outcome) {
       Unsettled(_) => return (none, :unsettled)
       io.Error { reason: :missing | :is_folder, .. } => return (none, :no_source)
       io.Error(e) => {
-        io.print_error("{file}: {e.reason}")
+        output.print_error("{file}: {e.reason}")
         return (none, :failed)
       }
       Broken(broken) => {
-        io.print_error(reports.problems(file, broken))
+        for line in reports.problems(file, broken) { output.print_error(line) }
         return (none, :refused)
       }
     }
@@ -108,7 +114,7 @@ fn Keeper.publish(self, zone: Str, source: Sound?) {
 
   in_service = @published.in_service(zone)
   saved = @published.ledger(zone)
-  if saved is none and in_service is not none { io.print_error(reports.lost_ledger(zone)) }
+  if saved is none and in_service is not none { output.print_error(reports.lost_ledger(zone)) }
 
   next = ledgers.plan(saved, in_service, source, time.date(Clock.now()))
   if take next is some(planned) {
@@ -116,10 +122,10 @@ fn Keeper.publish(self, zone: Str, source: Sound?) {
     has_old_answers = not planned.pending.is_empty() or not planned.lingering.is_empty()
     var ledger = planned
     @published.install(zone, edit ledger, @lag)
-    Console.print(reports.published(zone, in_service, ledger))
-    if has_old_answers { Console.print(reports.expiry(zone, ledger, Clock.now())) }
+    output.print(reports.published(zone, in_service, ledger))
+    if has_old_answers { output.print(reports.expiry(zone, ledger, Clock.now())) }
   } else if in_service is some(served) {
-    Console.print(reports.kept(zone, served, has_sound_source: source is not none))
+    output.print(reports.kept(zone, served, has_sound_source: source is not none))
   }
 }
 
@@ -157,11 +163,11 @@ pub fn Keeper.announce_expiry(self, zone: Str) -> Moment? {
   now = Clock.now()
   if ledger.expiry(now) is :at(last) { return last }
   if not @published.is_in_step(zone, ledger) {
-    Console.print(reports.out_of_step(zone))
+    output.print(reports.out_of_step(zone))
     return none
   }
 
-  Console.print(reports.expiry(zone, ledger, now))
+  output.print(reports.expiry(zone, ledger, now))
   ledger.forget_expired(now)
   @published.save_ledger(zone, ledger)
   none

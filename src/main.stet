@@ -4,6 +4,7 @@ import cli
 import io
 import sockets
 import ./keeper { Keeper }
+import ./output
 import ./published { Published }
 import ./reports
 import ./sources { Unsettled }
@@ -17,6 +18,11 @@ claim never uses files except [files.read, Published.lock, Published.install, Pu
 claim never uses Published.install except [Keeper.publish]
 claim never uses Published.save_ledger except [Published.install, Keeper.announce_expiry]
 claim never uses Keeper.publish except [Keeper.refresh]
+
+// Only the help and mistakes in the command line are printed without going through output.stet.
+// io.lock would report a long wait, but it's never asked to wait.
+claim never uses Stdout except [output.print, cli.read, cli.report]
+claim never uses Log except [output.print_error, cli.report, io.lock]
 
 // Publishes hand-edited zone files, and raises their serials only when their meaning changes.
 type Zonekeeper =
@@ -46,23 +52,24 @@ table CannotStart | message: Str {
 }
 
 fn check(file: cli.File) -> Bool {
-  (front, last_name) = file.text().cut_last('/')
+  name = file.text()
+  (front, last_name) = name.cut_last('/')
   zone = sources.zone_of(last_name else front) else {
-    io.print_error("{file}: a zone's file is named for it, as example.com.zone is")
+    output.print_error("{name}: a zone's file is named for it, as example.com.zone is")
     return false
   }
 
   sound = sources.load(file.path(), zone) catch failure {
-    io.print_error(match failure {
-      Broken(broken) => reports.problems(file.text(), broken)
-      Unsettled(_) => reports.unsettled(file.text())
-      io.Error(e) => "{file}: {e.reason}"
-    })
+    match failure {
+      Broken(broken) => for line in reports.problems(name, broken) { output.print_error(line) }
+      Unsettled(_) => output.print_error(reports.unsettled(name))
+      io.Error(e) => output.print_error("{name}: {e.reason}")
+    }
 
     return false
   }
 
-  Console.print("{zone}: ok, {reports.size(sound.version.zone)}")
+  output.print("{zone}: ok, {reports.size(sound.version.zone)}")
   true
 }
 
@@ -86,7 +93,10 @@ fn publish_all(zone_keeper: Keeper) -> Bool {
   var is_ok = true
   for zone in zone_keeper.zones() {
     outcome = zone_keeper.refresh(zone)
-    if outcome is :unsettled { io.print_error(reports.unsettled(sources.file_name(zone))) }
+    if outcome is :unsettled {
+      output.print_error(reports.unsettled(sources.file_name(zone)))
+    }
+
     if outcome is :refused | :unsettled | :failed { is_ok = false }
   }
 
@@ -107,7 +117,12 @@ fn status(folder: Published, named: List<Text>) -> Bool {
   var is_ok = true
   for zone in zones {
     is_known = print_status(folder, zone) catch failure {
-      io.print_error("{zone}: failed: {failure}")
+      reason = match failure {
+        io.Error(e) => reports.file_error(e)
+        else => "{failure}"
+      }
+
+      output.print_error("{zone}: failed: {reason}")
       false
     }
 
@@ -130,15 +145,17 @@ fn print_status(folder: Published, zone: Str) -> Bool {
   }
 
   ledger = folder.ledger(zone) else {
-    io.print_error("{zone}: it has no ledger in that folder")
+    output.print_error("{zone}: it has no ledger in that folder")
     return false
   }
 
-  is_known = folder.is_in_step(zone, ledger)
-  Console.print(
-    if is_known { reports.status(zone, ledger, Clock.now()) } else { reports.out_of_step(zone) }
-  )
-  is_known
+  if not folder.is_in_step(zone, ledger) {
+    output.print(reports.out_of_step(zone))
+    return false
+  }
+
+  for line in reports.status(zone, ledger, Clock.now()) { output.print(line) }
+  true
 }
 
 spec fn is_keeper_of(zone_keeper: Keeper, from: cli.File, to: cli.File, lag: Duration) -> Bool {
@@ -169,12 +186,11 @@ fn run(command: Zonekeeper) -> Bool {
 fn main() -> u8 {
   command = cli.read<Zonekeeper>("zonekeeper") catch e { return cli.report(e) }
   is_ok = run(command) catch failure {
-    reason = match failure {
-      CannotStart(cause) => "{cause.message}"
-      io.Error(e) => e.unquoted()
-    }
+    output.print_error(match failure {
+      CannotStart(cause) => "zonekeeper: {cause.message}"
+      io.Error(e) => reports.folder_error(e)
+    })
 
-    io.print_error("zonekeeper: {reason}")
     return 2
   }
 

@@ -1,18 +1,22 @@
 // The words that the keeper prints.
+import io
 import time
 import ./ledgers { Ledger }
 import ./zone_file { Broken }
 import ./zones { Version, Zone }
 
 // Returns a line for each problem, in the form that editors can jump to.
-pub fn problems(file: Str, broken: Broken) -> Text {
-  lines = broken.problems.map(problem => {
+pub fn problems(file: Str, broken: Broken) -> List<Text> {
+  broken.problems.map(problem => {
     place = if problem.line is some(line) { "{file}:{line}" } else { "{file}" }
     "{place}: {problem.message}"
   })
-
-  lines.join("\n")
 }
+
+// An io.Error's own text would escape the path in another way than output.stet does.
+pub fn file_error(e: io.Error) -> Text { "\"{e.path}\": {e.reason}" }
+
+pub fn folder_error(e: io.Error) -> Text { "zonekeeper: {e.path}: {e.reason}" }
 
 // The SOA counts too.
 pub fn size(zone: Zone) -> Text { (zone.records.size + 1).with_noun("record", "records") }
@@ -53,15 +57,18 @@ pub fn expiry(zone: Str, ledger: Ledger, now: Moment) -> Text {
   }
 }
 
-// The serial in service, and each old answer that may still be cached.
-pub fn status(zone: Str, ledger: Ledger, now: Moment) -> Text {
+// Returns a line for the serial in service, each old answer that may still be cached, and the
+// expiry.
+pub fn status(zone: Str, ledger: Ledger, now: Moment) -> List<Text> {
   var lines = ledger.lingering.filter(entry => entry.expires > now).map(entry => {
     ttl = length_of_time(entry.answer.ttl)
-    "  {entry.answer.describe()}: TTL {ttl}, until {deadline(entry.expires, now)}\n"
+    "  {entry.answer.describe()}: TTL {ttl}, until {deadline(entry.expires, now)}"
   })
 
   lines.sort()
-  "{zone}: serial {ledger.version.serial} is in service\n{lines.join("")}{expiry(zone, ledger, now)}"
+  lines.insert(0, "{zone}: serial {ledger.version.serial} is in service")
+  lines.push(expiry(zone, ledger, now))
+  lines
 }
 
 pub fn out_of_step(zone: Str) -> Text {

@@ -5,6 +5,7 @@ import system
 import tasks
 import unix
 import ./keeper { Keeper }
+import ./output
 import ./reports
 import ./sources { LastSeen }
 
@@ -91,7 +92,7 @@ fn Watcher.last_seen(self, source: Source) -> LastSeen {
 fn Watcher.sweep(edit self) {
   @next_sweep = Clock.monotonic() + sweep_interval
   zones = @keeper.zones() catch e {
-    if not tasks.is_canceled() { io.print_error("zonekeeper: {e.unquoted()}") }
+    if not tasks.is_canceled() { output.print_error(reports.folder_error(e)) }
     return
   }
 
@@ -130,7 +131,7 @@ fn Watcher.refresh_settled(edit self) {
       :failed => @sources[zone].due = Clock.monotonic() + retry_interval
       :unsettled => {
         if not source.is_wait_reported {
-          io.print_error(reports.unsettled(sources.file_name(zone)))
+          output.print_error(reports.unsettled(sources.file_name(zone)))
         }
 
         @touch(zone)
@@ -145,7 +146,12 @@ fn Watcher.announce_expiries(edit self) {
     if not tasks.yield_now() { return }
 
     next: Moment? = tasks.uncanceled(forever, () => @keeper.announce_expiry(zone)) catch failure {
-      io.print_error("{zone}: can't keep track of old answers: {failure}")
+      reason = match failure {
+        io.Error(e) => reports.file_error(e)
+        else => "{failure}"
+      }
+
+      output.print_error("{zone}: can't keep track of old answers: {reason}")
       now + retry_interval
     }
 
