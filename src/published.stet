@@ -73,7 +73,10 @@ pub fn Published.all_zones(self) -> List<Text> {
 
 // The name server's folder may also hold zones that aren't the keeper's.
 fn Published.may_have_copy(self, zone: Str) -> Bool {
-  text = io.read(@copy_file(zone)) catch e { return e.reason is not :missing | :is_folder }
+  text = io.read(@copy_file(zone)) catch e {
+    return e.reason is not :missing | :is_folder | :not_file
+  }
+
   text.starts_with(zone_file.header)
 }
 

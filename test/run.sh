@@ -65,5 +65,8 @@ cmp before zones/example.com.zone
 mkfifo pipe.zone
 expect_exit 1 "$PROGRAM" check pipe.zone
 
+# Nor is it taken for a copy, so this folder has neither copies nor ledgers.
+expect_exit 2 "$PROGRAM" status .
+
 expect_exit 0 "$PROGRAM" --help
 expect_text out usage
