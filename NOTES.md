@@ -1,20 +1,15 @@
 # Notes
 
 ## Open questions
-- **When do servers start to give the new answers?** The spec doesn't say who reloads the primary, or how soon secondaries follow. The keeper only writes the copy, and counts lifetimes from the moment that it's in place, plus `--lag` (0 unless given).
-- **Does the SOA's old serial count as an old answer?** Taken as no. Otherwise every change would seem to linger for the SOA's lifetime, however short the changed record's was.
-- **Do the engineers use `$INCLUDE` or `$GENERATE`?** Taken as no. A file with either is refused, and never published in part.
-- **Does the keeper run as root, or as the files' owner?** Taken as yes, where half-saved files matter. As anyone else, `publish` takes a file that's still open, and so does `watch` if it missed the write: before it started, among lost events, over NFS, in a subfolder or before a rename. It could refuse such files instead.
-- **Should the all-clear wait for answers that the keeper never saw?** Taken as no. Those from before the first publication aren't counted, and nor are a child zone's when its delegation is removed, so rule 6 doesn't hold for them. An option could give their longest lifetime.
-- **Is an alias that loops through a DNAME a contradiction?** Taken as no, so it's published, and only the names in the loop fail.
+- **Should a jump in the source's serial be limited?** Taken as no, beyond what secondaries take as higher than the copy's and the ledger's. So a secondary that misses two large jumps may take the result for a lower serial, and three can bring the count all the way round, after which serials are used again.
 
 ## Rules that always hold
 1. Reordering records, changing comments or spelling a record another way never raises the serial.
-2. Whatever serial a source has, every published change raises the serial, as a secondary compares serials, and nothing else does. No serial stands for two different sets of records, even after a crash.
+2. Whatever serial a source has, every published change raises the serial, as a secondary compares serials, and nothing else does. No serial stands for two different sets of records, even after a crash. That needs the ledger or the copy to be kept: README.md says what to do after a restore.
 3. A broken, contradictory, half-saved or missing file leaves the last good copy in service. A source that stops in the middle of a line never reaches service.
 4. The published copy is always whole, and means just what the engineer's file meant.
 5. An old answer's expiry comes from the lifetime it had when it was published, and no later edit brings it forward.
-6. Nobody is told that the old answers have expired while a cache may still hold one, and the all-clear doesn't wait for an answer that never changed. A ledger that's made again gives no all-clear before its copy's longest lifetime has passed.
+6. Nobody is told that the old answers have expired while a cache may still hold one, and the all-clear doesn't wait for an answer that never changed. A ledger that's made again gives no all-clear before its copy's longest lifetime has passed. README.md's limits say which answers the keeper can't know of.
 7. The engineers' own files are never written.
 
 ## Other rules
@@ -22,7 +17,7 @@
 - A source is `ZONE.zone`, directly in the folder. Other names, hidden files and subfolders are ignored. Write a slash in a zone's name as `\047`. The history goes by the file's name, so a renamed file starts anew, even if only its case has changed.
 - In what's printed, each ASCII control character in the name of a zone, a file or a folder is written as `\DDD`. A backslash is left as it is, so two files that spell one zone's name in those two ways print alike. An unknown option or command is quoted with `\xHH`.
 - A source may be a link to a file in the same folder. Edits that inotify misses, as behind a link or over NFS, are found within 10 s.
-- A file counts as half-saved while it's open for writing, under any of its names. Linux only tells that to root and the file's owner. For anyone else, `watch` goes by the writes and closes that it has seen in the sources' folder, and `publish` can't tell.
+- A file counts as half-saved while it's open for writing, under any of its names. Linux only tells that to root and the file's owner, so the keeper has to run as one of those. For anyone else, `watch` goes by the writes and closes that it has seen in the sources' folder, and `publish` can't tell.
 - A source with no final line feed is refused for that alone, and its other mistakes are reported once it has one. An empty one is refused for having no SOA. A copy needs no final line feed.
 - Removing a source isn't an error, and leaves its copy. To retire a zone, remove its copy and its ledger too.
 - After a failure such as a full disk, `watch` tries that zone again every 30 s. It exits with 2 if either folder is moved or removed, as when the published one is restored from a backup.
@@ -34,8 +29,9 @@
 - Each copy is read back before anything is saved. If it wouldn't give the same records, which only a bug can cause, that zone's publication fails and the last good copy stays.
 - A line ends with LF or CR LF. A word after a lone CR is refused, except inside parentheses. A comment runs on to the LF.
 - Base64 needs its padding and the usual alphabet. A key that was cut at a multiple of four characters can't be told from a whole one.
+- A file with `$INCLUDE` or `$GENERATE` is refused, and never published in part, though engineers do use both.
 - Only class IN is read. src/kinds.stet lists the types that are known by name. Others, such as LOC, are written as `TYPE29 \# LENGTH HEX`.
-- These are contradictions: no SOA or a second one, no NS at the top, a name outside the zone, a CNAME beside other records, two CNAMEs or DNAMEs at a name, a loop of CNAMEs, different TTLs for one name and type, a null MX beside another, an NS, MX or SRV whose host in this zone is an alias, is below a DNAME or has no address, missing glue, a record other than an address hidden by a delegation, any below a DNAME, a DS with no delegation, and a wildcard NS or DNAME. A CNAME to a missing name is allowed.
+- These are contradictions: no SOA or a second one, no NS at the top, a name outside the zone, a CNAME beside other records, two CNAMEs or DNAMEs at a name, a loop of CNAMEs, different TTLs for one name and type, a null MX beside another, an NS, MX or SRV whose host in this zone is an alias, is below a DNAME or has no address, missing glue, a record other than an address hidden by a delegation, any below a DNAME, a DS with no delegation, and a wildcard NS or DNAME. A CNAME to a missing name is allowed, and so is an alias that loops through a DNAME.
 
 **Serials**
 - The first copy has the next serial after the source's. So that has to be the one that's in service then, as it does after a source is renamed.
@@ -45,9 +41,10 @@
 - A damaged copy or ledger, or a copy without the keeper's first line, stops that zone until it's mended or removed. A removed ledger is made again from the copy at the zone's next sound save or start, with a warning that earlier expiries are lost. Until then, `status` reports that it has none, and exits with 1, even if all of `.ledgers` is gone. It takes a `.zone` file that it can't read for a copy. With no zone named, a folder that has neither copies nor `.ledgers` gives 2.
 
 **Expiry**
+- Lifetimes count from the moment that the copy is in place, plus `--lag` (0 unless given). The SOA's old serial is no old answer.
 - "No such record" lasts for the lesser of the old SOA's TTL and its minimum.
 - A record counts as changed if its TTL has, or if another of its name and type has. Once noted, it stays so even if a later save puts it back. A version whose publication was cut short counts as given out, and so does the ledger's last one when the copy is missing, stale or edited.
-- For a delegation, only this zone's own records are counted, and not the other servers' answers. Nothing is known of answers from before the first publication.
+- For a delegation, only this zone's own records are counted, and not the child zone's answers, even when the delegation is removed. Answers from before the first publication aren't counted.
 - Times go by the machine's clock, and are printed in UTC, rounded up to a second.
 - For a lost ledger, the SOA's own TTL counts towards the longest, and its other fields don't. If the copy is gone too, the next publication is taken for the first, with no warning.
 - An all-clear that fell due while the watcher was stopped is given when it starts, and one that fell due while the copy was missing is given when it's put back. A crash, or an old TTL of 0, may make it come twice.

@@ -41,7 +41,7 @@ example.com: old answers may linger until 2027-01-09T09:00:04Z (in 1d)
 
 The keeper doesn't reload your name server. Give `watch` and `publish` the time that your slowest server takes to follow a new copy, as in `--lag 5m`, and it's added to each expiry.
 
-The exit code is 1 if a zone was refused or couldn't be handled, and 2 if the command couldn't run. Keep the published folder, with its `.ledgers/`: that's where the serials and expiries are. Files with `$INCLUDE`, `$GENERATE` or signatures are refused. A control character in a name is printed as a zone file would have it, such as `\010` for a line feed. [NOTES.md](NOTES.md) has the finer rules.
+The exit code is 1 if a zone was refused or couldn't be handled, and 2 if the command couldn't run. Keep the published folder, with its `.ledgers/`: that's where the serials and expiries are. A control character in a name is printed as a zone file would have it, such as `\010` for a line feed. [NOTES.md](NOTES.md) has the finer rules.
 
 ## After a restore
 The keeper can't notice that the published folder was restored from a backup. It would count on from the backup's serial, which secondaries may already have or have passed. So before you start it again, for each zone:
@@ -56,6 +56,11 @@ The next publication then counts on from the source's serial, so 50 gives 51. Th
 - The keeper can't notice a mistyped serial. If it's larger and in reach, the next change counts on from it, and lowering it again does nothing. Each serial is only compared with the one before, so a secondary that misses jumps of 2³¹ or more in all won't fetch the result.
 - A source has to end with a line feed, even after a comment or blanks, or it's refused as possibly cut short. A cut at a line's end can't be noticed: if what's left is a sound zone, it's published.
 - A lost ledger is made again from the copy. Earlier answers are then taken to linger for the longest TTL in that copy, from that publication plus the lag, and `status` lists them as `answers from before the ledger was lost`. An earlier TTL may have been longer, and then the all-clear comes early.
+- Expiry counts from when the copy is in place, plus `--lag`. If a server takes longer than that to follow, the all-clear comes early. The SOA's old serial is no old answer, so caches may still show it after the all-clear.
+- Answers from before the first publication aren't counted, and nor are a child zone's, even when its delegation is removed. Either may outlast the all-clear.
+- Run the keeper as root or as the files' owner. Linux tells nobody else that a file is still open for writing, so as another user it may publish one that's half saved.
+- An alias that loops through a DNAME is allowed. It's published, and the names in the loop won't resolve.
+- Files with `$INCLUDE`, `$GENERATE` or signatures are refused. Write the included or generated records out in the source.
 
 ## What's proved
 Most of these are about records that have already been read. They know only the ledger and the copy that the keeper finds at a save. An edit to the copy that's gone by then is unknown to it. If a ledger is rolled back to a backup, or is removed along with its copy, the all-clear may come early. If the copy goes with it, a serial may be used twice.

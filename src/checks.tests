@@ -50,6 +50,7 @@ test "what only looks odd is accepted" {
     "@ MX 10 mail\n* AAAA ::1",
     "sub NS ns.sub\nsub DS 1 1 9 ab\nns.sub A 192.0.2.1\n@ MX 10 mail.sub",
     "a DNAME example.net.\na TXT x",
+    "a DNAME example.com.\nb CNAME b.a",  // The alias loops through the DNAME.
   )
   expect problems(samples.text(records)) == ""
 }
