@@ -48,7 +48,7 @@ The keeper can't notice that the published folder was restored from a backup. It
 
 1. Find the highest serial that any of your servers has, and set the source's serial to that or more.
 2. Make sure that the source's records differ from the restored copy's, if only in a TTL. Editing the serial alone publishes nothing.
-3. Remove the zone's ledger, `.ledgers/ZONE.json`. It knows nothing of the edits since the backup, so its all-clear could come early.
+3. Remove the zone's ledger, `.ledgers/ZONE.json`. It knows nothing of the edits since the backup, so its all-clear could come early. The new one waits for the copy's longest TTL, and forgets what the old one had, so first note any later expiry that `status` lists.
 
 The next publication then counts on from the source's serial, so 50 gives 51. That goes for any change whose source has a larger number than both the copy and the ledger, unless it's so far ahead (about 2³¹) that secondaries would take it for a lower one. Then it's ignored.
 
@@ -63,14 +63,14 @@ The next publication then counts on from the source's serial, so 50 gives 51. Th
 - Files with `$INCLUDE`, `$GENERATE` or signatures are refused. Write the included or generated records out in the source.
 
 ## What's proved
-Most of these are about records that have already been read. They know only the ledger and the copy that the keeper finds at a save. An edit to the copy that's gone by then is unknown to it. If a ledger is rolled back to a backup, or is removed along with its copy, the all-clear may come early. If the copy goes with it, a serial may be used twice.
+Most of these are about records that have already been read. They know only the ledger and the copy that the keeper finds at a save. An edit to the copy that's gone by then is unknown to it. If a ledger is rolled back to a backup, or is removed, the all-clear may come early, and if the copy goes with it, a serial may be used twice.
 
 **Serials** (src/ledgers.stet)
 - A save with the records that are in service keeps the serial, unless a publication was cut short, or someone has tampered with the copy or the ledger.
 - What's chosen for publishing has exactly the save's records. Without a sound file, nothing is chosen but what's already in service.
 - If it differs from the copy, or from the ledger's last version, its serial is higher than that one's as secondaries compare them, even across the wrap at 2³². The choice fails only if no serial is higher than both.
-- A new serial is above the source's too, if that's a larger number than both and the next one after it is higher than both. Otherwise the source's has no effect, after the first publication. It never makes a new serial due. Just which number is chosen, such as today's date, is only tested.
 - So while a ledger is kept, the keeper never gives one serial to two sets of records, until the count has gone all the way round, which a few large jumps in the source's serial can bring about.
+- A new serial is above the source's too, if that's a larger number than both and the next one after it is higher than both. Otherwise the source's has no effect, after the first publication. It never makes a new serial due. Just which number is chosen, such as today's date, is only tested.
 
 **Old answers** (src/ledgers.stet and src/old_answers.stet)
 - Every removed or changed record is noted with the TTL that it had, and so are the others of its name and type, and an SOA that changed in more than its serial. That holds for the copy and for the ledger's last version, even if the copy is missing, stale or edited.

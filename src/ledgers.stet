@@ -123,11 +123,11 @@ pub fn plan(saved: Ledger?, in_service: Version?, source: Sound?, today: Date) -
     }
   }
 
-  // Nor does the engineer's serial ever make a new one due, even if the copy or the ledger is gone.
+  // It never makes a new one due, even if the ledger is gone, or the copy is gone or stale.
   claim if source is some(sound)
       and (saved?.version else in_service) is some(last)
       and last.zone == sound.version.zone
-      and (in_service is none or in_service == last) {
+      and (if in_service is some(served) { is_fetched(last, served) }) {
     succeeds and if result is some(next) { next.version.serial == last.serial }
   }
 
