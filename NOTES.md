@@ -1,7 +1,8 @@
 # Notes
 
 ## Open questions
-- **Should a jump in the source's serial be limited?** Taken as no, beyond what secondaries take as higher than the copy's and the ledger's. So a secondary that misses two large jumps may take the result for a lower serial, and three can bring the count all the way round, after which serials are used again.
+- **Should a `;` in a `$GENERATE` line's quoted VALUE begin a comment?** Taken as yes, since the quotes are dropped and the record means what it would if it were written out. So `"v=DKIM1; k=rsa"` loses its second half with no warning, and has to be written `"\"v=DKIM1; k=rsa\""`.
+- **Should the size of what's generated or included be limited?** Taken as no, since the limits count only records and lines. So one line can ask for a million long TXT records, and more memory than the machine has, which stops the keeper for every zone.
 
 ## Rules that always hold
 1. Reordering records, changing comments or spelling a record another way never raises the serial.
@@ -11,13 +12,17 @@
 5. An old answer's expiry comes from the lifetime it had when it was published, and no later edit brings it forward.
 6. Nobody is told that the old answers have expired while a cache may still hold one, and the all-clear doesn't wait for an answer that never changed. A ledger that's made again gives no all-clear before its copy's longest lifetime has passed. README.md's limits say which answers the keeper can't know of.
 7. The engineers' own files are never written.
+8. A zone means just what it would with its included and generated records written out. Rewriting it with or without the directives never raises the serial.
+9. A copy has what all of the zone's files held at one moment. While any is broken, missing or being written, the last good copy stays.
+10. Once a shared file has settled, every zone that includes it is brought up to date, or is reported as not.
+11. No file is included from outside the folder of the zone's source.
 
 ## Other rules
 **Files**
-- A source is `ZONE.zone`, directly in the folder. Other names, hidden files and subfolders are ignored. Write a slash in a zone's name as `\047`. The history goes by the file's name, so a renamed file starts anew, even if only its case has changed.
+- A source is `ZONE.zone`, directly in the folder. Other names, hidden files and subfolders are ignored, unless a zone includes them. Write a slash in a zone's name as `\047`. The history goes by the file's name, so a renamed file starts anew, even if only its case has changed.
 - In what's printed, each ASCII control character in the name of a zone, a file or a folder is written as `\DDD`. A backslash is left as it is, so two files that spell one zone's name in those two ways print alike. An unknown option or command is quoted with `\xHH`.
 - A source may be a link to a file in the same folder. Edits that inotify misses, as behind a link or over NFS, are found within 10 s.
-- A file counts as half-saved while it's open for writing, under any of its names. Linux only tells that to root and the file's owner, so the keeper has to run as one of those. For anyone else, `watch` goes by the writes and closes that it has seen in the sources' folder, and `publish` can't tell.
+- A file counts as half-saved while it's open for writing, under any of its names. Linux only tells that to root and the file's owner, so the keeper has to run as one of those. For anyone else, `watch` goes by the writes and closes that it has seen in and below the sources' folder, and `publish` can't tell.
 - A source with no final line feed is refused for that alone, and its other mistakes are reported once it has one. An empty one is refused for having no SOA. A copy needs no final line feed.
 - Removing a source isn't an error, and leaves its copy. To retire a zone, remove its copy and its ledger too.
 - After a failure such as a full disk, `watch` tries that zone again every 30 s. It exits with 2 if either folder is moved or removed, as when the published one is restored from a backup.
@@ -29,13 +34,24 @@
 - Each copy is read back before anything is saved. If it wouldn't give the same records, which only a bug can cause, that zone's publication fails and the last good copy stays.
 - A line ends with LF or CR LF. A word after a lone CR is refused, except inside parentheses. A comment runs on to the LF.
 - Base64 needs its padding and the usual alphabet. A key that was cut at a multiple of four characters can't be told from a whole one.
-- A file with `$INCLUDE` or `$GENERATE` is refused, and never published in part, though engineers do use both.
 - Only class IN is read. src/kinds.stet lists the types that are known by name. Others, such as LOC, are written as `TYPE29 \# LENGTH HEX`.
 - These are contradictions: no SOA or a second one, no NS at the top, a name outside the zone, a CNAME beside other records, two CNAMEs or DNAMEs at a name, a loop of CNAMEs, different TTLs for one name and type, a null MX beside another, an NS, MX or SRV whose host in this zone is an alias, is below a DNAME or has no address, missing glue, a record other than an address hidden by a delegation, any below a DNAME, a DS with no delegation, and a wildcard NS or DNAME. A CNAME to a missing name is allowed, and so is an alias that loops through a DNAME.
 
+**Included files**
+- FILE has the same escapes as any other word, and messages name it as the `$INCLUDE` line does. It may go through `..` or a link, so long as it never leaves the folder. A file is within itself under any of its names.
+- A half-saved included file holds back its zone, and is named in the report. One that's cut short is reported alone, without the zone's other mistakes.
+- After a file that can't be included, reading goes on, but no record is blamed for lacking a `$TTL`, which that file may have set. A stray quote or parenthesis ends only its own file.
+- A mistake in a file that's included twice is reported once, unless its words differ.
+- `watch` follows a refused zone's `$INCLUDE` lines even past a stray quote or in a cut-short file. It tries a zone with an unreadable file again every 30 s.
+
+**Generated records**
+- OFFSET may have a sign, and the sum may pass 2147483647. A number that's longer than WIDTH isn't cut. Only NAME and VALUE have numbers put in.
+- A line counts towards its limit even if it has another mistake.
+- A published copy that someone has given either directive is a damaged one.
+
 **Serials**
 - The first copy has the next serial after the source's. So that has to be the one that's in service then, as it does after a source is renamed.
-- Whenever a new serial is due, it counts on from the source's if that's a larger number than both the copy's and the ledger's, and secondaries would take the result as higher than both. Otherwise the source's is ignored, with no warning. Editing it alone publishes nothing.
+- Whenever a new serial is due, it counts on from the source's if that's a larger number than both the copy's and the ledger's, and secondaries would take the result as higher than both. Otherwise the source's is ignored, with no warning. Editing it alone publishes nothing. A jump has no further limit.
 - A serial in the form YYYYMMDDnn moves on to today's date in UTC, if every secondary would take that as higher. Otherwise it goes up by one. One that counts past a month's last day is no longer a date, and only counts up from then on.
 - A copy that was removed or edited by hand is replaced at the zone's next sound save, or at the next start if the source is sound. If secondaries may have taken up the edit, the serial goes above it. If the edit moved the serial so far (about 2³¹) that none is above both it and the ledger's, changes are refused until the copy or the ledger is removed.
 - A damaged copy or ledger, or a copy without the keeper's first line, stops that zone until it's mended or removed. A removed ledger is made again from the copy at the zone's next sound save or start, with a warning that earlier expiries are lost. Until then, `status` reports that it has none, and exits with 1, even if all of `.ledgers` is gone. It takes a `.zone` file that it can't read for a copy. With no zone named, a folder that has neither copies nor `.ledgers` gives 2.
