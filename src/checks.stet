@@ -2,6 +2,7 @@
 import ./kinds { Kind }
 import ./lookup { Index }
 import ./names
+import ./places { Problems }
 import ./syntax { Problem }
 import ./zone_file { Broken, ZoneFile }
 import ./zones { Record, Version }
@@ -33,9 +34,9 @@ fn contradictions(file: ZoneFile) -> List<Problem> {
   zone = file.version.zone
   index = Index.new(zone)
   loops = alias_loops(index)
-  var problems = List<Problem>()
+  var problems = Problems.new()
   if not index.has(zone.origin, kinds.ns) {
-    problems.push(Problem { line: none, message: "{zone.origin} has no NS record" })
+    problems.list.push(Problem { line: none, message: "{zone.origin} has no NS record" })
   }
 
   for record in zone.records {
@@ -48,10 +49,10 @@ fn contradictions(file: ZoneFile) -> List<Problem> {
         else continue
     }
 
-    problems.push(Problem { line: file.line_of(record), message })
+    problems.add(file.place_of(record) else panic("each record was read somewhere"), message)
   }
 
-  problems
+  take problems.list
 }
 
 // Says why no server would give out this record from where it stands.

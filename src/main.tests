@@ -219,6 +219,14 @@ test "a damaged ledger or copy stops its zone, and the count goes on once it's r
   })
 }
 
+test "a copy that someone has given a directive for other records is damaged" {
+  with_tool(() => {
+    _ = publish("")
+    write_file(published_copy, zone_file.render(served()) + "$GENERATE 1-2 a 60 TXT $\n")
+    expect publish("").stderr.contains("it's damaged (a copy can't have $")
+  })
+}
+
 test "a copy whose serial is half way round stops its zone, until it or the ledger is removed" {
   with_tool(() => {
     _ = publish("a TXT 1")
@@ -458,5 +466,34 @@ test "a file's name can't forge a line of a report" {
     write_file("a\u{1b}b.zone", brief_zone(41, "192.0.2.1"))
     expect run_command("check a\u{1b}b.zone")
       == CommandResult { stdout: "a\\027b: ok, 4 records\n" }
+  })
+}
+
+// The top of a zone whose answers expire at once. Its other lines begin at 5.
+const brief_top = """
+  $TTL 0
+  @ SOA ns1.example.net. admin.example.net. 41 2h 30m 2w 0
+    NS ns1.example.net.
+    NS ns2.example.net.
+
+  """
+
+test "check counts a range's records, and refuses one that's too long without making them" {
+  with_tool(() => {
+    write_file("example.com.zone", brief_top + "$GENERATE 0-2147483647 host$ A 192.0.2.1\n")
+    write_file(
+      "example.org.zone",
+      brief_top + """
+        $generate 2147483640-2147483647/7 host$ A 192.0.2.$\{-2147483640}
+        $GENERATE 0-255 pool A 198.51.100.$
+        pool A 198.51.100.7
+
+        """,
+    )
+    expect run_command("check example.com.zone example.org.zone") == CommandResult {
+      exit_code: 1,
+      stdout: "example.org: ok, 261 records\n",
+      stderr: "example.com.zone:5: a zone can't generate over 1,000,000 records, so reading stops here\n",
+    }
   })
 }

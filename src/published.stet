@@ -134,7 +134,7 @@ pub fn Published.in_service(self, zone: Str) -> Version? {
 // Returns none if the text is somebody's own work.
 fn read_copy(text: [u8], zone: Str) -> Version? {
   if not text.starts_with(zone_file.header) { return none }
-  file = zone_file.parse(text, sources.origin_of(zone))
+  file = zone_file.parse(text, sources.origin_of(zone), is_copy: true)
   take file.version
 }
 

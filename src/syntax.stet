@@ -18,6 +18,10 @@ pub data Word { text: [u8], is_quoted: Bool }
 // A record or a directive. Parentheses may spread it over several lines, and `line` is the first.
 pub data Entry { line: Int, is_indented: Bool, words: List<Word> }
 
+pub fn Entry.is_directive(self, name: Str) -> Bool {
+  not @is_indented and @words is [first, ..] and first.text.equals_no_case_ascii(name)
+}
+
 pub type Scanner { source: [u8], at: Size = 0, line: Int = 1 }
 
 const byte_order_mark: [u8] = [0xef, 0xbb, 0xbf]
@@ -35,6 +39,13 @@ pub fn Scanner.next_entry(edit self) -> Entry? {
   }
 
   none
+}
+
+// Returns the words of a part of one line.
+pub fn split(text: [u8]) -> List<Word> {
+  var scanner = Scanner { source: text }
+  entry = scanner.next_entry() else return []
+  take entry.words
 }
 
 fn Scanner.scan_entry(edit self) -> Entry {

@@ -17,10 +17,12 @@ const max_value_bytes = 65_535
 // The words of one entry that haven't been read yet.
 pub data Words { rest: [Word] }
 
-pub fn Words.next(edit self) -> [u8] {
+pub fn Words.next(edit self) -> [u8] { @next_word().text }
+
+pub fn Words.next_word(edit self) -> Word {
   word = @rest.first() else fail Mistake { message: "the line ends too soon" }
   @rest = @rest[1..]
-  word.text
+  word
 }
 
 // Takes all the remaining words, and needs at least one.

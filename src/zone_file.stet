@@ -1,50 +1,65 @@
 // Reads and writes zone files.
-part proofs/record_order
+part expanding, proofs/record_order
 
-import ./kinds
+import ./kinds { Kind }
 import ./names { Name }
+import ./places { Place, Problems }
+import ./ranges { Range, Template }
 import ./syntax { Entry, Mistake, Problem, Word }
 import ./values { Ttl, Words }
 import ./zones { Record, Soa, Version, Zone }
 
 pub data Broken { problems: List<Problem> }
 
-// `lines` has the line of each record, in the order of the zone's Set.
-pub type ZoneFile { pub version: Version, lines: List<Int> }
+// `places` has the place of each record, in the order of the zone's Set.
+pub type ZoneFile { pub version: Version, places: List<Place> }
 
-pub fn ZoneFile.line_of(self, record: Record) -> Int? {
-  @lines[try @version.zone.records.position(record)]
+pub fn ZoneFile.place_of(self, record: Record) -> Place? {
+  @places[try @version.zone.records.position(record)]
 }
 
 type Reader {
   zone_name: Name,
+  is_copy: Bool = false,
   origin: Name,  // what relative names end with, which $ORIGIN changes
   default_ttl: Ttl? = none,
   owner: Name? = none,  // the name that an indented record belongs to
   soa: (u32, Soa)? = none,
   records: Set<Record> = Set(),
-  lines: List<Int> = [],
+  places: List<Place> = [],
+  problems: Problems = Problems.new(),
+  generated_count: Int = 0,
+  is_stopped: Bool = false,  // whether a line would have passed a limit
 }
 
-// Fails with a problem for each entry that can't be read.
-pub fn parse(source: [u8], origin: Str) -> ZoneFile {
-  var reader = Reader { zone_name: origin, origin }, problems = List<Problem>()
-  var scanner = syntax.Scanner.new(source)
-  loop {
-    // After a stray quote or parenthesis, there's no telling where the next entry begins.
-    next = scanner.next_entry() catch problem { fail Broken { problems: problems + [problem] } }
-    entry = next else break
-    reader.read_entry(entry) catch mistake {
-      problems.push(Problem { line: entry.line, message: mistake.message })
-    }
-  }
-
-  if not problems.is_empty() { fail Broken { problems } }
+// Fails with a problem for each entry that can't be read. A published copy has to have all of its
+// records written out.
+pub fn parse(source: [u8], origin: Str, is_copy: Bool = false) -> ZoneFile {
+  var reader = Reader { zone_name: origin, is_copy, origin }
+  reader.read_file(source)
+  if not reader.problems.list.is_empty() { fail Broken { problems: take reader.problems.list } }
   (serial, soa) = reader.soa.take()
     else fail Broken { problems: [Problem { line: none, message: "there's no SOA record" }] }
 
   zone = Zone { origin, soa, records: take reader.records }
-  ZoneFile { version: Version { serial, zone }, lines: take reader.lines }
+  ZoneFile { version: Version { serial, zone }, places: take reader.places }
+}
+
+fn Reader.read_file(edit self, source: [u8]) {
+  var scanner = syntax.Scanner.new(source)
+  while not @is_stopped {
+    // After a stray quote or parenthesis, there's no telling where the next entry begins.
+    next = scanner.next_entry() catch problem { return @problems.list.push(problem) }
+    entry = next else return
+    place = Place { line: entry.line, is_generated: entry.is_directive("$GENERATE") }
+    (if place.is_generated {
+      @generate(entry.words[1..], place)
+    } else {
+      @read_entry(entry)
+    }) catch mistake {
+      @problems.add(place, mistake.message)
+    }
+  }
 }
 
 fn Reader.read_entry(edit self, entry: Entry) {
@@ -56,7 +71,7 @@ fn Reader.read_entry(edit self, entry: Entry) {
   }
 
   name = @owner else fail Mistake { message: "the first record needs a name, so don't indent it" }
-  @add(parse_record(name, words.rest, @origin, @default_ttl), entry.line)
+  @add(parse_record(name, words.rest, @origin, @default_ttl), Place { line: entry.line })
 }
 
 fn Reader.read_directive(edit self, directive: [u8], edit words: Words) {
@@ -65,7 +80,7 @@ fn Reader.read_directive(edit self, directive: [u8], edit words: Words) {
   } else if directive.equals_no_case_ascii("$TTL") {
     @default_ttl = values.parse_ttl(words.next())
   } else {
-    fail Mistake.about(directive, "isn't supported, only $ORIGIN and $TTL are")
+    fail Mistake.about(directive, "isn't supported, only $ORIGIN, $TTL and $GENERATE are")
   }
 
   words.finish()
@@ -73,9 +88,9 @@ fn Reader.read_directive(edit self, directive: [u8], edit words: Words) {
 
 type AnyRecord = soa(owner: Name, serial: u32, Soa) | other(Record)
 
-fn Reader.add(edit self, take found: AnyRecord, line: Int) {
+fn Reader.add(edit self, take found: AnyRecord, place: Place) {
   match take found {
-    :other(record) => if @records.put(record) { @lines.push(line) }
+    :other(record) => if @records.put(record) { @places.push(place) }
     :soa(name, serial, soa) => {
       if name != @zone_name {
         fail Mistake { message: "the SOA is for {name}, but the file is named for {@zone_name}" }
@@ -90,7 +105,12 @@ fn Reader.add(edit self, take found: AnyRecord, line: Int) {
 // This isn't given the records above, so it can't come to depend on them.
 fn parse_record(name: Str, rest: [Word], origin: Str, default_ttl: Ttl?) -> AnyRecord {
   var words = Words { rest }
+  (ttl, kind) = parse_heading(edit words, default_ttl)
+  parse_value(name, ttl, kind, words.rest, origin)
+}
 
+// Reads what stands between a record's name and its value.
+fn parse_heading(edit words: Words, default_ttl: Ttl?) -> (Ttl, Kind) {
   // The TTL and the class are both optional, and come in either order.
   var stated_ttl: Ttl? = none, word = words.next()
   loop {
@@ -109,6 +129,11 @@ fn parse_record(name: Str, rest: [Word], origin: Str, default_ttl: Ttl?) -> AnyR
   ttl = (stated_ttl else default_ttl)
     else fail Mistake { message: "the record has no TTL, and there's no $TTL above it" }
 
+  (ttl, kind)
+}
+
+fn parse_value(name: Str, ttl: Ttl, kind: Kind, rest: [Word], origin: Str) -> AnyRecord {
+  var words = Words { rest }
   if kind == kinds.soa { return parse_soa(name, ttl, edit words, origin) }
   :other(Record { name, kind, ttl, value: values.parse(kind, edit words, origin) })
 }

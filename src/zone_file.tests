@@ -37,7 +37,7 @@ test "every bad entry is reported with its line" {
     == [
       "5: 'AA' isn't a known record type",
       "6: 'CH' isn't a known record type",
-      "7: '$INCLUDE' isn't supported, only $ORIGIN and $TTL are",
+      "7: '$INCLUDE' isn't supported, only $ORIGIN, $TTL and $GENERATE are",
       "8: there's already an SOA record",
       "9: '(' is never closed",
     ]

@@ -1,0 +1,83 @@
+// Tests of $GENERATE, through the same checks that a source gets.
+import ./checks
+import ./reports
+import ./samples
+import ./zones { Version }
+
+fn read(records: Str) -> Version { checks.check(samples.text(records), samples.origin).version }
+
+fn problems(records: Str) -> List<Text> {
+  _ = read(records) catch broken {
+    return reports.problems("z", broken).map(line => line.replace(".example.com.", ""))
+  }
+
+  []
+}
+
+test "a range means what its records do when they're written out" {
+  (directive, written) = each(
+    (`$GENERATE 1-2 h$ A 192.0.2.$`, "h1 A 192.0.2.1\nh2 A 192.0.2.2"),
+    (`$generate 8-13/2 $ PTR p${-8,2}`, "8 PTR p00\n10 PTR p02\n12 PTR p04"),
+    (`$GENERATE 2147483640-2147483647/7 a TXT $`, "a TXT 2147483640\na TXT 2147483647"),
+    (`$GENERATE 1-1 a 5m IN MX "10 mx$.net."`, "a 300 MX 10 mx1.net."),
+    (`$GENERATE 1-1 @ in 5m txt "a $"`, "@ 300 TXT a 1"),
+    (`$GENERATE 1-1 a TXT "\"a; $\" \"\""`, `a TXT "a; 1" ""`),
+    (`$GENERATE 1-1 a TXT "( a ) ; $"`, "a TXT a"),
+    (`$GENERATE 1-1 $$a\$\.$ TXT \"$\ $$`, `\$a$\.1 TXT "\"1 $"`),
+    (`$GENERATE 1-1 a TYPE999 "\# 1 ${9,2,X}"`, `a TYPE999 \# 1 0a`),
+    ("$GENERATE 1-1 a TXT \u{feff}$", "a TXT \u{feff}1"),
+    ("$GENERATE ( 1-1 a ; why\n TXT $ )", "a TXT 1"),
+    ("$ORIGIN lab\n$TTL 5\n$GENERATE 1-1 a$ CNAME b$", "a1.lab 5 CNAME b1.lab"),
+    ("b TXT 1\n$GENERATE 1-1 a 5 TXT $\n TXT 2", "b TXT 1\na 5 TXT 1\nb TXT 2"),
+    ("a TXT 2\n$GENERATE 1-2 a TXT $\na TXT 3", "a TXT 1\na TXT 2\na TXT 3"),
+  )
+  expect read(directive) == read(written)
+}
+
+test "any range has just the numbers that counting gives" (start: u8, length: u8, step: u8) {
+  stop = Int(start) + length
+  var written = "", number = Int(start)
+  while number <= stop {
+    written.add("h{number} TXT {number + 3}\n")
+    number += Int(step) + 1
+  }
+
+  expect read("$GENERATE {start}-{stop}/{Int(step) + 1} h$ TXT $\{3}") == read(written)
+}
+
+test "a range is checked like written records, and its line gets one message" {
+  (records, expected) = each(
+    (`$GENERATE`, "z:5: the line ends too soon"),
+    (`$GENERATE 1-9 a$ TXT`, "z:5: the line ends too soon"),
+    (`$GENERATE 1-9 a$ TXT ""`, "z:5: the line ends too soon"),
+    (`$GENERATE 1-9 a$ MX 10 mx$`, "z:5: 'mx$' is one word too many"),
+    (`$GENERATE 1-9 a$ CH TXT $`, "z:5: 'CH' isn't a known record type"),
+    (`$GENERATE 1-9 a$ $ TXT $`, "z:5: '$' isn't a known record type"),
+    (`$GENERATE 1-9 a$ TXT "\"$"`, "z:5: a quote is never closed"),
+    (`$GENERATE 1-9 a$ TXT ${-3}`, "z:5: the offset -3 makes 1 negative"),
+    (`$GENERATE 250-299 a$ A 192.0.2.$`, "z:5: '192.0.2.256' isn't an IPv4 address"),
+    (`$GENERATE 1-9 @ SOA "a b $ 1 1 1 1"`, "z:5: there's already an SOA record"),
+    (`$GENERATE 1-9 a CNAME b$`, "z:5: a has more than one CNAME"),
+    (`$GENERATE 1-9 a$.net. TXT $`, "z:5: a1.net. is outside the zone example.com."),
+    (
+      "$GENERATE 1-9 a$ CNAME b\na7 TXT 1",
+      "z:5: a7 is an alias (CNAME), so it can't have other records",
+    ),
+  )
+  expect problems(records) == [expected]
+}
+
+test "each range that's wrong has its own message" {
+  expect problems("$GENERATE 1-2 a CNAME b$\n$GENERATE 1-2 c CNAME b$")
+    == ["z:5: a has more than one CNAME", "z:6: c has more than one CNAME"]
+}
+
+// The first line counts though it makes no records. test/large.sh has a million that are sound.
+test "reading stops at the line that would pass a million generated records" {
+  first = "$GENERATE 1-999998 a AA $\n$GENERATE 1-1 a TXT 1\n"
+  mistake = "z:5: 'AA' isn't a known record type"
+  limit = "a zone can't generate over 1,000,000 records, so reading stops here"
+  expect problems(first + "$GENERATE 1-1 a TXT 1") == [mistake]
+  expect problems(first + "$GENERATE 1-2 a TXT 1\nb AA 1") == [mistake, "z:7: {limit}"]
+  expect problems("$GENERATE 0-2147483647 a A $\nb (") == ["z:5: {limit}"]
+}
