@@ -1,4 +1,5 @@
 // Finds records that contradict one another.
+import ./includes { Includes }
 import ./kinds { Kind }
 import ./lookup { Index }
 import ./names
@@ -10,24 +11,33 @@ import ./zones { Record, Version }
 // A file that was read in full and has no contradictions. Only `check` can make one.
 pub type Sound { pub readonly version: Version }
 
-pub fn check(source: [u8], origin: Str) -> Sound {
-  // A source that stops in the middle of a line is never sound.
+pub fn check(source: [u8], origin: Str, included: Includes = Map()) -> Sound {
+  // A zone with a file that stops in the middle of a line is never sound.
   claim if succeeds { source.last() == '\n' }
+  claim if succeeds {
+    every _, found in included {
+      if found is :found(file) and file.text.last() is some(byte) { byte == '\n' }
+    }
+  }
 
-  if source.last() is some(byte) and byte != '\n' { fail Broken { problems: [cut_short(source)] } }
+  refuse_if_cut_short(source, none)
+  for name, found in included {
+    if found is :found(file) { refuse_if_cut_short(file.text, name) }
+  }
 
-  file = zone_file.parse(source, origin)
+  file = zone_file.parse(source, origin, included)
   problems = contradictions(file)
   if not problems.is_empty() { fail Broken { problems } }
   Sound { version: take file.version }
 }
 
 // Any other mistake may only come of the cut, so this is reported alone.
-fn cut_short(source: [u8]) -> Problem {
-  Problem {
-    line: source.count(byte => byte == '\n') + 1,
-    message: "the last line has no newline, so the file may have been cut short",
-  }
+fn refuse_if_cut_short(text: [u8], file: Str?) {
+  if text.last() is none | some('\n') { return }
+
+  line = text.count(byte => byte == '\n') + 1
+  message = "the last line has no newline, so the file may have been cut short"
+  fail Broken { problems: [Problem { file, line, message }] }
 }
 
 fn contradictions(file: ZoneFile) -> List<Problem> {

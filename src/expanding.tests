@@ -1,13 +1,21 @@
-// Tests of $GENERATE, through the same checks that a source gets.
+// Tests of $INCLUDE and $GENERATE, through the same checks that a source gets.
 import ./checks
 import ./reports
 import ./samples
 import ./zones { Version }
 
-fn read(records: Str) -> Version { checks.check(samples.text(records), samples.origin).version }
+fn read(records: Str, files: [(Str, Str)] = []) -> Version {
+  var included = Includes()
+  for at, (name, text) in files {
+    included[name] = :found(includes.Contents { id: at + 1, text: copy text.bytes })
+  }
 
-fn problems(records: Str) -> List<Text> {
-  _ = read(records) catch broken {
+  included["gone"] = :refused("it's gone")
+  checks.check(samples.text(records), samples.origin, included).version
+}
+
+fn problems(records: Str, files: [(Str, Str)] = []) -> List<Text> {
+  _ = read(records, files) catch broken {
     return reports.problems("z", broken).map(line => line.replace(".example.com.", ""))
   }
 
@@ -80,4 +88,88 @@ test "reading stops at the line that would pass a million generated records" {
   expect problems(first + "$GENERATE 1-1 a TXT 1") == [mistake]
   expect problems(first + "$GENERATE 1-2 a TXT 1\nb AA 1") == [mistake, "z:7: {limit}"]
   expect problems("$GENERATE 0-2147483647 a A $\nb (") == ["z:5: {limit}"]
+}
+
+test "an included file means what its records do when they're written out" {
+  (records, text, written) = each(
+    ("$INCLUDE f", "a TXT 1\n", "a TXT 1"),
+    (`$include "\102"`, "\u{feff}a TXT 1\r\n", "a TXT 1"),
+    ("$INCLUDE f", "; nothing yet\n", ""),
+    ("$INCLUDE f x\n$INCLUDE f y.example.com.", "@ CNAME a\n", "x CNAME a.x\ny CNAME a.y"),
+    ("$ORIGIN x\n$INCLUDE f y\nb TXT 2", "a TXT 1\n", "a.y.x TXT 1\nb.x TXT 2"),
+    ("$INCLUDE f\nb TXT 2", "$ORIGIN x\na TXT 1\n", "a.x TXT 1\nb TXT 2"),
+    ("a TXT 1\n$INCLUDE f x\n TXT 4", " TXT 2\nb TXT 3\n", "a TXT 1\na TXT 2\nb.x TXT 3\na TXT 4"),
+    ("$TTL 5\n$INCLUDE f\nb TXT 2", "a TXT 1\n$TTL 7\n", "a 5 TXT 1\nb 7 TXT 2"),
+    ("$INCLUDE f x", "$INCLUDE g y\nb TXT 2\n", "g.y.x 9 TXT 1\nb.x 9 TXT 2"),
+    ("$INCLUDE f x", "$GENERATE 1-2 a$ TXT $\n", "a1.x TXT 1\na2.x TXT 2"),
+  )
+  expect read(records, [("f", text), ("g", "$TTL 9\ng TXT 1\n")]) == read(written)
+}
+
+test "a mistake is reported in the file that has it" {
+  (records, text, expected) = each(
+    ("$INCLUDE", "\n", "z:5: the line ends too soon"),
+    ("$INCLUDE f a b", "\n", "z:5: 'b' is one word too many"),
+    ("$INCLUDE f a..b", "\n", "z:5: 'a..b' has an empty label"),
+    ("$INCLUDE f", "", "z:5: 'f' can't be included: it's empty"),
+    ("$INCLUDE f", "$INCLUDE gone\n", "f:1: 'gone' can't be included: it's gone (included by z)"),
+    (
+      "$INCLUDE f",
+      "\n$INCLUDE f\n",
+      "f:2: 'f' can't be included: it would be within itself (included by z)",
+    ),
+    ("$INCLUDE f\n$INCLUDE f", "a AA 1\n", "f:1: 'AA' isn't a known record type (included by z)"),
+    ("$INCLUDE f\n$INCLUDE f", "a \"\n", "f:1: a quote is never closed (included by z)"),
+    (
+      "$INCLUDE f\na TXT 1",
+      "\na CNAME b\n",
+      "f:2: a is an alias (CNAME), so it can't have other records (included by z)",
+    ),
+    (
+      "$INCLUDE f\na CNAME b",
+      "a TXT 1\n",
+      "z:6: a is an alias (CNAME), so it can't have other records",
+    ),
+    (
+      "$INCLUDE f x\n$INCLUDE f y",
+      "$GENERATE 1-2 a CNAME b$\n",
+      "f:1: a.x has more than one CNAME (included by z)",
+    ),
+    (
+      "b AA 1\n$INCLUDE f",
+      "a AA 1\nb TXT 1",
+      "f:2: the last line has no newline, so the file may have been cut short (included by z)",
+    ),
+  )
+  expect problems(records, [("f", text)]) == [expected]
+}
+
+test "a parenthesis closes in the file that opened it" {
+  expect problems("$INCLUDE f\n 2 )", [("f", "a TXT ( 1\n")])
+    == ["f:1: '(' is never closed (included by z)", "z:6: unexpected ')'"]
+}
+
+test "no record is blamed for lacking the $TTL of a file that can't be included" {
+  included = Includes.of_pairs([("gone", :refused("it's gone"))])
+  expect parse("$INCLUDE gone\na TXT 1\n", samples.origin, included) fails Broken {
+    problems: [Problem { line: some(1), .. }],
+  }
+}
+
+test "reading stops at the 1,001st $INCLUDE line, however it's reached" {
+  limit = "a zone can't follow over 1,000 $INCLUDE lines, so reading stops here"
+  nine = "$INCLUDE g\n".repeat(9)
+  files = [("f", nine[..]), ("g", "a TXT 1\n"), ("bad", "a AA 1\n")]
+  thousand = "$INCLUDE f\n".repeat(100)
+  expect read(thousand, files) == read("a TXT 1")
+  expect problems(thousand + "$INCLUDE bad\nb AA 1", files) == ["z:105: {limit}"]
+  expect problems("$INCLUDE g\n{thousand}b AA 1", files) == ["f:9: {limit} (included by z)"]
+}
+
+test "generated records are counted across files and repeats" {
+  records = "$GENERATE 1-999997 a AA $\n$INCLUDE f\n$INCLUDE f\nb AA 1"
+  expect problems(records, [("f", "$GENERATE 1-2 a TXT 1\n")]) == [
+    "z:5: 'AA' isn't a known record type",
+    "f:1: a zone can't generate over 1,000,000 records, so reading stops here (included by z)",
+  ]
 }

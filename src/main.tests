@@ -222,7 +222,8 @@ test "a damaged ledger or copy stops its zone, and the count goes on once it's r
 test "a copy that someone has given a directive for other records is damaged" {
   with_tool(() => {
     _ = publish("")
-    write_file(published_copy, zone_file.render(served()) + "$GENERATE 1-2 a 60 TXT $\n")
+    directive = each("$GENERATE 1-2 a 60 TXT $\n", "$INCLUDE a.inc\n")
+    write_file(published_copy, zone_file.render(served()) + directive)
     expect publish("").stderr.contains("it's damaged (a copy can't have $")
   })
 }

@@ -6,11 +6,16 @@ import ./zone_file { Broken }
 import ./zones { Version, Zone }
 
 // Returns a line for each problem, in the form that editors can jump to.
-pub fn problems(file: Str, broken: Broken) -> List<Text> {
-  broken.problems.map(problem => {
-    place = if problem.line is some(line) { "{file}:{line}" } else { "{file}" }
-    "{place}: {problem.message}"
-  })
+pub fn problems(source: Str, broken: Broken) -> List<Text> {
+  broken.problems.map(problem => about_file(source, problem.file, problem.line, problem.message))
+}
+
+// An included file's name is relative to the source's folder.
+fn about_file(source: Str, included: Str?, line: Int?, message: Str) -> Text {
+  at = if line is some(number) { ":{number}" } else { "" }
+  name = included else return "{source}{at}: {message}"
+  folder = if source.find_last('/') is some(slash) { source[..slash + 1] } else { "" }
+  "{folder}{name}{at}: {message} (included by {source})"
 }
 
 // An io.Error's own text would escape the path in another way than output.stet does.

@@ -9,8 +9,9 @@ pub fn Mistake.about(word: [u8], complaint: Str) -> Mistake {
   Mistake { message: "'{shown.join("")}' {complaint}" }
 }
 
-// A reason not to publish a file. It has no line if it's about the file as a whole.
-pub data Problem { line: Int?, message: Text }
+// A reason not to publish a file. It has no line if it's about the zone as a whole, and names a
+// file if it's in an included one.
+pub data Problem { file: Text? = none, line: Int?, message: Text }
 
 // `text` is without its quotes, and still has its escapes.
 pub data Word { text: [u8], is_quoted: Bool }

@@ -20,8 +20,18 @@ test "quotes and escapes hide what's special" {
 }
 
 test "what's left open is a problem at its line" {
-  expect scan("a\nb (\nc") fails Problem { line: some(2), message: "'(' is never closed" }
-  expect scan("a \"b\nc\"") fails Problem { line: some(1), message: "a quote is never closed" }
+  expect scan("a\nb (\nc") fails Problem {
+    file: none,
+    line: some(2),
+    message: "'(' is never closed",
+  }
+
+  expect scan("a \"b\nc\"") fails Problem {
+    file: none,
+    line: some(1),
+    message: "a quote is never closed",
+  }
+
   expect scan("a )") fails Problem { message: "unexpected ')'", .. }
   expect scan("a (( b ))") fails Problem { message: "unexpected '('", .. }
   expect scan("a \\\nb") fails Problem { message: "a backslash can't continue a line", .. }

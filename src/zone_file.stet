@@ -1,6 +1,7 @@
 // Reads and writes zone files.
 part expanding, proofs/record_order
 
+import ./includes { Includes }
 import ./kinds { Kind }
 import ./names { Name }
 import ./places { Place, Problems }
@@ -28,15 +29,23 @@ type Reader {
   records: Set<Record> = Set(),
   places: List<Place> = [],
   problems: Problems = Problems.new(),
+  file: Text? = none,                          // the included file that's being read
+  open_ids: List<Int> = [includes.source_id],  // that file, and those that it's within
+  include_count: Int = 0,
   generated_count: Int = 0,
   is_stopped: Bool = false,  // whether a line would have passed a limit
 }
 
 // Fails with a problem for each entry that can't be read. A published copy has to have all of its
 // records written out.
-pub fn parse(source: [u8], origin: Str, is_copy: Bool = false) -> ZoneFile {
+pub fn parse(
+  source: [u8],
+  origin: Str,
+  included: Includes = Map(),
+  is_copy: Bool = false,
+) -> ZoneFile {
   var reader = Reader { zone_name: origin, is_copy, origin }
-  reader.read_file(source)
+  reader.read_file(source, included)
   if not reader.problems.list.is_empty() { fail Broken { problems: take reader.problems.list } }
   (serial, soa) = reader.soa.take()
     else fail Broken { problems: [Problem { line: none, message: "there's no SOA record" }] }
@@ -45,18 +54,26 @@ pub fn parse(source: [u8], origin: Str, is_copy: Bool = false) -> ZoneFile {
   ZoneFile { version: Version { serial, zone }, places: take reader.places }
 }
 
-fn Reader.read_file(edit self, source: [u8]) {
+fn Reader.read_file(edit self, source: [u8], included: Includes) {
   var scanner = syntax.Scanner.new(source)
   while not @is_stopped {
-    // After a stray quote or parenthesis, there's no telling where the next entry begins.
-    next = scanner.next_entry() catch problem { return @problems.list.push(problem) }
+    // After a stray quote or parenthesis, there's no telling where the file's next entry begins.
+    next = scanner.next_entry() catch problem {
+      line = problem.line else panic("the scanner's problems have lines")
+      return @problems.add(Place { file: @file, line }, problem.message)
+    }
+
     entry = next else return
-    place = Place { line: entry.line, is_generated: entry.is_directive("$GENERATE") }
-    (if place.is_generated {
-      @generate(entry.words[1..], place)
-    } else {
-      @read_entry(entry)
-    }) catch mistake {
+    place = Place { file: @file, line: entry.line, is_generated: entry.is_directive("$GENERATE") }
+    {
+      if place.is_generated {
+        @generate(entry.words[1..], place)
+      } else if entry.is_directive("$INCLUDE") {
+        @include(entry.words[1..], included)
+      } else {
+        @read_entry(entry)
+      }
+    } catch mistake {
       @problems.add(place, mistake.message)
     }
   }
@@ -71,7 +88,10 @@ fn Reader.read_entry(edit self, entry: Entry) {
   }
 
   name = @owner else fail Mistake { message: "the first record needs a name, so don't indent it" }
-  @add(parse_record(name, words.rest, @origin, @default_ttl), Place { line: entry.line })
+  @add(parse_record(name, words.rest, @origin, @default_ttl), Place {
+    file: @file,
+    line: entry.line,
+  })
 }
 
 fn Reader.read_directive(edit self, directive: [u8], edit words: Words) {
@@ -80,7 +100,7 @@ fn Reader.read_directive(edit self, directive: [u8], edit words: Words) {
   } else if directive.equals_no_case_ascii("$TTL") {
     @default_ttl = values.parse_ttl(words.next())
   } else {
-    fail Mistake.about(directive, "isn't supported, only $ORIGIN, $TTL and $GENERATE are")
+    fail Mistake.about(directive, "isn't supported, only $ORIGIN, $TTL, $INCLUDE and $GENERATE are")
   }
 
   words.finish()

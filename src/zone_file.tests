@@ -33,14 +33,13 @@ fn problems(source: Str) -> List<Text> {
 }
 
 test "every bad entry is reported with its line" {
-  expect problems(samples.text("a AA 1\nb CH A 192.0.2.1\n$INCLUDE x\n@ SOA a b 1 1 1 1 1\nc ("))
-    == [
-      "5: 'AA' isn't a known record type",
-      "6: 'CH' isn't a known record type",
-      "7: '$INCLUDE' isn't supported, only $ORIGIN, $TTL and $GENERATE are",
-      "8: there's already an SOA record",
-      "9: '(' is never closed",
-    ]
+  expect problems(samples.text("a AA 1\nb CH A 192.0.2.1\n$OTHER x\n@ SOA a b 1 1 1 1 1\nc (")) == [
+    "5: 'AA' isn't a known record type",
+    "6: 'CH' isn't a known record type",
+    "7: '$OTHER' isn't supported, only $ORIGIN, $TTL, $INCLUDE and $GENERATE are",
+    "8: there's already an SOA record",
+    "9: '(' is never closed",
+  ]
 }
 
 test "a file needs its own SOA, names and lifetimes" {
