@@ -17,3 +17,26 @@ pub data Contents { id: Int, text: List<u8> }
 pub const source_id = 0
 
 pub fn parse_name(word: [u8]) -> Text { system.decode_file_name(syntax.unescape(word)) }
+
+// Returns the names in a file's $INCLUDE lines, as far as the limit. It goes on past any mistake,
+// since a watcher has to know a refused zone's files too.
+pub fn names_in(text: [u8]) -> List<Text> {
+  // This spares a large zone with no such line from being scanned twice.
+  if not text.split('$').any(rest => rest.first_items(7).equals_no_case_ascii("INCLUDE")) {
+    return []
+  }
+
+  var scanner = syntax.Scanner.new(text), names = List<Text>()
+  while names.size < max_lines and scanner.next_readable_entry() is some(entry) {
+    if entry.is_directive("$INCLUDE") and entry.words is [_, file, ..] {
+      names.push(parse_name(file.text) catch _ { continue })
+    }
+  }
+
+  names
+}
+
+expect names_in("$include a\nb (\n$INCLUDE c )\n $INCLUDE d\n; $INCLUDE e\n$INCLUDE ( \"f g\" )")
+  == ["a", "f g"]
+
+expect names_in("a \"\n$INCLUDE b\nc )\n$INCLUDE \\999\nd (\n$INCLUDE e\n\"") == ["b", "e"]

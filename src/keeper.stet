@@ -6,7 +6,8 @@ import ./ledgers { NoHigherSerial }
 import ./output
 import ./published { Published, Untrusted }
 import ./reports
-import ./sources { LastSeen, Unsettled }
+import ./snapshots { LastSeen, Unsettled }
+import ./sources
 import ./zone_file { Broken }
 
 pub data Keeper { sources: Path, published: Published, lag: Duration }
@@ -14,9 +15,9 @@ pub data Keeper { sources: Path, published: Published, lag: Duration }
 pub type Outcome =
   | current  // The copy means what the source does.
   | no_source
-  | refused    // The source needs another edit.
-  | unsettled  // The source is still being written.
-  | failed     // Something else is wrong, and it's worth trying again.
+  | refused               // The source needs another edit.
+  | unsettled(Unsettled)  // One of its files is still being written.
+  | failed                // Something else is wrong, and it's worth trying again.
 
 fn Keeper.source_file(self, zone: Str) -> Path { "{@sources}/{sources.file_name(zone)}" }
 
@@ -34,7 +35,8 @@ pub fn Keeper.refresh(self, zone: Str, seen: LastSeen? = none) -> Outcome {
   // A plan's source is always this zone's file, read in full and found sound.
   claim before ledgers.plan(_, _, source, _) {
     if source is some(sound) {
-      last sources.load(path, name, given) returned loaded
+      last sources.load(folder, path, name, given) returned loaded
+        and folder == @sources
         and path == @source_file(zone)
         and name == zone
         and given == seen
@@ -48,7 +50,7 @@ pub fn Keeper.refresh(self, zone: Str, seen: LastSeen? = none) -> Outcome {
   claim if result is :current { sources.load returned _ and Keeper.publish returned _ }
 
   (source, outcome) = @load(zone, seen)
-  if outcome is :unsettled { return outcome }
+  if outcome is :unsettled(_) { return outcome }
 
   @publish(zone, source) catch failure {
     reason = match failure {
@@ -66,9 +68,9 @@ pub fn Keeper.refresh(self, zone: Str, seen: LastSeen? = none) -> Outcome {
 // Returns the source if it's sound. Otherwise it says why not.
 fn Keeper.load(self, zone: Str, seen: LastSeen?) -> (Sound?, Outcome) {
   file = sources.file_name(zone)
-  sound = sources.load(@source_file(zone), zone, seen) catch failure {
+  sound = sources.load(@sources, @source_file(zone), zone, seen) catch failure {
     match failure {
-      Unsettled(_) => return (none, :unsettled)
+      Unsettled(which) => return (none, :unsettled(which))
       io.Error { reason: :missing | :is_folder, .. } => return (none, :no_source)
       io.Error(e) => {
         output.print_error("{file}: {e.reason}")

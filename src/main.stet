@@ -7,7 +7,8 @@ import ./keeper { Keeper }
 import ./output
 import ./published { Published }
 import ./reports
-import ./sources { Unsettled }
+import ./snapshots { Unsettled }
+import ./sources
 import ./watcher
 import ./zone_file { Broken }
 
@@ -59,10 +60,11 @@ fn check(file: cli.File) -> Bool {
     return false
   }
 
-  sound = sources.load(file.path(), zone) catch failure {
+  folder: Path = "{file.setting().parent_folder()}"
+  sound = sources.load(folder, file.path(), zone) catch failure {
     match failure {
       Broken(broken) => for line in reports.problems(name, broken) { output.print_error(line) }
-      Unsettled(_) => output.print_error(reports.unsettled(name))
+      Unsettled(which) => output.print_error(reports.unsettled(name, which))
       io.Error(e) => output.print_error("{name}: {e.reason}")
     }
 
@@ -93,11 +95,11 @@ fn publish_all(zone_keeper: Keeper) -> Bool {
   var is_ok = true
   for zone in zone_keeper.zones() {
     outcome = zone_keeper.refresh(zone)
-    if outcome is :unsettled {
-      output.print_error(reports.unsettled(sources.file_name(zone)))
+    if outcome is :unsettled(which) {
+      output.print_error(reports.unsettled(sources.file_name(zone), which))
     }
 
-    if outcome is :refused | :unsettled | :failed { is_ok = false }
+    if outcome is :refused | :unsettled(_) | :failed { is_ok = false }
   }
 
   is_ok

@@ -470,21 +470,12 @@ test "a file's name can't forge a line of a report" {
   })
 }
 
-// The top of a zone whose answers expire at once. Its other lines begin at 5.
-const brief_top = """
-  $TTL 0
-  @ SOA ns1.example.net. admin.example.net. 41 2h 30m 2w 0
-    NS ns1.example.net.
-    NS ns2.example.net.
-
-  """
-
 test "check counts a range's records, and refuses one that's too long without making them" {
   with_tool(() => {
-    write_file("example.com.zone", brief_top + "$GENERATE 0-2147483647 host$ A 192.0.2.1\n")
+    write_file("example.com.zone", samples.brief_top + "$GENERATE 0-2147483647 host$ A 192.0.2.1\n")
     write_file(
       "example.org.zone",
-      brief_top + """
+      samples.brief_top + """
         $generate 2147483640-2147483647/7 host$ A 192.0.2.$\{-2147483640}
         $GENERATE 0-255 pool A 198.51.100.$
         pool A 198.51.100.7

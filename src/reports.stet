@@ -2,6 +2,7 @@
 import io
 import time
 import ./ledgers { Ledger }
+import ./snapshots { Unsettled }
 import ./zone_file { Broken }
 import ./zones { Version, Zone }
 
@@ -48,7 +49,9 @@ pub fn kept(zone: Str, served: Version, has_sound_source: Bool) -> Text {
   "{zone}: {reason}, so serial {served.serial} stays in service"
 }
 
-pub fn unsettled(file: Str) -> Text { "{file}: it's still being written" }
+pub fn unsettled(source: Str, which: Unsettled) -> Text {
+  about_file(source, which.included, none, "it's still being written")
+}
 
 pub fn lost_ledger(zone: Str) -> Text {
   "{zone}: the ledger is missing, so answers that were superseded earlier may linger unreported"

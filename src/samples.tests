@@ -11,3 +11,12 @@ pub fn text(records: Str = "") -> Text {
 }
 
 pub fn version(records: Str = "") -> Version { zone_file.parse(text(records), origin).version }
+
+// The top of a zone whose answers expire at once. Its other lines begin at 5.
+pub const brief_top = """
+  $TTL 0
+  @ SOA ns1.example.net. admin.example.net. 41 2h 30m 2w 0
+    NS ns1.example.net.
+    NS ns2.example.net.
+
+  """

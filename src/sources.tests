@@ -1,15 +1,16 @@
 import system { FakeDisk }
 import ./samples
+import ./snapshots { Unsettled }
 
 with Fs, Disk, FileInfo, FileControl = FakeDisk.new()
 
 test "a file that has changed since its settling time began isn't read" {
   io.save("a", samples.text())
   seen = LastSeen { stat: io.stat("a"), is_unclosed: false }
-  _ = load("a", "example.com", seen)
+  _ = load(".", "a", "example.com", seen)
 
   io.save("a", samples.text("b TXT 1"))
-  expect load("a", "example.com", seen) fails Unsettled {}
+  expect load(".", "a", "example.com", seen) fails Unsettled { included: none }
 }
 
 test "where Linux won't say who has a file open, a write with no close holds it back" {
@@ -18,8 +19,10 @@ test "where Linux won't say who has a file open, a write with no close holds it 
   expect io.is_open_for_writing("a") is none
 
   stat = io.stat("a")
-  _ = load("a", "example.com", LastSeen { stat, is_unclosed: false })
-  expect load("a", "example.com", LastSeen { stat, is_unclosed: true }) fails Unsettled {}
+  _ = load(".", "a", "example.com", LastSeen { stat, is_unclosed: false })
+  expect load(".", "a", "example.com", LastSeen { stat, is_unclosed: true }) fails Unsettled {
+    included: none,
+  }
 }
 
 // A classless reverse zone (RFC 2317) has a slash, which a file's name can't.

@@ -42,6 +42,22 @@ pub fn Scanner.next_entry(edit self) -> Entry? {
   none
 }
 
+// Like next_entry, but passes over each line at which no entry can be read, and so loses count of
+// the lines.
+pub fn Scanner.next_readable_entry(edit self) -> Entry? {
+  while @at < @source.size {
+    start = @at
+    entry = @scan_entry() catch _ {
+      @at = start + (@source[start..].find('\n') else return none) + 1
+      continue
+    }
+
+    if not entry.words.is_empty() { return entry }
+  }
+
+  none
+}
+
 // Returns the words of a part of one line.
 pub fn split(text: [u8]) -> List<Word> {
   var scanner = Scanner { source: text }

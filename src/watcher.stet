@@ -7,7 +7,8 @@ import unix
 import ./keeper { Keeper }
 import ./output
 import ./reports
-import ./sources { LastSeen }
+import ./snapshots { LastSeen }
+import ./sources
 
 // inotify misses edits that come over NFS or through a link, so the files are also looked at.
 const sweep_interval = 10s
@@ -124,14 +125,14 @@ fn Watcher.refresh_settled(edit self) {
     // A signal lets the publication that's under way finish.
     seen = @last_seen(source)
     outcome = tasks.uncanceled(forever, () => @keeper.refresh(zone, seen))
-    @sources[zone].is_wait_reported = outcome is :unsettled
-    if outcome is not :unsettled { @expiries[zone] = Clock.now() }
+    @sources[zone].is_wait_reported = outcome is :unsettled(_)
+    if outcome is not :unsettled(_) { @expiries[zone] = Clock.now() }
     match outcome {
       :current | :no_source | :refused => @sources[zone].due = none
       :failed => @sources[zone].due = Clock.monotonic() + retry_interval
-      :unsettled => {
+      :unsettled(which) => {
         if not source.is_wait_reported {
-          output.print_error(reports.unsettled(sources.file_name(zone)))
+          output.print_error(reports.unsettled(sources.file_name(zone), which))
         }
 
         @touch(zone)

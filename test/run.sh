@@ -53,6 +53,26 @@ for target in shared "$PWD/zones/shared"; do
 done
 rm zones/example.com.zone
 
+# An included file is held back in the same way, and is never one from outside the folder.
+mkdir -p pool/common
+{ cat zones/shared; echo '$INCLUDE common/a.inc'; } > pool/example.com.zone
+exec 3> pool/common/a.inc
+echo 'a TXT 1' >&3
+expect_exit 1 "$PROGRAM" publish pool pool-out
+expect_text err "common/a.inc: it's still being written (included by example.com.zone)"
+exec 3>&-
+expect_exit 0 "$PROGRAM" check "$PWD/pool/example.com.zone"
+expect_text out 'ok, 6 records'
+mv pool/common/a.inc private.inc
+for target in ../../private.inc "$PWD/private.inc"; do
+  ln -sf "$target" pool/common/a.inc
+  expect_exit 1 "$PROGRAM" check pool/example.com.zone
+  expect_text err "pool/example.com.zone:7: 'common/a.inc' can't be included: it's outside"
+done
+rm pool/common/a.inc
+mkfifo pool/common/a.inc
+expect_exit 1 "$PROGRAM" check pool/example.com.zone
+
 # A link where a copy should be doesn't let the keeper write to the engineer's file.
 cp published/example.com.zone zones/example.com.zone
 echo 'new 60 TXT 1' >> zones/example.com.zone

@@ -1,0 +1,123 @@
+// Reads a zone's source and the files that it includes, as they were at one moment.
+import file_details
+import io
+import system
+import ./includes { Contents, Includes }
+
+// Someone is still writing a file, so what it holds may be only the first part. That's the source,
+// unless an included one is named.
+pub data Unsettled { included: Text? = none }
+
+// What a watcher knew of a file when its settling time began.
+pub data LastSeen { stat: io.Stat?, is_unclosed: Bool }
+
+pub type Snapshot {
+  pub readonly source: List<u8>,
+  pub readonly included: Includes = Map(),
+  stats: List<io.Stat>,  // of each file that was read, and the first of a file's is at its id
+  line_count: Int = 0,
+  unsettled: Text? = none,  // the first included file that's still being written
+}
+
+// Fails unless every file was closed, and they all held this at once.
+pub fn take_settled(folder: Path, path: Path, seen: LastSeen?) -> Snapshot {
+  snapshot = Snapshot.read(folder, path, seen)
+  if snapshot.unsettled is some(name) { fail Unsettled { included: name } }
+
+  // If a second reading finds the same, that's what the files held between the two.
+  if not snapshot.included.is_empty() {
+    again = Snapshot.read(folder, path, seen)
+    if again != snapshot { fail Unsettled { included: snapshot.first_change(again) } }
+  }
+
+  snapshot
+}
+
+fn Snapshot.first_change(self, later: Snapshot) -> Text? {
+  if later.source != @source { return none }
+  for name, found in @included {
+    if later.included.get(name) != found { return name }
+  }
+
+  none
+}
+
+fn Snapshot.read(folder: Path, path: Path, seen: LastSeen?) -> Snapshot {
+  (stat, source) = read_closed(path, seen)
+  names = includes.names_in(source)
+  var snapshot = Snapshot { source, stats: [stat] }
+  snapshot.follow(folder, names)
+  snapshot
+}
+
+// Adds the named files, and those that they include, in the order that a parser comes to them.
+fn Snapshot.follow(edit self, folder: Path, names: [Text]) {
+  for name in names {
+    if @line_count == includes.max_lines { return }
+    @line_count += 1
+    if @included.has(name) { continue }
+
+    (stat, text) = read_included(folder, name) catch failure {
+      @included[name] = :refused(match failure {
+        Outside(_) => "it's outside the source's folder, or in one that can't be entered"
+        io.Error(e) => "{e.reason}"
+        Unsettled(_) => {
+          if @unsettled is none { @unsettled = name }
+          "it's still being written"
+        }
+      })
+
+      continue
+    }
+
+    earlier = @stats.find_where(other => other.is_same_file(stat))
+    inner_names = if earlier is none { includes.names_in(text) } else { [] }
+    @included[name] = :found(Contents { id: earlier else @stats.size, text })
+    @stats.push(stat)
+    @follow(folder, inner_names)
+  }
+}
+
+data Outside {}
+
+fn locate(folder: Path, name: Str) -> Path {
+  file_details.resolve_inside(folder, name, :follow) catch io.Error { reason: :denied, .. } {
+    fail Outside {}
+  }
+}
+
+fn read_included(folder: Path, name: Str) -> (io.Stat, List<u8>) {
+  read_closed(locate(folder, name), none)
+}
+
+fn read_closed(path: Path, seen: LastSeen?) -> (io.Stat, List<u8>) {
+  // The result is the whole file, and it's never read while it's known to be open for writing.
+  claim before io.File.read_all {
+    last io.real_path(given) returned real
+      and given == path
+      and last io.is_open_for_writing(asked) returned is_open
+      and asked == system.any_path(real)
+      and (is_open == false or (is_open is none and seen?.is_unclosed != true))
+  }
+
+  claim before file_details.open_regular_file(opened) { opened == path }
+  claim if succeeds {
+    last io.File.read_all returned contents and contents == result.1
+  }
+
+  file = file_details.open_regular_file(path)
+  file.fail_if_changed(() => {
+    stat = file.stat()
+    if seen is some(last) and last.stat != stat { fail Unsettled {} }
+
+    // A link has no writers, so ask about the file that it leads to, which is already open here.
+    target = system.any_path(io.real_path(path))
+
+    // Linux only tells root and the file's owner. Anyone else has just the events to go by.
+    is_open = io.is_open_for_writing(target) else seen?.is_unclosed
+    if is_open == true { fail Unsettled {} }
+    (stat, file.read_all())
+  }) catch io.Error { reason: :changed, .. } {
+    fail Unsettled {}
+  }
+}
