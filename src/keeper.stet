@@ -6,7 +6,7 @@ import ./ledgers { NoHigherSerial }
 import ./output
 import ./published { Published, Untrusted }
 import ./reports
-import ./snapshots { LastSeen, Unsettled }
+import ./snapshots { Unsettled, ZoneSeen }
 import ./sources
 import ./zone_file { Broken }
 
@@ -19,7 +19,7 @@ pub type Outcome =
   | unsettled(Unsettled)  // One of its files is still being written.
   | failed                // Something else is wrong, and it's worth trying again.
 
-fn Keeper.source_file(self, zone: Str) -> Path { "{@sources}/{sources.file_name(zone)}" }
+pub fn Keeper.source_file(self, zone: Str) -> Path { "{@sources}/{sources.file_name(zone)}" }
 
 // Returns the zones that have a source or have been published, in order.
 pub fn Keeper.zones(self) -> List<Text> {
@@ -31,7 +31,7 @@ pub fn Keeper.zones(self) -> List<Text> {
   zones.into_list().sorted()
 }
 
-pub fn Keeper.refresh(self, zone: Str, seen: LastSeen? = none) -> Outcome {
+pub fn Keeper.refresh(self, zone: Str, seen: ZoneSeen? = none) -> Outcome {
   // A plan's source is always this zone's file, read in full and found sound.
   claim before ledgers.plan(_, _, source, _) {
     if source is some(sound) {
@@ -66,7 +66,7 @@ pub fn Keeper.refresh(self, zone: Str, seen: LastSeen? = none) -> Outcome {
 }
 
 // Returns the source if it's sound. Otherwise it says why not.
-fn Keeper.load(self, zone: Str, seen: LastSeen?) -> (Sound?, Outcome) {
+fn Keeper.load(self, zone: Str, seen: ZoneSeen?) -> (Sound?, Outcome) {
   file = sources.file_name(zone)
   sound = sources.load(@sources, @source_file(zone), zone, seen) catch failure {
     match failure {

@@ -10,6 +10,7 @@ pub data Unsettled { included: Text? = none }
 
 // What a watcher knew of a file when its settling time began.
 pub data LastSeen { stat: io.Stat?, is_unclosed: Bool }
+pub data ZoneSeen { source: LastSeen, included: Map<Text, LastSeen> = Map() }
 
 pub type Snapshot {
   pub readonly source: List<u8>,
@@ -20,7 +21,7 @@ pub type Snapshot {
 }
 
 // Fails unless every file was closed, and they all held this at once.
-pub fn take_settled(folder: Path, path: Path, seen: LastSeen?) -> Snapshot {
+pub fn take_settled(folder: Path, path: Path, seen: ZoneSeen?) -> Snapshot {
   snapshot = Snapshot.read(folder, path, seen)
   if snapshot.unsettled is some(name) { fail Unsettled { included: name } }
 
@@ -33,6 +34,20 @@ pub fn take_settled(folder: Path, path: Path, seen: LastSeen?) -> Snapshot {
   snapshot
 }
 
+// Returns the names of the files that a zone includes, directly or not. A file that's being written
+// can't say which those are, so then the `earlier` ones are kept.
+pub fn included_names(folder: Path, path: Path, earlier: [Text]) -> List<Text> {
+  snapshot = Snapshot.read(folder, path, none) catch failure {
+    return if failure is Unsettled(_) { copy earlier } else { [] }
+  }
+
+  if snapshot.unsettled is none {
+    snapshot.included.keys()
+  } else {
+    snapshot.included.keys() + earlier
+  }
+}
+
 fn Snapshot.first_change(self, later: Snapshot) -> Text? {
   if later.source != @source { return none }
   for name, found in @included {
@@ -42,22 +57,22 @@ fn Snapshot.first_change(self, later: Snapshot) -> Text? {
   none
 }
 
-fn Snapshot.read(folder: Path, path: Path, seen: LastSeen?) -> Snapshot {
-  (stat, source) = read_closed(path, seen)
+fn Snapshot.read(folder: Path, path: Path, seen: ZoneSeen?) -> Snapshot {
+  (stat, source) = read_closed(path, seen?.source)
   names = includes.names_in(source)
   var snapshot = Snapshot { source, stats: [stat] }
-  snapshot.follow(folder, names)
+  snapshot.follow(folder, names, seen)
   snapshot
 }
 
 // Adds the named files, and those that they include, in the order that a parser comes to them.
-fn Snapshot.follow(edit self, folder: Path, names: [Text]) {
+fn Snapshot.follow(edit self, folder: Path, names: [Text], seen: ZoneSeen?) {
   for name in names {
     if @line_count == includes.max_lines { return }
     @line_count += 1
     if @included.has(name) { continue }
 
-    (stat, text) = read_included(folder, name) catch failure {
+    (stat, text) = read_included(folder, name, seen) catch failure {
       @included[name] = :refused(match failure {
         Outside(_) => "it's outside the source's folder, or in one that can't be entered"
         io.Error(e) => "{e.reason}"
@@ -74,7 +89,7 @@ fn Snapshot.follow(edit self, folder: Path, names: [Text]) {
     inner_names = if earlier is none { includes.names_in(text) } else { [] }
     @included[name] = :found(Contents { id: earlier else @stats.size, text })
     @stats.push(stat)
-    @follow(folder, inner_names)
+    @follow(folder, inner_names, seen)
   }
 }
 
@@ -86,8 +101,19 @@ fn locate(folder: Path, name: Str) -> Path {
   }
 }
 
-fn read_included(folder: Path, name: Str) -> (io.Stat, List<u8>) {
-  read_closed(locate(folder, name), none)
+// Returns none for a name that's refused or leads to nothing.
+pub fn stat_included(folder: Path, name: Str) -> io.Stat? {
+  io.stat(locate(folder, name)) catch _ { none }
+}
+
+fn read_included(folder: Path, name: Str, seen: ZoneSeen?) -> (io.Stat, List<u8>) {
+  zone = seen else return read_closed(locate(folder, name), none)
+
+  // A file that the watcher didn't know of has had no settling time, and nor has one that just
+  // went.
+  last = zone.included.get(name) else fail Unsettled {}
+  if last.stat != stat_included(folder, name) { fail Unsettled {} }
+  read_closed(locate(folder, name), last)
 }
 
 fn read_closed(path: Path, seen: LastSeen?) -> (io.Stat, List<u8>) {

@@ -2,7 +2,7 @@
 import io
 import ./checks { Sound }
 import ./names { Name }
-import ./snapshots { LastSeen }
+import ./snapshots { ZoneSeen }
 import ./syntax { Problem }
 import ./zone_file { Broken }
 
@@ -20,7 +20,7 @@ pub fn origin_of(zone: Str) -> Name {
 }
 
 // `folder` is the one that the source is in.
-pub fn load(folder: Path, path: Path, zone: Str, seen: LastSeen? = none) -> Sound {
+pub fn load(folder: Path, path: Path, zone: Str, seen: ZoneSeen? = none) -> Sound {
   // What's checked is this source and its files, under this zone's name.
   claim before checks.check(source, read_as, included) {
     last snapshots.take_settled(from, file, given) returned snapshot

@@ -1,12 +1,12 @@
 import system { FakeDisk }
 import ./samples
-import ./snapshots { Unsettled }
+import ./snapshots { LastSeen, Unsettled }
 
 with Fs, Disk, FileInfo, FileControl = FakeDisk.new()
 
 test "a file that has changed since its settling time began isn't read" {
   io.save("a", samples.text())
-  seen = LastSeen { stat: io.stat("a"), is_unclosed: false }
+  seen = ZoneSeen { source: LastSeen { stat: io.stat("a"), is_unclosed: false } }
   _ = load(".", "a", "example.com", seen)
 
   io.save("a", samples.text("b TXT 1"))
@@ -19,10 +19,30 @@ test "where Linux won't say who has a file open, a write with no close holds it 
   expect io.is_open_for_writing("a") is none
 
   stat = io.stat("a")
-  _ = load(".", "a", "example.com", LastSeen { stat, is_unclosed: false })
-  expect load(".", "a", "example.com", LastSeen { stat, is_unclosed: true }) fails Unsettled {
-    included: none,
+  _ = load(".", "a", "example.com", ZoneSeen { source: LastSeen { stat, is_unclosed: false } })
+  expect load(".", "a", "example.com", ZoneSeen {
+    source: LastSeen { stat, is_unclosed: true },
+  }) fails Unsettled { included: none }
+}
+
+test "an included file isn't read unless it's as the watcher saw it, and closed" {
+  io.save("a", samples.text("$INCLUDE b"))
+  io.save("b", "b TXT 1\n")
+  Fs.user = 1000
+  var seen = ZoneSeen { source: LastSeen { stat: io.stat("a"), is_unclosed: false } }
+  seen.included["b"] = LastSeen { stat: io.stat("b"), is_unclosed: false }
+  _ = load(".", "a", "example.com", seen)
+
+  Fs.user = 0
+  match each("unknown", "unclosed", "saved", "removed") {
+    "unknown" => seen.included.clear()
+    "unclosed" => seen.included["b"].is_unclosed = true
+    "saved" => io.save("b", "b TXT 22\n")
+    else => io.remove("b")
   }
+
+  Fs.user = 1000
+  expect load(".", "a", "example.com", seen) fails Unsettled { included: some("b") }
 }
 
 // A classless reverse zone (RFC 2317) has a slash, which a file's name can't.

@@ -1,4 +1,5 @@
 // The event loop. It waits for saves, lets each one settle, and hands it to the keeper.
+import file_details
 import file_watch
 import io
 import system
@@ -7,7 +8,7 @@ import unix
 import ./keeper { Keeper }
 import ./output
 import ./reports
-import ./snapshots { LastSeen }
+import ./snapshots { LastSeen, Unsettled, ZoneSeen }
 import ./sources
 
 // inotify misses edits that come over NFS or through a link, so the files are also looked at.
@@ -16,11 +17,12 @@ const sweep_interval = 10s
 // How long to wait after a failure that needs no edit to mend, such as a full disk.
 const retry_interval = 30s
 
-// What's known about one zone's source.
+// What's known about one zone's source, and the files that it includes.
 type Source {
   stat: io.Stat? = none,
-  due: MonotonicTime? = none,  // when to read it, unless it changes again first
-  is_wait_reported: Bool = false,
+  included: Map<Text, io.Stat?> = Map(),
+  due: MonotonicTime? = none,  // when to read it, unless one of them changes again first
+  reported_wait: Unsettled? = none,
 }
 
 type Watcher {
@@ -28,7 +30,7 @@ type Watcher {
   settle: Duration,
   next_sweep: MonotonicTime,
   sources: Map<Text, Source> = Map(),
-  unclosed: Map<Text, io.Stat> = Map(),  // by name, the files with a write and no close reported
+  unclosed: Map<Text, io.Stat> = Map(),  // by path, the files with a write and no close reported
   expiries: Map<Text, Moment> = Map(),   // when to see whether a zone's answers have expired
 }
 
@@ -37,7 +39,7 @@ pub fn run(zone_keeper: Keeper, settle: Duration) {
   locked = zone_keeper.published.stat()
 
   // The watch begins before the first sweep, so that no save falls between the two.
-  var watch = file_watch.watch_tree_filtered(zone_keeper.sources, [], is_subfolder)
+  var watch = file_watch.watch_tree(zone_keeper.sources, [])
   var watcher = Watcher { keeper: zone_keeper, settle, next_sweep: Clock.monotonic() }
   while not tasks.is_canceled() {
     zone_keeper.published.fail_if_replaced(locked)
@@ -45,12 +47,10 @@ pub fn run(zone_keeper: Keeper, settle: Duration) {
     watcher.refresh_settled()
     watcher.announce_expiries()
 
-    changes = tasks.limit_waits(watcher.time_to_wait(), () => watch.next_skipping(is_subfolder))
-    for change in changes else [] { watcher.handle(change) }
+    changes = tasks.limit_waits(watcher.time_to_wait(), () => watch.next())
+    if changes is some(batch) { watcher.handle(batch) }
   }
 }
-
-fn is_subfolder(_path: [u8], is_folder: Bool) -> Bool { is_folder }
 
 // This is never zero, so that events are read even while there's always work to do.
 fn Watcher.time_to_wait(self) -> Duration {
@@ -65,29 +65,76 @@ fn Watcher.time_to_wait(self) -> Duration {
   max(wait, 1ms)
 }
 
-fn Watcher.handle(edit self, change: unix.Change) {
-  if change.kind is :watch_ended { fail io.error(@keeper.sources, :missing) }
-  if change.kind is :events_lost {
-    // The sweep then takes every file for a new one.
-    @sources.clear()
-    @unclosed.clear()
-    return @sweep()
+// A file's device and inode, which are the same under all of its names.
+type FileId = (Int, Int)
+
+fn Watcher.handle(edit self, changes: [unix.Change]) {
+  var saved = Set<Text>(), changed = Set<FileId>()
+  for change in changes {
+    if change.kind is :watch_ended { fail io.error(@keeper.sources, :missing) }
+    if change.kind is :events_lost {
+      // The sweep then takes every file for a new one.
+      @sources.clear()
+      @unclosed.clear()
+      @sweep()
+      continue
+    }
+
+    name = system.decode_file_name(change.name)
+    @track_writes(change, name)
+    if change.is_folder { continue }
+    if not name.has('/') and sources.zone_of(name) is some(zone) { saved.add(zone) }
+    if @file_id(name) is some(id) { changed.add(id) }
   }
 
-  name = system.decode_file_name(change.name)
-  if sources.zone_of(name) is some(zone) { @touch(zone) }
+  // Any change to a name, even a folder's or a link's, may make an included one lead elsewhere.
+  may_have_moved = changes.any(change => change.kind is not :written | :closed_after_write)
+  saved.extend(@note_included_saves(changed, may_have_moved))
+  for zone in saved { @touch(zone) }
+}
 
-  // A write is reported under the file's own name, though any zone's source may be a link to it.
-  if change.kind is :written and @stat(name) is some(stat) {
+// A write is reported under the file's own name, though any zone's file may be a link to it.
+fn Watcher.track_writes(edit self, change: unix.Change, name: Str) {
+  if change.kind is :metadata_changed { return }
+  if change.is_folder {
+    @unclosed.retain((path, _) => not path.starts_with("{name}/"))
+  } else if change.kind is :written and @stat(name) is some(stat) {
     @unclosed[name] = stat
-  } else if change.kind is not :metadata_changed {
+  } else {
     _ = @unclosed.swap_remove(name)
   }
 }
 
-fn Watcher.last_seen(self, source: Source) -> LastSeen {
-  is_unclosed = source.stat is some(stat) and @unclosed.any((_, file) => file.is_same_file(stat))
-  LastSeen { stat: source.stat, is_unclosed }
+// Returns the zones that include one of the `changed` files, or else, if `looks_again`, one that's
+// no longer as it was.
+fn Watcher.note_included_saves(edit self, changed: Set<FileId>, looks_again: Bool) -> List<Text> {
+  var zones = List<Text>(), found = Map<Text, io.Stat?>()
+  for zone, edit source in @sources {
+    for name, was in source.included {
+      is_saved = (was is some(stat) and changed.has((stat.device, stat.inode)))
+        or (looks_again
+          and was
+            != found.get_or_insert_by(name, () => snapshots.stat_included(@keeper.sources, name)))
+      if not is_saved { continue }
+
+      // Whoever saved this file has to hear if another one keeps the zone waiting.
+      if source.reported_wait?.included != name { source.reported_wait = none }
+      zones.push(zone)
+    }
+  }
+
+  zones
+}
+
+fn Watcher.last_seen(self, source: Source) -> ZoneSeen {
+  var seen = ZoneSeen { source: @last_seen_file(source.stat) }
+  for name, stat in source.included { seen.included[name] = @last_seen_file(stat) }
+  seen
+}
+
+fn Watcher.last_seen_file(self, stat: io.Stat?) -> LastSeen {
+  is_unclosed = stat is some(found) and @unclosed.any((_, file) => file.is_same_file(found))
+  LastSeen { stat, is_unclosed }
 }
 
 fn Watcher.sweep(edit self) {
@@ -97,23 +144,36 @@ fn Watcher.sweep(edit self) {
     return
   }
 
+  var saved = Set.of(@note_included_saves(Set(), looks_again: true))
   for zone in zones {
     is_unchanged =
       @sources.get(zone) is some(source) and source.stat == @stat(sources.file_name(zone))
-    if not is_unchanged { @touch(zone) }
+    if not is_unchanged { saved.add(zone) }
   }
+
+  for zone in saved { @touch(zone) }
 }
 
 // If the file can't be looked at, the keeper says why when it tries to read it.
 fn Watcher.stat(self, name: Str) -> io.Stat? {
-  io.stat("{@keeper.sources}/{name}") catch _ { none }
+  io.stat(try @keeper.sources.inside(name)) catch _ { none }
 }
 
-// Starts the zone's settling time again.
+fn Watcher.file_id(self, name: Str) -> FileId? {
+  found =
+    try (file_details.metadata(try @keeper.sources.inside(name), follow: false) catch _ { none })
+  (found.device, found.inode)
+}
+
+// Starts the zone's settling time again. Its $INCLUDE lines are looked at now, so that a file which
+// it has only just named has to be left alone too.
 fn Watcher.touch(edit self, zone: Str) {
   stat = @stat(sources.file_name(zone))
   edit source = @sources.get_or_insert(zone, Source {})
+  names =
+    snapshots.included_names(@keeper.sources, @keeper.source_file(zone), source.included.keys())
   source.stat = stat
+  source.included = Map.of(names, name => (name, snapshots.stat_included(@keeper.sources, name)))
   source.due = Clock.monotonic() + @settle
 }
 
@@ -125,13 +185,13 @@ fn Watcher.refresh_settled(edit self) {
     // A signal lets the publication that's under way finish.
     seen = @last_seen(source)
     outcome = tasks.uncanceled(forever, () => @keeper.refresh(zone, seen))
-    @sources[zone].is_wait_reported = outcome is :unsettled(_)
+    @sources[zone].reported_wait = if outcome is :unsettled(which) { which } else { none }
     if outcome is not :unsettled(_) { @expiries[zone] = Clock.now() }
     match outcome {
       :current | :no_source | :refused => @sources[zone].due = none
       :failed => @sources[zone].due = Clock.monotonic() + retry_interval
       :unsettled(which) => {
-        if not source.is_wait_reported {
+        if source.reported_wait != which {
           output.print_error(reports.unsettled(sources.file_name(zone), which))
         }
 

@@ -40,7 +40,7 @@ fn make_source(route: Route) -> Str {
 fn become_stranger() { Fs.user = 1000 }
 
 fn Watcher.receive(edit self, kind: unix.ChangeKind, name: Str) {
-  @handle(unix.Change { id: 1, kind, name: copy name.bytes })
+  @handle([unix.Change { id: 1, kind, name: copy name.bytes }])
   @sweep()
   @refresh_settled()
 }
@@ -84,5 +84,46 @@ test "a write to another file, such as an editor's own, holds nothing back" {
   become_stranger()
   var watcher = new_watcher()
   watcher.receive(:written, ".swap")
+  expect is_published()
+}
+
+// Gives the zone an included file, which a stranger has seen a write to and no close.
+fn watcher_with_unclosed_include() -> Watcher {
+  _ = make_source(:same_name)
+  io.make_folders("zones/common")
+  io.save("zones/common/a.inc", "a TXT 1\n")
+  io.save("zones/{source}", samples.text("$INCLUDE common/a.inc"))
+  become_stranger()
+  var watcher = new_watcher()
+  watcher.receive(:written, "common/a.inc")
+  expect not is_published()
+  watcher
+}
+
+test "a write to an included file holds its zone back, though it came before the file was known" {
+  var watcher = watcher_with_unclosed_include()
+  watcher.receive(each(:closed_after_write, :events_lost), "common/a.inc")
+  expect is_published()
+}
+
+test "a write is forgotten when its folder moves, since its close won't come under that name" {
+  var watcher = watcher_with_unclosed_include()
+  watcher.handle([
+    unix.Change { id: 1, kind: :moved_away, is_folder: true, name: copy "common".bytes },
+  ])
+  watcher.refresh_settled()
+  expect is_published()
+}
+
+test "the sweep finds a save of an included file that had no event" {
+  _ = make_source(:same_name)
+  io.save("zones/{source}", samples.text("$INCLUDE a.inc"))
+  var watcher = new_watcher()
+  watcher.receive(:closed_after_write, source)
+  expect not is_published()
+
+  io.save("zones/a.inc", "a TXT 1\n")
+  watcher.sweep()
+  watcher.refresh_settled()
   expect is_published()
 }

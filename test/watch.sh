@@ -60,6 +60,17 @@ wait_for serves 48 192.0.2.7
 
 wait_for grep -q 'example.com: every old answer should have expired' log
 
+# A shared file in a new subfolder is followed, and held back while it's open.
+{ top; echo '$INCLUDE common/www.inc'; } > zones/example.org.zone
+wait_for grep -q "example.org.zone:4: 'common/www.inc' can't be included" log
+mkdir zones/common
+exec 3> zones/common/www.inc
+echo 'www A 192.0.2.8' >&3
+wait_for grep -q "common/www.inc: it's still being written (included by example.org.zone)" log
+test ! -e out/example.org.zone
+exec 3>&-
+wait_for grep -qs 'A 192.0.2.8$' out/example.org.zone
+
 kill -TERM $watcher
 status=0
 wait $watcher || status=$?
