@@ -153,6 +153,7 @@ test "no record is blamed for lacking the $TTL of a file that can't be included"
   included = Includes.of_pairs([("gone", :refused("it's gone"))])
   expect parse("$INCLUDE gone\na TXT 1\n", samples.origin, included) fails Broken {
     problems: [Problem { line: some(1), .. }],
+    ..,
   }
 }
 

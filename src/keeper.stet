@@ -78,7 +78,7 @@ fn Keeper.load(self, zone: Str, seen: ZoneSeen?) -> (Sound?, Outcome) {
       }
       Broken(broken) => {
         for line in reports.problems(file, broken) { output.print_error(line) }
-        return (none, :refused)
+        return (none, if broken.has_unreadable { :failed } else { :refused })
       }
     }
   }

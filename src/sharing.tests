@@ -171,3 +171,19 @@ test "a zone that waits for an open file says so once, and again when a shared f
     expect printed_after(process, () => {}) == [both_published[1]]
   })
 }
+
+test "a shared file that can't be read is tried again, and one that's missing isn't" {
+  with_watcher(process => {
+    write("c.zone", brief_top + "$INCLUDE gone\n")
+    write("common/x.inc", "x TXT 2\n")
+    main_host().run_function(() => file_details.chmod("zones/common/x.inc", 0))
+    wait(2s)
+    expect process.stderr().contains("a.zone:5: 'common/x.inc' can't be included: ")
+
+    // This has no event, and leaves the file as it is.
+    main_host().edit_disk(disk => disk.ignores_modes = true)
+    wait(40s)
+    expect both_published.all(line => process.stdout().contains(line))
+    expect process.stderr().count("'gone' can't be included") == 1
+  })
+}

@@ -15,6 +15,7 @@ pub data ZoneSeen { source: LastSeen, included: Map<Text, LastSeen> = Map() }
 pub type Snapshot {
   pub readonly source: List<u8>,
   pub readonly included: Includes = Map(),
+  pub readonly has_unreadable: Bool = false,  // whether a file is there, but couldn't be read
   stats: List<io.Stat>,  // of each file that was read, and the first of a file's is at its id
   line_count: Int = 0,
   unsettled: Text? = none,  // the first included file that's still being written
@@ -75,7 +76,13 @@ fn Snapshot.follow(edit self, folder: Path, names: [Text], seen: ZoneSeen?) {
     (stat, text) = read_included(folder, name, seen) catch failure {
       @included[name] = :refused(match failure {
         Outside(_) => "it's outside the source's folder, or in one that can't be entered"
-        io.Error(e) => "{e.reason}"
+        io.Error(e) => {
+          if e.reason is not :missing | :not_folder | :is_folder | :not_file | :invalid {
+            @has_unreadable = true
+          }
+
+          "{e.reason}"
+        }
         Unsettled(_) => {
           if @unsettled is none { @unsettled = name }
           "it's still being written"

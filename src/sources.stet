@@ -40,5 +40,7 @@ pub fn load(folder: Path, path: Path, zone: Str, seen: ZoneSeen? = none) -> Soun
 
   origin = origin_of(zone)
   snapshot = snapshots.take_settled(folder, path, seen)
-  checks.check(snapshot.source, origin, snapshot.included)
+  checks.check(snapshot.source, origin, snapshot.included) catch broken {
+    fail Broken { ..broken, has_unreadable: snapshot.has_unreadable }
+  }
 }

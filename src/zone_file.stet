@@ -10,7 +10,11 @@ import ./syntax { Entry, Mistake, Problem, Word }
 import ./values { Ttl, Words }
 import ./zones { Record, Soa, Version, Zone }
 
-pub data Broken { problems: List<Problem> }
+pub data Broken {
+  problems: List<Problem>,
+  // an included file couldn't be read, which may mend without an edit
+  has_unreadable: Bool = false,
+}
 
 // `places` has the place of each record, in the order of the zone's Set.
 pub type ZoneFile { pub version: Version, places: List<Place> }
