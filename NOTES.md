@@ -43,6 +43,7 @@
 - After a file that can't be included, reading goes on, but no record is blamed for lacking a `$TTL`, which that file may have set. A stray quote or parenthesis ends only its own file.
 - A mistake in a file that's included twice is reported once, unless its words differ.
 - `watch` follows a refused zone's `$INCLUDE` lines even past a stray quote or in a cut-short file. It tries a zone with an unreadable file again every 30 s.
+- `watch` watches every subfolder of the sources but the published one. If Linux has too few watches for that, it says so and starts again with none of them, and their saves are then found within 10 s.
 
 **Generated records**
 - OFFSET may have a sign, and the sum may pass 2147483647. A number that's longer than WIDTH isn't cut. Only NAME and VALUE have numbers put in.

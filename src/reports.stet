@@ -53,6 +53,9 @@ pub fn unsettled(source: Str, which: Unsettled) -> Text {
   about_file(source, which.included, none, "it's still being written")
 }
 
+pub const too_many_folders =
+  "zonekeeper: there are too many subfolders to watch, so saves in them may take 10s to notice"
+
 pub fn lost_ledger(zone: Str) -> Text {
   "{zone}: the ledger is missing, so answers that were superseded earlier may linger unreported"
 }

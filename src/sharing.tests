@@ -187,3 +187,26 @@ test "a shared file that can't be read is tried again, and one that's missing is
     expect process.stderr().count("'gone' can't be included") == 1
   })
 }
+
+test "a watcher that runs out of watches says so, and still follows shared files" {
+  with_watcher(process => {
+    main_host().edit_disk(disk => disk.max_watches = 2)
+    write("more/y.inc", "")
+    wait(2s)
+    expect process.stderr().starts_with("zonekeeper: there are too many subfolders to watch")
+
+    write("common/x.inc", "x TXT 2\n")
+    wait(12s)
+    expect both_published.all(line => process.stdout().contains(line))
+  })
+}
+
+test "a published folder that's below the sources takes no watch" {
+  scenarios.run(main.main, autostart: false, () => {
+    write("a.zone", brief_top)
+    main_host().edit_disk(disk => disk.max_watches = 1)
+    process = start_command("watch zones zones/out")
+    wait(2s)
+    expect process.stdout() == "a: published serial 42 (3 records)\n" and process.stderr() == ""
+  })
+}

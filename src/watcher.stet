@@ -38,8 +38,21 @@ type Watcher {
 pub fn run(zone_keeper: Keeper, settle: Duration) {
   locked = zone_keeper.published.stat()
 
+  // If the published folder is below the sources, the keeper's own saves could flood the watch.
+  follow(zone_keeper, settle, locked, (path, is_folder) => {
+    is_folder
+      and locked is some(own)
+      and file_id(zone_keeper.sources, system.decode_file_name(path)) == (own.device, own.inode)
+  }) catch io.Error { reason: :too_many, .. } {
+    output.print_error(reports.too_many_folders)
+    follow(zone_keeper, settle, locked, (_, is_folder) => is_folder)
+  }
+}
+
+// Changes below a folder that `skips` chooses are left to the sweep.
+fn follow(zone_keeper: Keeper, settle: Duration, locked: io.Stat?, skips: fn([u8], Bool) -> Bool) {
   // The watch begins before the first sweep, so that no save falls between the two.
-  var watch = file_watch.watch_tree(zone_keeper.sources, [])
+  var watch = file_watch.watch_tree_filtered(zone_keeper.sources, [], skips)
   var watcher = Watcher { keeper: zone_keeper, settle, next_sweep: Clock.monotonic() }
   while not tasks.is_canceled() {
     zone_keeper.published.fail_if_replaced(locked)
@@ -47,7 +60,7 @@ pub fn run(zone_keeper: Keeper, settle: Duration) {
     watcher.refresh_settled()
     watcher.announce_expiries()
 
-    changes = tasks.limit_waits(watcher.time_to_wait(), () => watch.next())
+    changes = tasks.limit_waits(watcher.time_to_wait(), () => watch.next_skipping(skips))
     if changes is some(batch) { watcher.handle(batch) }
   }
 }
@@ -68,6 +81,12 @@ fn Watcher.time_to_wait(self) -> Duration {
 // A file's device and inode, which are the same under all of its names.
 type FileId = (Int, Int)
 
+fn file_id(folder: Path, name: Str) -> FileId? {
+  path = try folder.inside(name)
+  found = file_details.metadata(path, follow: false) catch _ { none }
+  found.map(file => (file.device, file.inode))
+}
+
 fn Watcher.handle(edit self, changes: [unix.Change]) {
   var saved = Set<Text>(), changed = Set<FileId>()
   for change in changes {
@@ -84,7 +103,7 @@ fn Watcher.handle(edit self, changes: [unix.Change]) {
     @track_writes(change, name)
     if change.is_folder { continue }
     if not name.has('/') and sources.zone_of(name) is some(zone) { saved.add(zone) }
-    if @file_id(name) is some(id) { changed.add(id) }
+    if file_id(@keeper.sources, name) is some(id) { changed.add(id) }
   }
 
   // Any change to a name, even a folder's or a link's, may make an included one lead elsewhere.
@@ -157,12 +176,6 @@ fn Watcher.sweep(edit self) {
 // If the file can't be looked at, the keeper says why when it tries to read it.
 fn Watcher.stat(self, name: Str) -> io.Stat? {
   io.stat(try @keeper.sources.inside(name)) catch _ { none }
-}
-
-fn Watcher.file_id(self, name: Str) -> FileId? {
-  found =
-    try (file_details.metadata(try @keeper.sources.inside(name), follow: false) catch _ { none })
-  (found.device, found.inode)
 }
 
 // Starts the zone's settling time again. Its $INCLUDE lines are looked at now, so that a file which
