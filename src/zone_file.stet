@@ -59,6 +59,9 @@ pub fn parse(
 }
 
 fn Reader.read_file(edit self, source: [u8], included: Includes) {
+  // So an empty source has no SOA, and is refused.
+  claim if source.is_empty() { @soa == old @soa }
+
   var scanner = syntax.Scanner.new(source)
   while not @is_stopped {
     // After a stray quote or parenthesis, there's no telling where the file's next entry begins.
