@@ -23,6 +23,17 @@ pub type Snapshot {
 
 // Fails unless every file was closed, and they all held this at once.
 pub fn take_settled(folder: Path, path: Path, seen: ZoneSeen?) -> Snapshot {
+  claim before Snapshot.read(from, file, given) {
+    from == folder and file == path and given == seen
+  }
+
+  // The result was read in full with no file being written, and twice alike if it has several.
+  claim if succeeds {
+    result.unsettled is none
+      and Snapshot.read.calls.size == (if result.included.is_empty() { 1 } else { 2 })
+      and every Snapshot.read returned reading { reading == result }
+  }
+
   snapshot = Snapshot.read(folder, path, seen)
   if snapshot.unsettled is some(name) { fail Unsettled { included: name } }
 
@@ -59,6 +70,18 @@ fn Snapshot.first_change(self, later: Snapshot) -> Text? {
 }
 
 fn Snapshot.read(folder: Path, path: Path, seen: ZoneSeen?) -> Snapshot {
+  claim if succeeds {
+    any read_closed(file, given) returned whole {
+      file == path and given == seen?.source and whole.1 == result.source
+    }
+  }
+
+  // Each file goes through the one function that asks whether it's open for writing.
+  claim never uses files except [read_closed, locate, stat_included]
+
+  // No other file is opened unless its name was just found to stay inside the folder.
+  claim before read_closed(file, _) { file == path or was_found_inside(folder, file) }
+
   (stat, source) = read_closed(path, seen?.source)
   names = includes.names_in(source)
   var snapshot = Snapshot { source, stats: [stat] }
@@ -66,8 +89,15 @@ fn Snapshot.read(folder: Path, path: Path, seen: ZoneSeen?) -> Snapshot {
   snapshot
 }
 
+spec fn was_found_inside(folder: Path, file: Path) -> Bool {
+  last file_details.resolve_inside(top, _, _) returned found and top == folder and found == file
+}
+
 // Adds the named files, and those that they include, in the order that a parser comes to them.
 fn Snapshot.follow(edit self, folder: Path, names: [Text], seen: ZoneSeen?) {
+  claim before read_closed(file, _) { was_found_inside(folder, file) }
+  claim @source == old @source
+
   for name in names {
     if @line_count == includes.max_lines { return }
     @line_count += 1
@@ -114,6 +144,11 @@ pub fn stat_included(folder: Path, name: Str) -> io.Stat? {
 }
 
 fn read_included(folder: Path, name: Str, seen: ZoneSeen?) -> (io.Stat, List<u8>) {
+  // Under a watcher, it's read only with what the watcher knows of that name.
+  claim before read_closed(_, given) {
+    if seen is some(zone) { given is not none and given == zone.included.get(name) }
+  }
+
   zone = seen else return read_closed(locate(folder, name), none)
 
   // A file that the watcher didn't know of has had no settling time, and nor has one that just
@@ -131,6 +166,11 @@ fn read_closed(path: Path, seen: LastSeen?) -> (io.Stat, List<u8>) {
       and last io.is_open_for_writing(asked) returned is_open
       and asked == system.any_path(real)
       and (is_open == false or (is_open is none and seen?.is_unclosed != true))
+  }
+
+  // Nor is it read if it has changed since its settling time began.
+  claim before io.File.read_all {
+    if seen is some(known) { last io.File.stat returned now and known.stat == now }
   }
 
   claim before file_details.open_regular_file(opened) { opened == path }
