@@ -213,6 +213,14 @@ test "a name may go through .. and links, so long as it stays in the folder" {
   })
 }
 
+test "an included file's name can't forge a line of a report" {
+  with_tool(() => {
+    write("a.zone", brief_top + "$INCLUDE b\\010c\n")
+    write("b\nc", "a AA 1\n")
+    expect publish().stderr == "b\\010c:1: 'AA' isn't a known record type (included by a.zone)\n"
+  })
+}
+
 test "a record that moves between two files while they're read is never left out" {
   with_tool(() => {
     write("a.zone", brief_top + "$INCLUDE one\n$INCLUDE two\n")

@@ -23,3 +23,19 @@ grep -q 'published serial 3' log
 
 "$PROGRAM" status out > log
 test "$(grep -c 'TTL 1d, until' log)" = 90002
+
+# Both limits at once: 1,000 files, each within the one before, that generate 1,000 records each.
+{ top 1d; echo '$INCLUDE 1.inc'; } > $source
+for n in $(seq 1000); do
+  echo "\$GENERATE 1-1000 h\$.$n A 192.0.2.1" > zones/$n.inc
+  if [ "$n" != 1000 ]; then echo "\$INCLUDE $((n + 1)).inc" >> zones/$n.inc; fi
+done
+"$PROGRAM" check $source > log
+grep -q 'ok, 1,000,002 records' log
+
+cp zones/1000.inc last
+for extra in '$GENERATE 1-1 a TXT 1' '$INCLUDE 1.inc'; do
+  { cat last; echo "$extra"; } > zones/1000.inc
+  if "$PROGRAM" check $source 2> log; then exit 1; fi
+  grep -q '^zones/1000.inc:2: .*reading stops here' log
+done

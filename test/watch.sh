@@ -70,6 +70,8 @@ wait_for grep -q "common/www.inc: it's still being written (included by example.
 test ! -e out/example.org.zone
 exec 3>&-
 wait_for grep -qs 'A 192.0.2.8$' out/example.org.zone
+rm -r zones/common
+wait_for grep -q 'example.org: no usable source' log
 
 kill -TERM $watcher
 status=0
