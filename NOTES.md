@@ -39,7 +39,7 @@
 
 **Included files**
 - FILE has the same escapes as any other word, and messages name it as the `$INCLUDE` line does. It may go through `..` or a link, so long as it never leaves the folder. A file is within itself under any of its names.
-- A half-saved included file holds back its zone, and is named in the report. One that's cut short is reported alone, without the zone's other mistakes.
+- A half-saved included file holds back its zone, and is named in the report. One that's cut short is reported alone, without the zone's other mistakes. Both can happen even if it's named below a line that passes a limit.
 - After a file that can't be included, reading goes on, but no record is blamed for lacking a `$TTL`, which that file may have set. A stray quote or parenthesis ends only its own file.
 - A mistake in a file that's included twice is reported once, unless its words differ.
 - `watch` follows a refused zone's `$INCLUDE` lines even past a stray quote or in a cut-short file. It tries a zone with an unreadable file again every 30 s.

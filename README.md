@@ -43,6 +43,26 @@ The keeper doesn't reload your name server. Give `watch` and `publish` the time 
 
 The exit code is 1 if a zone was refused or couldn't be handled, and 2 if the command couldn't run. Keep the published folder, with its `.ledgers/`: that's where the serials and expiries are. A control character in a name is printed as a zone file would have it, such as `\010` for a line feed. [NOTES.md](NOTES.md) has the finer rules.
 
+## Shared files and ranges
+```text
+$INCLUDE common/mail.inc
+$INCLUDE "common/office.inc" north
+$GENERATE 1-50 pool-${0,3} A 192.0.2.$
+$GENERATE 2-8/2 shop$ 5m IN MX "10 mx$.example.net."
+```
+
+Either directive may be in lower case. A copy has the records written out, so rewriting a zone with or without them doesn't raise its serial.
+
+**`$INCLUDE FILE [ORIGIN]`** reads FILE in place of the line.
+- FILE is relative to the folder of the zone's source, even in an included file. It can't be absolute, or leave that folder by `..` or a link. It can't be empty, or be within itself.
+- The file starts with the current `$TTL`, name for indented records and origin, which ORIGIN replaces. Afterwards the origin and name are as before, but its `$TTL` carries on.
+- A mistake in it is reported as `common/mail.inc:3: MESSAGE (included by example.com.zone)`.
+- `watch` takes its saving, creation or removal for a save of every zone that includes it, and reads a zone once all of its files have been left alone for `--settle`.
+
+**`$GENERATE START-STOP[/STEP] NAME [TTL] [IN] TYPE VALUE`** stands for a record for each number from START up to and including STOP. All three are from 0 to 2147483647, and STEP is at least 1.
+- In NAME and VALUE, `$` is the number. `${OFFSET[,WIDTH[,BASE]]}` adds OFFSET, and pads with zeros to WIDTH, at most 255. BASE is `d`, `o`, `x` or `X`. The result can't be negative. `$$` and `\$` are a dollar sign.
+- VALUE is one word. Quotes around it are dropped, and `\"` inside them becomes a quote. So a TXT string with a space or a `;` needs both kinds, as in `"\"pool $; spare\""`.
+
 ## After a restore
 The keeper can't notice that the published folder was restored from a backup. It would count on from the backup's serial, which secondaries may already have or have passed. So before you start it again, for each zone:
 
@@ -54,13 +74,16 @@ The next publication then counts on from the source's serial, so 50 gives 51. Th
 
 ## Limits
 - The keeper can't notice a mistyped serial. If it's larger and in reach, the next change counts on from it, and lowering it again does nothing. Each serial is only compared with the one before, so a secondary that misses jumps of 2³¹ or more in all won't fetch the result.
-- A source has to end with a line feed, even after a comment or blanks, or it's refused as possibly cut short. A cut at a line's end can't be noticed: if what's left is a sound zone, it's published.
+- A source or an included file has to end with a line feed, even after a comment or blanks, or it's refused as possibly cut short. A cut at a line's end can't be noticed: if what's left is a sound zone, it's published.
 - A lost ledger is made again from the copy. Earlier answers are then taken to linger for the longest TTL in that copy, from that publication plus the lag, and `status` lists them as `answers from before the ledger was lost`. An earlier TTL may have been longer, and then the all-clear comes early.
 - Expiry counts from when the copy is in place, plus `--lag`. If a server takes longer than that to follow, the all-clear comes early. The SOA's old serial is no old answer, so caches may still show it after the all-clear.
 - Answers from before the first publication aren't counted, and nor are a child zone's, even when its delegation is removed. Either may outlast the all-clear.
 - Run the keeper as root or as the files' owner. Linux tells nobody else that a file is still open for writing, so as another user it may publish one that's half saved.
 - An alias that loops through a DNAME is allowed. It's published, and the names in the loop won't resolve.
-- Files with `$INCLUDE`, `$GENERATE` or signatures are refused. Write the included or generated records out in the source.
+- A zone may follow 1,000 `$INCLUDE` lines and generate 1,000,000 records, repeats counted. The line that would pass either limit is a mistake, and reading stops there. Their size in bytes has no limit.
+- A zone's files are read twice, and taken to be of one moment if their contents, times and inodes are the same both times. Files that are swapped out and back in step with both readings can't be noticed.
+- A source that's directly in `/` can't include files.
+- Files with signatures are refused.
 
 ## What's proved
 Most of these are about records that have already been read. They know only the ledger and the copy that the keeper finds at a save. An edit to the copy that's gone by then is unknown to it. If a ledger is rolled back to a backup, or is removed, the all-clear may come early, and if the copy goes with it, a serial may be used twice.
@@ -79,13 +102,18 @@ Most of these are about records that have already been read. They know only the 
 - A noted answer expires exactly that long after publication, plus the lag. Later publications don't drop it early.
 - A ledger gives the all-clear exactly when publishing has finished and all its noted answers have expired. `status` and the watcher's announcement report from it only after finding that the copy agrees.
 
-**From the decision to the disk** (src/main.stet, src/keeper.stet and src/published.stet)
-- The choice is made from the zone's own source, ledger and copy. A source isn't read while Linux says that it, or the file that it links to, is open for writing.
+**From the decision to the disk** (src/main.stet, src/keeper.stet, src/sources.stet and src/published.stet)
+- The choice is made from the zone's own source, ledger and copy.
 - Just what was chosen is saved, with the lag from the command line, and a publication that doesn't fail has saved both files. The whole ledger is saved before the copy, and the time of publication is read after the copy is saved.
 - A ledger that reads back at all has what was saved. No other code saves files, except to forget a ledger's expired answers.
 
+**Reading a zone's files** (src/snapshots.stet)
+- Neither a source nor an included file is read while Linux says that it, or the file that it links to, is open for writing.
+- An included file is opened only once Stet's library has found its name to stay inside the source's folder.
+- A zone that includes files is checked only if two readings of them were the same. That the right files are read, and that this gives one moment's contents, is only tested.
+
 **Cut-short files** (src/checks.stet)
-- A source whose last byte isn't a line feed is never found sound, so it's never chosen for publishing.
+- A zone isn't found sound if the last byte of its source, or of an included file that was read, isn't a line feed. So it's never chosen for publishing.
 
 **Printing** (src/output.stet and src/main.stet)
 - No line that the keeper prints has an ASCII control character inside it, so a name can't begin a line of its own. That leaves out the help and mistakes in the command line, which Stet's library prints. That such a character comes out as `\010` does, and the rest unchanged, is only tested.
@@ -99,8 +127,9 @@ Most of these are about records that have already been read. They know only the 
 
 ## What's only tested
 - Reading and writing zone files: that comments and spelling don't change the records, that different values stay different, and that each accepted value passes the check above. src/spellings.tests tries every known type.
+- What `$INCLUDE` and `$GENERATE` mean, their limits, and that `watch` follows each zone that includes a saved file.
 - Finding contradictions.
 - Finding the old answers that aren't changed records. src/caches.tests compares the ledger with a model of caches, for expiries that are early, late or needless. It has wildcards, delegations, DNAME, DS, a lag, lost, stale and edited copies, lost ledgers, and publications that stop part way.
 - That a sound save gets as far as being published, that the all-clear is ever announced, settling, noticing an open file where Linux won't say, holding the lock, leaving the sources alone when the folders are mixed up, recovery from kills, power cuts and full disks, and the words that are printed.
 
-A change to a zone of a million records took 12 s and 1.6 GB, during which other zones wait. Looking over 5,000 small zones took 0.3 s.
+A change to a zone of a million records took 12 s and 1.6 GB, during which other zones wait. Looking over 5,000 small zones took 0.3 s, or 1.1 s if each includes a file.
