@@ -109,7 +109,7 @@ Most of these are about records that have already been read. They know only the 
 
 **Reading a zone's files** (src/snapshots.stet)
 - Neither a source nor an included file is read while Linux says that it, or the file that it links to, is open for writing.
-- An included file is opened only once Stet's library has found its name to stay inside the source's folder.
+- An included file is opened only after Stet's library has found its name to stay inside the source's folder.
 - A zone that includes files is checked only if two readings of them were the same. That the right files are read, and that this gives one moment's contents, is only tested.
 
 **Cut-short files** (src/checks.stet)
