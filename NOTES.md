@@ -1,8 +1,7 @@
 # Notes
 
 ## Open questions
-- **Should a `;` in a `$GENERATE` line's quoted VALUE begin a comment?** Taken as yes, since the quotes are dropped and the record means what it would if it were written out. So `"v=DKIM1; k=rsa"` loses its second half with no warning, and has to be written `"\"v=DKIM1; k=rsa\""`.
-- **Should the size of what's generated or included be limited?** Taken as no, since the limits count only records and lines. So one line can ask for a million long TXT records, and more memory than the machine has, which stops the keeper for every zone.
+- **Should a failed reload hold back the all-clear?** Taken as yes, by rule 6, since the server is still giving out the old answers. So with `--reload` their lifetimes count from when it succeeds, and until then no expiry is given. Someone who reloads by hand and drops the option gets none either, until they run `publish --reload true`.
 
 ## Rules that always hold
 1. Reordering records, changing comments or spelling a record another way never raises the serial.
@@ -16,6 +15,8 @@
 9. A copy has what all of the zone's files held at one moment. While any is broken, missing or being written, the last good copy stays.
 10. Once a shared file has settled, every zone that includes it is brought up to date, or is reported as not.
 11. No file is included from outside the folder of the zone's source.
+12. With `--reload`, every new copy is reloaded or is reported as not. If the keeper is killed first, its next run with the option sees to that.
+13. No part of a zone's name is ever run as a command.
 
 ## Other rules
 **Files**
@@ -47,6 +48,7 @@
 
 **Generated records**
 - OFFSET may have a sign, and the sum may pass 2147483647. A number that's longer than WIDTH isn't cut. Only NAME and VALUE have numbers put in.
+- A `;` that would begin a comment inside a quoted VALUE is a mistake, even within parentheses. One that's escaped, or is inside inner quotes, is text.
 - A line counts towards its limit even if it has another mistake.
 - A published copy that someone has given either directive is a damaged one.
 
@@ -57,8 +59,17 @@
 - A copy that was removed or edited by hand is replaced at the zone's next sound save, or at the next start if the source is sound. If secondaries may have taken up the edit, the serial goes above it. If the edit moved the serial so far (about 2³¹) that none is above both it and the ledger's, changes are refused until the copy or the ledger is removed.
 - A damaged copy or ledger, or a copy without the keeper's first line, stops that zone until it's mended or removed. A removed ledger is made again from the copy at the zone's next sound save or start, with a warning that earlier expiries are lost. Until then, `status` reports that it has none, and exits with 1, even if all of `.ledgers` is gone. It takes a `.zone` file that it can't read for a copy. With no zone named, a folder that has neither copies nor `.ledgers` gives 2.
 
+**Reloading**
+- Each `published serial` line calls for a reload, even if it only puts back a copy, makes a lost ledger again or finishes a publication that was cut short. A kill may make a reload run twice.
+- A run without the option calls for none, and forgets none that's owed. One success covers all of a zone's earlier failures.
+- A retry that has no line with the serial to follow prints `ZONE: serial N is in service` before `reloaded`. In `watch`, the 30 s count from the end of the last try, and a save that publishes nothing doesn't bring the next one forward.
+- While the copy is missing or damaged, a retry is reported as failed, and nothing is run.
+- A command that's only blanks counts as empty. It has no terminal, and doesn't get the variables whose names begin with `STET_`.
+- A command that's stopped gets SIGTERM, and SIGKILL a second later, as does all that it started. What it leaves running when it exits is left alone, and isn't waited for.
+- The line of errors that's shown is the first that isn't blank, up to 64 KiB of it.
+
 **Expiry**
-- Lifetimes count from the moment that the copy is in place, plus `--lag` (0 unless given). The SOA's old serial is no old answer.
+- Lifetimes count from the moment that the copy is in place, or from its reload if one is called for, plus `--lag` (0 unless given). The SOA's old serial is no old answer.
 - "No such record" lasts for the lesser of the old SOA's TTL and its minimum.
 - A record counts as changed if its TTL has, or if another of its name and type has. Once noted, it stays so even if a later save puts it back. A version whose publication was cut short counts as given out, and so does the ledger's last one when the copy is missing, stale or edited.
 - For a delegation, only this zone's own records are counted, and not the child zone's answers, even when the delegation is removed. Answers from before the first publication aren't counted.
