@@ -61,7 +61,7 @@ Either directive may be in lower case. A copy has the records written out, so re
 
 **`$GENERATE START-STOP[/STEP] NAME [TTL] [IN] TYPE VALUE`** stands for a record for each number from START up to and including STOP. All three are from 0 to 2147483647, and STEP is at least 1.
 - In NAME and VALUE, `$` is the number. `${OFFSET[,WIDTH[,BASE]]}` adds OFFSET, and pads with zeros to WIDTH, at most 255. BASE is `d`, `o`, `x` or `X`. The result can't be negative. `$$` and `\$` are a dollar sign.
-- VALUE is one word. Quotes around it are dropped, and `\"` inside them becomes a quote. So a TXT string with a space or a `;` needs both kinds, as in `"\"pool $; spare\""`.
+- VALUE is one word. Quotes around it are dropped, and `\"` inside them becomes a quote. So a TXT string with a space or a `;` needs both kinds, as in `"\"pool $; spare\""`. A `;` that would begin a comment there is a mistake.
 
 ## After a restore
 The keeper can't notice that the published folder was restored from a backup. It would count on from the backup's serial, which secondaries may already have or have passed. So before you start it again, for each zone:

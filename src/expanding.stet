@@ -59,7 +59,7 @@ fn Reader.generate(edit self, rest: [Word], place: Place) {
   for number in range.start..=range.stop by range.step {
     owner = names.parse(name.fill(number), @origin)
     text = value.fill(number)
-    fields = syntax.split(text) catch problem { fail Mistake { message: problem.message } }
+    fields = syntax.split_value(text) catch problem { fail Mistake { message: problem.message } }
     @add(parse_value(owner, ttl, kind, fields, @origin), place)
   }
 }

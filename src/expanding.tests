@@ -30,7 +30,9 @@ test "a range means what its records do when they're written out" {
     (`$GENERATE 1-1 a 5m IN MX "10 mx$.net."`, "a 300 MX 10 mx1.net."),
     (`$GENERATE 1-1 @ in 5m txt "a $"`, "@ 300 TXT a 1"),
     (`$GENERATE 1-1 a TXT "\"a; $\" \"\""`, `a TXT "a; 1" ""`),
-    (`$GENERATE 1-1 a TXT "( a ) ; $"`, "a TXT a"),
+    (`$GENERATE 1-1 a TXT "( a )" ; $`, "a TXT a"),
+    (`$GENERATE 1-1 a TXT "a\;$"`, `a TXT "a;1"`),
+    (`$GENERATE 1-1 a TXT a$;b`, "a TXT a1"),
     (`$GENERATE 1-1 $$a\$\.$ TXT \"$\ $$`, `\$a$\.1 TXT "\"1 $"`),
     (`$GENERATE 1-1 a TYPE999 "\# 1 ${9,2,X}"`, `a TYPE999 \# 1 0a`),
     ("$GENERATE 1-1 a TXT \u{feff}$", "a TXT \u{feff}1"),
@@ -73,6 +75,12 @@ test "a range is checked like written records, and its line gets one message" {
     ),
   )
   expect problems(records) == [expected]
+}
+
+test "a ';' that would begin a comment in a quoted value is a mistake" {
+  value = each(`v=DKIM1; k=rsa`, `;`, `a;`, `( a ) ; $`, `( a ; b )`, `\"a;\" ; b`, `a\\; b`)
+  expect problems("$GENERATE 1-2 a$ TXT \"{value}\"")
+    == [`z:5: a ';' here would begin a comment, so add inner quotes, as in "\"a; b\""`]
 }
 
 test "each range that's wrong has its own message" {

@@ -489,3 +489,17 @@ test "check counts a range's records, and refuses one that's too long without ma
     }
   })
 }
+
+test "check refuses a generated value that would lose its second half, but not with inner quotes" {
+  with_tool(() => {
+    line = "$GENERATE 1-2 k$._domainkey TXT"
+    write_file("example.com.zone", "{samples.brief_top}{line} \"v=DKIM1; k=rsa\"\n")
+    write_file(
+      "example.org.zone",
+      "{samples.brief_top}{line} {`"\"v=DKIM1; k=rsa\"" ; a comment`}\n",
+    )
+    result = run_command("check example.com.zone example.org.zone")
+    expect result.exit_code == 1 and result.stdout == "example.org: ok, 5 records\n"
+    expect result.stderr.starts_with("example.com.zone:5: a ';' here would begin a comment")
+  })
+}

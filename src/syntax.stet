@@ -23,7 +23,7 @@ pub fn Entry.is_directive(self, name: Str) -> Bool {
   not @is_indented and @words is [first, ..] and first.text.equals_no_case_ascii(name)
 }
 
-pub type Scanner { source: [u8], at: Size = 0, line: Int = 1 }
+pub type Scanner { source: [u8], at: Size = 0, line: Int = 1, allows_comments: Bool = true }
 
 const byte_order_mark: [u8] = [0xef, 0xbb, 0xbf]
 const ends_word = ascii_set(" \t\r\n;()\"")
@@ -58,12 +58,15 @@ pub fn Scanner.next_readable_entry(edit self) -> Entry? {
   none
 }
 
-// Returns the words of a part of one line.
-pub fn split(text: [u8]) -> List<Word> {
-  var scanner = Scanner { source: text }
+// Returns the words of a $GENERATE line's VALUE. A comment there would drop text that the engineer
+// had put in quotes, so it's refused.
+pub fn split_value(text: [u8]) -> List<Word> {
+  var scanner = Scanner { source: text, allows_comments: false }
   entry = scanner.next_entry() else return []
   take entry.words
 }
+
+const comment_in_value = `a ';' here would begin a comment, so add inner quotes, as in "\"a; b\""`
 
 fn Scanner.scan_entry(edit self) -> Entry {
   var entry = Entry { line: @line, is_indented: @source[@at] is ' ' | '\t', words: [] }
@@ -72,6 +75,7 @@ fn Scanner.scan_entry(edit self) -> Entry {
     match byte {
       '\r' if not is_in_parentheses => @skip_carriage_return()
       ' ' | '\t' | '\r' => @at += 1
+      ';' if not @allows_comments => fail @problem(comment_in_value)
       ';' => @at += @source[@at..].find_or_end('\n')
       '\n' => {
         @at += 1
