@@ -68,7 +68,17 @@ type Tampering = remove | restore_previous | change(Edit, raises_serial: Bool) |
 // Where a publication may be cut short.
 type Stop = before_copy | after_copy
 
-data Step { first: Edit, second: Edit?, pause: Life?, tampering: Tampering?, stop: Stop? }
+// How the reload command ends, if the keeper has one.
+type Ending = success | failure
+
+data Step {
+  first: Edit,
+  second: Edit?,
+  pause: Life?,
+  tampering: Tampering?,
+  stop: Stop?,
+  reload: Ending?,
+}
 
 data Numbered { world: World, serial: u32 }
 
@@ -87,6 +97,7 @@ type Model {
   in_service: Numbered?,
   now: Moment = Moment.epoch(),
   still_given: List<Given> = [],  // what servers may say until a publication finishes
+  is_waiting: Bool = false,       // whether servers follow the last version only once it's reloaded
   caches: List<Cached> = [],
   // How long the answers that went with a lost ledger are taken to last, and then until when.
   lost_seconds: Int? = none,
@@ -115,9 +126,9 @@ fn Model.tamper(edit self, tampering: Tampering) {
   }
 }
 
-fn Model.save(edit self, world: World, stop: Stop?) {
+fn Model.save(edit self, world: World, stop: Stop?, reload: Ending?) {
   source = sound(world)
-  planned = ledgers.plan(@ledger, @in_service?.version(), source, today)
+  planned = ledgers.plan(@ledger, @in_service?.version(), source, today, reload is not none)
   if source is not none {
     if @ledger is none { @start_again(world) }
     @number(world)
@@ -125,10 +136,12 @@ fn Model.save(edit self, world: World, stop: Stop?) {
 
   if planned is some(next) {
     @ledger = next
+    if reload is not none { @is_waiting = true }
     if stop != :before_copy { @in_service = @last }
     if stop is none { @finish() }
   }
 
+  if stop is none and reload == :success { @reload() }
   if @ledger is some(ledger) { expect ledger.version == @last.version() }
   if source is not none and stop is none {
     expect @in_service == @last and @ledger?.is_installed == true
@@ -140,6 +153,7 @@ fn Model.start_again(edit self, world: World) {
   @last = @in_service else Numbered { world, serial: 2 }
   @still_given.clear()
   @caches.clear()
+  @is_waiting = false
   @lost_seconds = if @in_service is some(served) {
     served.world.rows.map(row => row.life.seconds).max()
   } else {
@@ -172,6 +186,25 @@ fn Model.number(edit self, world: World) {
 fn Model.finish(edit self) {
   edit ledger = @ledger else panic("it has just been planned")
   ledger.confirm(@now, @lag)
+  if not @is_waiting { @follow() }
+}
+
+fn Model.reload(edit self) {
+  edit ledger = @ledger else return
+  served = @in_service else return
+  is_due = ledger.is_reload_due(served.version())
+  if served == @last { expect is_due == @is_waiting }
+  if not is_due { return }
+
+  ledger.note_reload(served == @last, @now, @lag)
+  if served == @last {
+    @is_waiting = false
+    if ledger.is_installed { @follow() }
+  }
+}
+
+// Servers take up the last version, and stop giving out the old replies.
+fn Model.follow(edit self) {
   if @lost_seconds.take() is some(seconds) {
     @lost_until = @now + @lag + Duration.from_seconds(seconds)
   }
@@ -186,13 +219,23 @@ fn Model.compare(edit self) {
   ledger = @ledger else return
   if not ledger.is_installed { return }
 
+  // There's no expiry just while a server that hasn't been reloaded may give out an old reply.
+  is_unknown = @lost_seconds is not none or @still_given.any(given => given.was_outdated)
+  expect (ledger.expiry(@now) is :awaits_reload) == is_unknown
+
   // No expiry is early.
-  if @lost_until is some(until) and until > @now {
+  if not is_unknown and @lost_until is some(until) and until > @now {
     expect ledger.expiry(@now) is :at(last) and last >= until
   }
 
   for cached in @caches {
     if not is_outdated(cached.given.reply, @last.world) { continue }
+
+    // Such an answer has no expiry yet, and is checked once it has one.
+    if is_unknown and ledger.pending.any(answer => tells_of(answer, cached.given.reply)) {
+      continue
+    }
+
     expect ledger.lingering.any(
       entry => entry.expires >= cached.until and tells_of(entry.answer, cached.given.reply)
     )
@@ -221,7 +264,7 @@ test "the serial rises with each change, and just the stale answers in caches ar
 
     var next = model.last.world.after(step.first)
     if step.second is some(change) { next = next.after(change) }
-    model.save(next, step.stop)
+    model.save(next, step.stop, step.reload)
     model.compare()
   }
 }

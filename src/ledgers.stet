@@ -12,11 +12,20 @@ import ./zones { Version }
 pub type Ledger {
   pub readonly version: Version,
   pub readonly is_installed: Bool = false,  // whether the copy is known to have been written
-  // What the version supersedes. Until it's installed, servers may still be giving these out.
+  // What the version supersedes. Until it's installed, and reloaded if that's called for, servers
+  // may still be giving these out.
   pub readonly pending: List<OldAnswer> = [],
   pub readonly lingering: List<Lingering> = [],
+  pub readonly reload: Reload = :not_needed,
 }
-  claim not @is_installed or @pending.is_empty()
+  claim not @is_installed or @reload is :due or (@reload is :not_needed and @pending.is_empty())
+
+// Whether the name server still has to be told. It's on record before the copy is, so that no crash
+// can lose it.
+pub type Reload =
+  | not_needed
+  | awaits_copy  // It's due once the ledger's version is in place.
+  | due
 
 pub data Lingering { answer: OldAnswer, expires: Moment }
 
@@ -63,8 +72,14 @@ spec fn stands_for_lost(answer: OldAnswer, found: Version) -> Bool {
 // Returns the ledger whose version has to be put in service, or none if there's nothing to write.
 //
 // `in_service` is what the published copy holds now. `source` is none if the engineer's file is
-// broken or missing.
-pub fn plan(saved: Ledger?, in_service: Version?, source: Sound?, today: Date) -> Ledger? {
+// broken or missing. `reloads` says whether a new copy calls for a reload.
+pub fn plan(
+  saved: Ledger?,
+  in_service: Version?,
+  source: Sound?,
+  today: Date,
+  reloads: Bool = false,
+) -> Ledger? {
   // After a sound save, what's in service means what the engineer's file does.
   claim if succeeds and source is some(sound) {
     if result is some(next) {
@@ -174,6 +189,17 @@ pub fn plan(saved: Ledger?, in_service: Version?, source: Sound?, today: Date) -
     saved is some(was) and was.is_installed and in_service == was.version
   }
 
+  // A new copy is marked for a reload if that's asked for, or one is still owed, and not otherwise.
+  claim if succeeds and result is some(next) {
+    (next.reload is not :not_needed)
+      == (reloads or (saved is some(was) and was.reload is not :not_needed))
+  }
+
+  // The copy that's in place stays due for one, even if the new one never gets there.
+  claim if succeeds and result is some(next) and saved is some(was) {
+    if was.is_reload_due(in_service) { next.reload is :due }
+  }
+
   // A save is refused only if no serial at all would do.
   claim if fails {
     saved is some(was)
@@ -183,8 +209,10 @@ pub fn plan(saved: Ledger?, in_service: Version?, source: Sound?, today: Date) -
 
   sound = source else {
     // If a run stopped just after it wrote the copy, the ledger still has to be brought up to date.
-    ledger = try saved
-    return if not ledger.is_installed and in_service == ledger.version { ledger } else { none }
+    var ledger = try saved
+    if ledger.is_installed or in_service != ledger.version { return none }
+    ledger.reload = next_reload(saved, in_service, reloads)
+    return ledger
   }
 
   // With no ledger, the count goes on from the copy, or else from the engineer's own serial.
@@ -215,7 +243,26 @@ pub fn plan(saved: Ledger?, in_service: Version?, source: Sound?, today: Date) -
     some(served) => if is_out_of_step { ledger.supersede(served) }
   }
 
-  if ledger.is_installed { none } else { ledger }
+  if ledger.is_installed { return none }
+  ledger.reload = next_reload(saved, in_service, reloads)
+  ledger
+}
+
+fn next_reload(saved: Ledger?, in_service: Version?, reloads: Bool) -> Reload {
+  if saved is some(was) and was.reload is not :not_needed {
+    return if was.is_reload_due(in_service) { :due } else { :awaits_copy }
+  }
+
+  if reloads { :awaits_copy } else { :not_needed }
+}
+
+// Returns true if a copy has been put in place, and its reload hasn't succeeded.
+pub fn Ledger.is_reload_due(self, in_service: Version?) -> Bool {
+  match @reload {
+    :not_needed => false
+    :awaits_copy => in_service == @version
+    :due => true
+  }
 }
 
 fn Ledger.move_to(edit self, take version: Version) {
@@ -240,7 +287,23 @@ fn Ledger.supersede(edit self, earlier: Version) {
 }
 
 pub spec fn is_confirmed(ledger: Ledger, planned: Ledger, now: Moment, lag: Duration) -> Bool {
+  if planned.reload is :not_needed {
+    is_followed(ledger, planned, now, lag)
+  } else {
+    // No answer starts to expire while the server may still be giving it out.
+    ledger.is_installed
+      and ledger.reload is :due
+      and identical(ledger.version, planned.version)
+      and ledger.pending == planned.pending
+      and (every entry in planned.lingering { entry.expires <= now or ledger.lingering.has(entry) })
+      and every entry in ledger.lingering { planned.lingering.has(entry) }
+  }
+}
+
+// Servers have the planned version within `lag` of `now`.
+pub spec fn is_followed(ledger: Ledger, planned: Ledger, now: Moment, lag: Duration) -> Bool {
   ledger.is_installed
+    and ledger.reload is :not_needed
     and identical(ledger.version, planned.version)
     // Each old answer lasts for the lifetime that it was given out with.
     and (every answer in planned.pending {
@@ -259,17 +322,52 @@ pub spec fn is_confirmed(ledger: Ledger, planned: Ledger, now: Moment, lag: Dura
     }
 }
 
-// Records that the copy was in place by `now`, and that servers follow it within `lag`.
+// Records that the copy was in place by `now`. Servers follow it within `lag`, unless it has to be
+// reloaded first.
 pub fn Ledger.confirm(edit self, now: Moment, lag: Duration) {
   claim is_confirmed(self, old self, now, lag)
 
   @forget_expired(now)
-  @lingering.append(@pending.map(answer => {
-    Lingering { answer, expires: now + lag + Duration.from_seconds(answer.ttl) }
-  }))
+  if @reload is :not_needed {
+    @lingering.append(@pending.map(answer => {
+      Lingering { answer, expires: now + lag + Duration.from_seconds(answer.ttl) }
+    }))
 
-  @pending.clear()
+    @pending.clear()
+  } else {
+    @reload = :due
+  }
+
   @is_installed = true
+}
+
+// Records that the server had loaded the copy by `now`. `is_own` says whether that copy has the
+// ledger's version.
+pub fn Ledger.note_reload(edit self, is_own: Bool, now: Moment, lag: Duration) {
+  claim is_reloaded(self, old self, is_own, now, lag)
+
+  was_installed = replace(edit @is_installed, false)
+  @reload = if is_own { :not_needed } else { :awaits_copy }
+  if is_own and was_installed { @confirm(now, lag) }
+}
+
+pub spec fn is_reloaded(
+  ledger: Ledger,
+  was: Ledger,
+  is_own: Bool,
+  now: Moment,
+  lag: Duration,
+) -> Bool {
+  if is_own and was.is_installed {
+    is_followed(ledger, was, now, lag)
+  } else {
+    // The publication still has to be finished, and loading another copy settles nothing for it.
+    not ledger.is_installed
+      and ledger.reload == (if is_own { :not_needed } else { :awaits_copy })
+      and identical(ledger.version, was.version)
+      and ledger.pending == was.pending
+      and ledger.lingering == was.lingering
+  }
 }
 
 pub fn Ledger.forget_expired(edit self, now: Moment) {
@@ -281,12 +379,16 @@ pub fn Ledger.forget_expired(edit self, now: Moment) {
 }
 
 // When the last of the old answers expires.
-pub type Expiry = unknown | at(Moment) | passed
+pub type Expiry = unknown | awaits_reload | at(Moment) | passed
 
 pub fn Ledger.expiry(self, now: Moment) -> Expiry {
   // The all-clear is never given while an answer is pending or lingering, and never held back.
   claim (result is :passed)
-    == (@is_installed and every entry in @lingering { entry.expires <= now })
+    == (@is_installed
+      and @pending.is_empty()
+      and every entry in @lingering { entry.expires <= now })
+  claim (result is :awaits_reload) == (@is_installed and not @pending.is_empty())
+  claim if result is :awaits_reload { @reload is :due }
   claim (result is :unknown) == not @is_installed
   claim if result is :at(last) {
     @lingering.all(entry => entry.expires <= last)
@@ -294,6 +396,7 @@ pub fn Ledger.expiry(self, now: Moment) -> Expiry {
   }
 
   if not @is_installed { return :unknown }
+  if not @pending.is_empty() { return :awaits_reload }
 
   var last = now
   for entry in @lingering { last = max(last, entry.expires) }

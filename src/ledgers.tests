@@ -160,3 +160,29 @@ test "a remade ledger waits for the longest TTL that was found, whatever the sav
       .map(entry => entry.expires)
     == [start + 1m + longest]
 }
+
+fn planned_with_reload(was: Ledger, in_service: Version, records: Str) -> Ledger {
+  plan(was, in_service, sound(records), today, reloads: true) else panic("nothing changed")
+}
+
+test "old answers start to expire when the reload succeeds, however long that takes" {
+  was = installed(70, "a 5m TXT 1")
+  var ledger = planned_with_reload(was, was.version, "a TXT 2")
+  ledger.confirm(start, 1m)
+  expect ledger.expiry(start + 24h) == :awaits_reload
+
+  ledger.note_reload(is_own: true, start + 24h, 1m)
+  expect ledger.expiry(start + 24h) == :at(start + 24h + 6m) and ledger.reload is :not_needed
+}
+
+test "a reload is due only once its copy is in place, and stays so if the next never is" {
+  was = installed(70, "a TXT 1")
+  first = planned_with_reload(was, was.version, "a TXT 2")
+  expect not first.is_reload_due(was.version) and first.is_reload_due(first.version)
+  expect not planned_with_reload(first, was.version, "a TXT 3").is_reload_due(was.version)
+
+  var second = planned_with_reload(first, first.version, "a TXT 3")
+  expect second.is_reload_due(first.version)
+  second.note_reload(is_own: false, start, 0s)
+  expect not second.is_reload_due(first.version) and second.is_reload_due(second.version)
+}

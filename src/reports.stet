@@ -63,6 +63,7 @@ pub fn lost_ledger(zone: Str) -> Text {
 pub fn expiry(zone: Str, ledger: Ledger, now: Moment) -> Text {
   match ledger.expiry(now) {
     :unknown => out_of_step(zone)
+    :awaits_reload => "{zone}: the copy hasn't been reloaded, so no expiry is known until it is"
     :at(last) => "{zone}: old answers may linger until {deadline(last, now)}"
     :passed => "{zone}: every old answer should have expired"
   }
