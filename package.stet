@@ -6,3 +6,6 @@ stet 55 sha384:26ddffcae810c9e652173bd82c143449b901fbec22662ef3d37be99e9c436ea6b
 limits src/main.stet
   may read anything
   may edit $2
+  may run sh -c *
+  only src/reloads may use programs
+  only src/reloads may use exec.any_program

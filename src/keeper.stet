@@ -2,15 +2,21 @@
 import io
 import time
 import ./checks { Sound }
-import ./ledgers { NoHigherSerial }
+import ./ledgers { Ledger, NoHigherSerial }
 import ./output
 import ./published { Published, Untrusted }
+import ./reloads { ReloadCommand }
 import ./reports
 import ./snapshots { Unsettled, ZoneSeen }
 import ./sources
 import ./zone_file { Broken }
 
-pub data Keeper { sources: Path, published: Published, lag: Duration }
+pub data Keeper {
+  sources: Path,
+  published: Published,
+  lag: Duration,
+  reload_command: ReloadCommand? = none,
+}
 
 pub type Outcome =
   | current  // The copy means what the source does.
@@ -18,6 +24,13 @@ pub type Outcome =
   | refused               // The source needs another edit.
   | unsettled(Unsettled)  // One of its files is still being written.
   | failed                // Something else is wrong, and it's worth trying again.
+
+// Where a refresh leaves the zone's reload. It runs one only for a new copy.
+pub type Reloading =
+  | settled  // It succeeded, or none is called for.
+  | failed
+  | owed     // An earlier one is owed, and the last line that was printed gives the serial.
+  | unknown  // An earlier one may be owed.
 
 pub fn Keeper.source_file(self, zone: Str) -> Path { "{@sources}/{sources.file_name(zone)}" }
 
@@ -31,7 +44,7 @@ pub fn Keeper.zones(self) -> List<Text> {
   zones.into_list().sorted()
 }
 
-pub fn Keeper.refresh(self, zone: Str, seen: ZoneSeen? = none) -> Outcome {
+pub fn Keeper.refresh(self, zone: Str, seen: ZoneSeen? = none) -> (Outcome, Reloading) {
   // A plan's source is always this zone's file, read in full and found sound.
   claim before ledgers.plan(_, _, source, _) {
     if source is some(sound) {
@@ -47,22 +60,22 @@ pub fn Keeper.refresh(self, zone: Str, seen: ZoneSeen? = none) -> Outcome {
   }
 
   claim before Keeper.publish(keeper, name, _) { keeper == self and name == zone }
-  claim if result is :current { sources.load returned _ and Keeper.publish returned _ }
+  claim if result.0 is :current { sources.load returned _ and Keeper.publish returned _ }
 
   (source, outcome) = @load(zone, seen)
-  if outcome is :unsettled(_) { return outcome }
+  if outcome is :unsettled(_) { return (outcome, :unknown) }
 
-  @publish(zone, source) catch failure {
+  reloading = @publish(zone, source) catch failure {
     reason = match failure {
       io.Error(e) => reports.file_error(e)
       else => "{failure}"
     }
 
     output.print_error("{zone}: failed: {reason}")
-    return :failed
+    return (:failed, :unknown)
   }
 
-  outcome
+  (outcome, reloading)
 }
 
 // Returns the source if it's sound. Otherwise it says why not.
@@ -86,7 +99,7 @@ fn Keeper.load(self, zone: Str, seen: ZoneSeen?) -> (Sound?, Outcome) {
   (sound, :current)
 }
 
-fn Keeper.publish(self, zone: Str, source: Sound?) {
+fn Keeper.publish(self, zone: Str, source: Sound?) -> Reloading {
   // The plan is made from this zone's ledger and copy, as they were just read.
   claim before ledgers.plan(saved, in_service, planned_from, _) {
     identical(planned_from, source)
@@ -112,23 +125,95 @@ fn Keeper.publish(self, zone: Str, source: Sound?) {
   claim before reports.expiry { Published.install returned _ }
   claim Published.install.calls.size <= 1
   claim if succeeds { ledgers.plan returned none or Published.install returned _ }
-  claim never uses files except [files.read, Published.install]
+  claim never uses files except [files.read, Published.install, Keeper.reload]
 
   in_service = @published.in_service(zone)
   saved = @published.ledger(zone)
   if saved is none and in_service is not none { output.print_error(reports.lost_ledger(zone)) }
 
-  next = ledgers.plan(saved, in_service, source, time.date(Clock.now()))
+  next = ledgers.plan(
+    saved,
+    in_service,
+    source,
+    time.date(Clock.now()),
+    reloads: @reload_command is not none,
+  )
   if take next is some(planned) {
     // Installing forgets the answers that have expired, so this is the last chance to say so.
     has_old_answers = not planned.pending.is_empty() or not planned.lingering.is_empty()
     var ledger = planned
     @published.install(zone, edit ledger, @lag)
     output.print(reports.published(zone, in_service, ledger))
+    has_failed = @reload_command is not none and not @reload(zone, edit ledger, is_own: true)
     if has_old_answers { output.print(reports.expiry(zone, ledger, Clock.now())) }
-  } else if in_service is some(served) {
-    output.print(reports.kept(zone, served, has_sound_source: source is not none))
+    return if has_failed { :failed } else { :settled }
   }
+
+  served = in_service else return :unknown
+  output.print(reports.kept(zone, served, has_sound_source: source is not none))
+  if saved is some(ledger) and ledger.is_reload_due(served) { :owed } else { :settled }
+}
+
+// Has the name server load the copy that's in place. Returns false if it has to be tried again.
+// `is_own` says whether that copy has the ledger's version. `serial` is for a caller that hasn't
+// just printed it.
+fn Keeper.reload(self, zone: Str, edit ledger: Ledger, is_own: Bool, serial: u32? = none) -> Bool {
+  command = @reload_command else panic("the caller has checked that there's one")
+  reloads.run(command, zone) catch failure {
+    output.print_error(reports.not_reloaded(zone, "{failure}"))
+    return false
+  }
+
+  if serial is some(number) { output.print(reports.in_service(zone, number)) }
+  output.print(reports.reloaded(zone))
+  ledger.note_reload(is_own, Clock.now(), @lag)
+  @published.save_ledger(zone, ledger) catch e {
+    output.print_error(reports.untracked_reload(zone, reports.file_error(e)))
+    return false
+  }
+
+  true
+}
+
+// Runs the reload that the zone is still owed, if any, without looking at its source. Returns false
+// if it has to be tried again.
+pub fn Keeper.retry_reload(self, zone: Str, is_serial_shown: Bool = false) -> Bool {
+  if @reload_command is none { return true }
+
+  saved = @published.ledger(zone) catch failure {
+    reason = match failure {
+      io.Error(e) => reports.file_error(e)
+      else => "{failure}"
+    }
+
+    output.print_error(reports.untracked_reload(zone, reason))
+    return false
+  }
+
+  var ledger = saved else return true
+  if ledger.reload is :not_needed { return true }
+
+  in_service = @published.in_service(zone) catch failure {
+    reason = match failure {
+      io.Error(e) => reports.file_error(e)
+      else => "{failure}"
+    }
+
+    output.print_error(reports.not_reloaded(zone, reason))
+    return false
+  }
+
+  if not ledger.is_reload_due(in_service) { return true }
+  served = in_service else {
+    output.print_error(reports.not_reloaded(zone, "the copy is missing"))
+    return false
+  }
+
+  has_old_answers = not ledger.pending.is_empty()
+  serial: u32? = if is_serial_shown { none } else { served.serial }
+  if not @reload(zone, edit ledger, is_own: served == ledger.version, serial) { return false }
+  if has_old_answers { output.print(reports.expiry(zone, ledger, Clock.now())) }
+  true
 }
 
 // Says so if the zone's last old answer has expired, and then forgets them, so that it's said once.
@@ -164,6 +249,7 @@ pub fn Keeper.announce_expiry(self, zone: Str) -> Moment? {
 
   now = Clock.now()
   if ledger.expiry(now) is :at(last) { return last }
+  if ledger.expiry(now) is :awaits_reload { return none }
   if not @published.is_in_step(zone, ledger) {
     output.print(reports.out_of_step(zone))
     return none

@@ -6,19 +6,36 @@ import sockets
 import ./keeper { Keeper }
 import ./output
 import ./published { Published }
+import ./reloads { ReloadCommand }
 import ./reports
 import ./snapshots { Unsettled }
 import ./sources
 import ./watcher
 import ./zone_file { Broken }
 
-// Nothing is written but the published folder's copies and ledgers.
-claim never uses files except [files.read, Published.lock, Published.install, Published.save_ledger]
+// Nothing is written but the published folder's copies and ledgers, and whatever the operator's
+// reload command writes.
+claim never uses files except [
+  files.read,
+  Published.lock,
+  Published.install,
+  Published.save_ledger,
+  reloads.run,
+]
 
 // Those have no other callers, so the claims in keeper.stet cover every save.
 claim never uses Published.install except [Keeper.publish]
-claim never uses Published.save_ledger except [Published.install, Keeper.announce_expiry]
+
+claim never uses Published.save_ledger except [
+  Published.install,
+  Keeper.reload,
+  Keeper.announce_expiry,
+]
+
 claim never uses Keeper.publish except [Keeper.refresh]
+claim never uses Keeper.reload except [Keeper.publish, Keeper.retry_reload]
+claim never uses reloads.run except [Keeper.reload]
+claim never uses programs except [reloads.run]
 
 // Only the help and mistakes in the command line are printed without going through output.stet.
 // io.lock would report a long wait, but it's never asked to wait.
@@ -41,10 +58,12 @@ data WatchOptions {
 }
 
 data PublishOptions {
-  lag: Delay = 0s,  // how long your servers take to follow a new copy
+  lag: Delay = 0s,         // how long your servers take to follow a new copy
+  reload: ReloadCommand?,  // run this by sh after each new copy, with its zone's name in $ZONE
 }
 
 Zonekeeper is cli.Cli
+PublishOptions is cli.Cli { reload as "--reload COMMAND" }
 
 table CannotStart | message: Str {
   same_folder     | "the sources and the published copies need separate folders"
@@ -80,6 +99,7 @@ fn with_keeper(
   from: Path,
   to: Path,
   lag: Duration,
+  reload_command: ReloadCommand?,
   work: fn(Keeper) -> Bool fails io.Error,
 ) -> Bool {
   _ = io.Folder.open_to_read(from)  // A mistyped name shouldn't leave a new folder behind.
@@ -88,18 +108,25 @@ fn with_keeper(
 
   folder = Published.new(to)
   _lock = folder.lock() catch io.Error { reason: :busy, .. } { fail CannotStart.locked }
-  work(Keeper { sources: from, published: folder, lag })
+  work(Keeper { sources: from, published: folder, lag, reload_command })
 }
 
 fn publish_all(zone_keeper: Keeper) -> Bool {
   var is_ok = true
   for zone in zone_keeper.zones() {
-    outcome = zone_keeper.refresh(zone)
+    (outcome, reloading) = zone_keeper.refresh(zone)
     if outcome is :unsettled(which) {
       output.print_error(reports.unsettled(sources.file_name(zone), which))
     }
 
-    if outcome is :refused | :unsettled(_) | :failed { is_ok = false }
+    is_reloaded = match reloading {
+      :settled => true
+      :failed => false
+      :owed => zone_keeper.retry_reload(zone, is_serial_shown: true)
+      :unknown => zone_keeper.retry_reload(zone)
+    }
+
+    if not is_reloaded or outcome is :refused | :unsettled(_) | :failed { is_ok = false }
   }
 
   is_ok
@@ -160,27 +187,42 @@ fn print_status(folder: Published, zone: Str) -> Bool {
   true
 }
 
-spec fn is_keeper_of(zone_keeper: Keeper, from: cli.File, to: cli.File, lag: Duration) -> Bool {
-  zone_keeper == Keeper { sources: from.path(), published: Published.new(to.path()), lag }
+spec fn is_keeper_of(
+  zone_keeper: Keeper,
+  from: cli.File,
+  to: cli.File,
+  lag: Duration,
+  reload_command: ReloadCommand?,
+) -> Bool {
+  zone_keeper
+    == Keeper { sources: from.path(), published: Published.new(to.path()), lag, reload_command }
 }
 
 fn run(command: Zonekeeper) -> Bool {
-  // The folders and the lag are those on the command line, and the lock has been taken.
+  // The folders and the options are those on the command line, and the lock has been taken.
   claim before Keeper.refresh(zone_keeper, _, _) {
     Published.lock returned _ and match command {
-      :watch(from, to, options) => is_keeper_of(zone_keeper, from, to, options.lag)
-      :publish(from, to, options) => is_keeper_of(zone_keeper, from, to, options.lag)
+      :watch(from, to, options) => is_keeper_of(zone_keeper, from, to, options.lag, none)
+      :publish(from, to, options) =>
+        is_keeper_of(zone_keeper, from, to, options.lag, options.reload)
       :check(_) | :status(_, _) => false
     }
   }
 
   match command {
-    :watch(from, to, options) => with_keeper(from.path(), to.path(), options.lag, zone_keeper => {
-      watch(zone_keeper, options.settle)
-      true
-    })
+    :watch(from, to, options) => with_keeper(
+      from.path(),
+      to.path(),
+      options.lag,
+      none,
+      zone_keeper => {
+        watch(zone_keeper, options.settle)
+        true
+      },
+    )
     :check(files) => files.count(file => not check(file)) == 0
-    :publish(from, to, options) => with_keeper(from.path(), to.path(), options.lag, publish_all)
+    :publish(from, to, options) =>
+      with_keeper(from.path(), to.path(), options.lag, options.reload, publish_all)
     :status(folder, zones) => status(Published.new(folder.path()), zones)
   }
 }

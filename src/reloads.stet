@@ -29,6 +29,8 @@ const max_error_bytes = 64 << 10
 
 // Fails unless the command exits with 0.
 pub fn run(command: ReloadCommand, zone: Str) {
+  claim never uses files except [exec.start]
+
   // The name goes in a variable, so the shell never reads it as code.
   options = exec.Start {
     error: :pipe,

@@ -49,6 +49,16 @@ pub fn kept(zone: Str, served: Version, has_sound_source: Bool) -> Text {
   "{zone}: {reason}, so serial {served.serial} stays in service"
 }
 
+pub fn in_service(zone: Str, serial: u32) -> Text { "{zone}: serial {serial} is in service" }
+
+pub fn reloaded(zone: Str) -> Text { "{zone}: reloaded" }
+
+pub fn not_reloaded(zone: Str, why: Str) -> Text { "{zone}: reload failed: {why}" }
+
+pub fn untracked_reload(zone: Str, why: Str) -> Text {
+  "{zone}: can't keep track of reloads: {why}"
+}
+
 pub fn unsettled(source: Str, which: Unsettled) -> Text {
   about_file(source, which.included, none, "it's still being written")
 }
@@ -78,7 +88,7 @@ pub fn status(zone: Str, ledger: Ledger, now: Moment) -> List<Text> {
   })
 
   lines.sort()
-  lines.insert(0, "{zone}: serial {ledger.version.serial} is in service")
+  lines.insert(0, in_service(zone, ledger.version.serial))
   lines.push(expiry(zone, ledger, now))
   lines
 }

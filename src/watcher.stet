@@ -197,7 +197,7 @@ fn Watcher.refresh_settled(edit self) {
 
     // A signal lets the publication that's under way finish.
     seen = @last_seen(source)
-    outcome = tasks.uncanceled(forever, () => @keeper.refresh(zone, seen))
+    (outcome, _) = tasks.uncanceled(forever, () => @keeper.refresh(zone, seen))
     @sources[zone].reported_wait = if outcome is :unsettled(which) { which } else { none }
     if outcome is not :unsettled(_) { @expiries[zone] = Clock.now() }
     match outcome {

@@ -1,0 +1,216 @@
+// These tests run the real main with --reload, and a scripted shell. test/reload.sh has a real one.
+import exec { Script }
+import server/scenarios {
+  CommandResult, move_clock, power_loss, read_file, remove_file, run_command, start_command, wait,
+  write_file,
+}
+import ./main
+import ./samples
+import ./zone_file
+
+with scenarios
+
+const source = "zones/example.com.zone"
+const published_copy = "out/example.com.zone"
+const publish = "publish zones out --reload 'rndc reload'"
+
+const refusal = Script { code: 3, steps: [:stderr("connection refused\nmore\n")] }
+const refused = "example.com: reload failed: it exited with 3: connection refused\n"
+const reloaded = "example.com: reloaded\n"
+
+fn with_tool(scene: fn()) {
+  scenarios.run(main.main, autostart: false, () => {
+    set_command(Script { steps: [:stdout("zone reload queued\n"), :stderr("a warning\n")] })
+    save("a TXT 1")
+    scene()
+  })
+}
+
+fn set_command(script: Script) { Exec.register("sh", script) }
+
+fn save(records: Str) { write_file(source, samples.text(records)) }
+
+// Returns the zone of each run of the command so far.
+fn runs() -> List<Text> { Exec.start_settings.map(start => start.env[0].value) }
+
+test "each new copy is reloaded, even the first, and no unchanged or refused one" {
+  with_tool(() => {
+    write_file("zones/example.org.zone", samples.text())
+    expect run_command(publish) == CommandResult {
+      stdout: """
+        example.com: published serial 42 (4 records)
+        example.com: reloaded
+        example.org: published serial 42 (3 records)
+        example.org: reloaded
+
+        """,
+    }
+
+    save("a TXT 2")
+    write_file("zones/example.org.zone", samples.text("www A 192.0.2"))
+    expect run_command(publish) == CommandResult {
+      exit_code: 1,
+      stdout: """
+        example.com: published serial 43 (1 added, 1 removed)
+        example.com: reloaded
+        example.com: old answers may linger until 2027-03-01T10:00:01Z (in 1h)
+        example.org: no usable source, so serial 42 stays in service
+
+        """,
+      stderr: "example.org.zone:5: '192.0.2' isn't an IPv4 address\n",
+    }
+
+    save("a TXT 2 ; only a comment")
+    _ = run_command(publish)
+    expect runs() == ["example.com", "example.org", "example.com"]
+  })
+}
+
+test "a failed reload leaves the copy and the other zones, and is tried until it succeeds" {
+  with_tool(() => {
+    write_file("zones/example.org.zone", samples.text())
+    Exec.register_once("sh", refusal)
+    expect run_command(publish) == CommandResult {
+      exit_code: 1,
+      stdout: """
+        example.com: published serial 42 (4 records)
+        example.org: published serial 42 (3 records)
+        example.org: reloaded
+
+        """,
+      stderr: refused,
+    }
+
+    kept = "example.com: no change, so serial 42 stays in service\n"
+    other = "example.org: no change, so serial 42 stays in service\n"
+    Exec.register_once("sh", refusal)
+    expect run_command(publish)
+      == CommandResult { exit_code: 1, stdout: kept + other, stderr: refused }
+    expect run_command(publish) == CommandResult { stdout: kept + reloaded + other }
+    expect run_command(publish) == CommandResult { stdout: kept + other }
+    expect runs() == ["example.com", "example.org", "example.com", "example.com"]
+  })
+}
+
+test "an empty command is a mistake in the command line" {
+  with_tool(() => {
+    result = run_command("publish zones out --reload '{each("", " ")}'")
+    expect result.exit_code == 2 and result.stdout == "" and result.stderr.contains("--reload")
+    expect read_file(published_copy) is none
+  })
+}
+
+test "without the option nothing is run, no reload is called for and none is forgotten" {
+  with_tool(() => {
+    _ = run_command("publish zones out")
+    expect run_command(publish).exit_code == 0 and runs() == []
+
+    save("a TXT 2")
+    Exec.register_once("sh", refusal)
+    _ = run_command(publish)
+    save(each("a TXT 2", "a TXT 3"))
+    expect run_command("publish zones out").exit_code == 0 and runs().size == 1
+    expect run_command(publish).stdout.contains(reloaded)
+  })
+}
+
+test "a failed reload is tried again once, whether the source is changed, broken or gone" {
+  with_tool(() => {
+    Exec.register_once("sh", refusal)
+    _ = run_command(publish)
+    records: Str? = each("a TXT 2", "a AA 1", none)
+    if records is some(text) { save(text) } else { remove_file(source) }
+
+    Exec.register_once("sh", refusal)
+    failed = run_command(publish)
+    expect failed.exit_code == 1 and failed.stderr.ends_with(refused) and runs().size == 2
+    expect run_command(publish).stdout.contains("stays in service\n" + reloaded)
+    expect runs().size == 3
+  })
+}
+
+test "a copy that's missing or damaged isn't reloaded, and that's reported" {
+  with_tool(() => {
+    Exec.register_once("sh", refusal)
+    _ = run_command(publish)
+    remove_file(source)
+    if each(false, true) {
+      remove_file(published_copy)
+    } else {
+      write_file(published_copy, zone_file.header)
+    }
+
+    result = run_command(publish)
+    expect result.exit_code == 1 and result.stderr.contains("example.com: reload failed: ")
+    expect runs().size == 1
+  })
+}
+
+test "a reload that was lost with its ledger is run when the ledger is made again" {
+  with_tool(() => {
+    Exec.register_once("sh", refusal)
+    _ = run_command(publish)
+    ledger = "out/.ledgers/example.com.json"
+    write_file(ledger, "junk")
+    expect run_command(publish).stderr.contains("can't keep track of reloads: mend or remove")
+    remove_file(ledger)
+    expect run_command(publish).stdout.contains("(0 added, 0 removed)\n" + reloaded)
+  })
+}
+
+test "if the keeper is killed or loses power during a reload, its next run sees to it" {
+  with_tool(() => {
+    Exec.register_once("sh", Script { steps: [:sleep(20s)] })
+    process = start_command(publish)
+    wait(5s)
+    if each(false, true) { process.signal(:kill) } else { power_loss() }
+    remove_file(source)
+    expect run_command(publish).stdout.ends_with(reloaded) and runs().size == 2
+  })
+}
+
+fn served_serial() -> u32 {
+  text = read_file(published_copy) else panic("there's no copy")
+  zone_file.parse(text, samples.origin).version.serial
+}
+
+test "whatever fails, a new copy is reloaded by the next run, and an old one never is" {
+  with_tool(() => {
+    _ = run_command("publish zones out")
+    save("a TXT 2")
+    result = simulate(() => run_command(publish))
+    if result.exit_code == 0 { expect result.stdout.contains(reloaded) }
+
+    save("a AA 1")
+    set_command(Script {})
+    printed = result.stdout + run_command(publish).stdout
+    if served_serial() == 43 {
+      expect printed.contains(reloaded)
+    } else {
+      // A power cut may have undone a copy that was in place, but whose sync had failed.
+      expect runs().is_empty() or printed.contains("serial 43 is in service\n" + reloaded)
+    }
+
+    expect not run_command(publish).stdout.contains(reloaded)
+  })
+}
+
+test "there's no all-clear while the server has the old copy, and lifetimes count from the reload" {
+  with_tool(() => {
+    _ = run_command(publish)
+    save("a TXT 2")
+    Exec.register_once("sh", refusal)
+    unknown = "example.com: the copy hasn't been reloaded, so no expiry is known until it is\n"
+    expect run_command(publish).stdout
+      == "example.com: published serial 43 (1 added, 1 removed)\n" + unknown
+
+    move_clock(24h)
+    expect run_command("status out").stdout.ends_with(unknown)
+    expect run_command("{publish} --lag 1m").stdout == """
+      example.com: no change, so serial 43 stays in service
+      example.com: reloaded
+      example.com: old answers may linger until 2027-03-02T10:01:01Z (in 1h1m)
+
+      """
+  })
+}
