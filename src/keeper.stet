@@ -175,10 +175,11 @@ fn Keeper.reload(self, zone: Str, edit ledger: Ledger, is_own: Bool, serial: u32
   true
 }
 
-// Runs the reload that the zone is still owed, if any, without looking at its source. Returns false
-// if it has to be tried again.
-pub fn Keeper.retry_reload(self, zone: Str, is_serial_shown: Bool = false) -> Bool {
-  if @reload_command is none { return true }
+pub type Retry = not_owed | reloaded | failed
+
+// Runs the reload that the zone is still owed, if any, without looking at its source.
+pub fn Keeper.retry_reload(self, zone: Str, is_serial_shown: Bool = false) -> Retry {
+  if @reload_command is none { return :not_owed }
 
   saved = @published.ledger(zone) catch failure {
     reason = match failure {
@@ -187,11 +188,11 @@ pub fn Keeper.retry_reload(self, zone: Str, is_serial_shown: Bool = false) -> Bo
     }
 
     output.print_error(reports.untracked_reload(zone, reason))
-    return false
+    return :failed
   }
 
-  var ledger = saved else return true
-  if ledger.reload is :not_needed { return true }
+  var ledger = saved else return :not_owed
+  if ledger.reload is :not_needed { return :not_owed }
 
   in_service = @published.in_service(zone) catch failure {
     reason = match failure {
@@ -200,20 +201,20 @@ pub fn Keeper.retry_reload(self, zone: Str, is_serial_shown: Bool = false) -> Bo
     }
 
     output.print_error(reports.not_reloaded(zone, reason))
-    return false
+    return :failed
   }
 
-  if not ledger.is_reload_due(in_service) { return true }
+  if not ledger.is_reload_due(in_service) { return :not_owed }
   served = in_service else {
     output.print_error(reports.not_reloaded(zone, "the copy is missing"))
-    return false
+    return :failed
   }
 
   has_old_answers = not ledger.pending.is_empty()
   serial: u32? = if is_serial_shown { none } else { served.serial }
-  if not @reload(zone, edit ledger, is_own: served == ledger.version, serial) { return false }
+  if not @reload(zone, edit ledger, is_own: served == ledger.version, serial) { return :failed }
   if has_old_answers { output.print(reports.expiry(zone, ledger, Clock.now())) }
-  true
+  :reloaded
 }
 
 // Says so if the zone's last old answer has expired, and then forgets them, so that it's said once.

@@ -53,8 +53,9 @@ type Files = List<cli.File> where it.size > 0
 type Delay = Duration where it >= 0s, "can't be negative"
 
 data WatchOptions {
-  settle: Delay = 1s,  // how long a file has to be left alone before it's read
-  lag: Delay = 0s,     // how long your servers take to follow a new copy
+  settle: Delay = 1s,      // how long a file has to be left alone before it's read
+  lag: Delay = 0s,         // how long your servers take to follow a new copy
+  reload: ReloadCommand?,  // run this by sh after each new copy, with its zone's name in $ZONE
 }
 
 data PublishOptions {
@@ -63,6 +64,7 @@ data PublishOptions {
 }
 
 Zonekeeper is cli.Cli
+WatchOptions is cli.Cli { reload as "--reload COMMAND" }
 PublishOptions is cli.Cli { reload as "--reload COMMAND" }
 
 table CannotStart | message: Str {
@@ -122,8 +124,8 @@ fn publish_all(zone_keeper: Keeper) -> Bool {
     is_reloaded = match reloading {
       :settled => true
       :failed => false
-      :owed => zone_keeper.retry_reload(zone, is_serial_shown: true)
-      :unknown => zone_keeper.retry_reload(zone)
+      :owed => zone_keeper.retry_reload(zone, is_serial_shown: true) is not :failed
+      :unknown => zone_keeper.retry_reload(zone) is not :failed
     }
 
     if not is_reloaded or outcome is :refused | :unsettled(_) | :failed { is_ok = false }
@@ -202,7 +204,7 @@ fn run(command: Zonekeeper) -> Bool {
   // The folders and the options are those on the command line, and the lock has been taken.
   claim before Keeper.refresh(zone_keeper, _, _) {
     Published.lock returned _ and match command {
-      :watch(from, to, options) => is_keeper_of(zone_keeper, from, to, options.lag, none)
+      :watch(from, to, options) => is_keeper_of(zone_keeper, from, to, options.lag, options.reload)
       :publish(from, to, options) =>
         is_keeper_of(zone_keeper, from, to, options.lag, options.reload)
       :check(_) | :status(_, _) => false
@@ -214,7 +216,7 @@ fn run(command: Zonekeeper) -> Bool {
       from.path(),
       to.path(),
       options.lag,
-      none,
+      options.reload,
       zone_keeper => {
         watch(zone_keeper, options.settle)
         true

@@ -94,7 +94,7 @@ test "a failed reload leaves the copy and the other zones, and is tried until it
 
 test "an empty command is a mistake in the command line" {
   with_tool(() => {
-    result = run_command("publish zones out --reload '{each("", " ")}'")
+    result = run_command("{each("publish", "watch")} zones out --reload '{each("", " ")}'")
     expect result.exit_code == 2 and result.stdout == "" and result.stderr.contains("--reload")
     expect read_file(published_copy) is none
   })
@@ -212,5 +212,111 @@ test "there's no all-clear while the server has the old copy, and lifetimes coun
       example.com: old answers may linger until 2027-03-02T10:01:01Z (in 1h1m)
 
       """
+  })
+}
+
+const watch = "watch zones out --reload 'rndc reload'"
+
+test "watch reloads each new copy, and tries a failure again every 30 s, whatever is saved" {
+  with_tool(() => {
+    set_command(refusal)
+    process = start_command(watch)
+    wait(2s)
+    expect runs().size == 1
+
+    records: Str? = each("a TXT 1 ; the same", "a AA 1", none)
+    if records is some(text) { save(text) } else { remove_file(source) }
+    wait(28s)
+    expect runs().size == 1
+    wait(2s)
+    expect runs().size == 2 and process.stderr().count(refused) == 2
+
+    set_command(Script {})
+    wait(30s)
+    expect process.stdout().ends_with("example.com: serial 42 is in service\n" + reloaded)
+    wait(2m)
+    expect runs().size == 3
+
+    save("a TXT 2")
+    wait(2s)
+    expect process.stdout().contains("published serial 43 (1 added, 1 removed)\n" + reloaded)
+  })
+}
+
+test "watch tries a failed reload once at its start, without waiting for the source to settle" {
+  with_tool(() => {
+    set_command(refusal)
+    _ = run_command(publish)
+    if each(false, true) { remove_file(source) }
+    _ = start_command("{watch} --settle {each("0s", "1s", "1h")}")
+    wait(500ms)
+    expect runs().size == 2
+    wait(25s)
+    expect runs().size == 2
+  })
+}
+
+test "watch reloads while a source keeps changing, and doesn't publish it" {
+  with_tool(() => {
+    Exec.register_once("sh", refusal)
+    process = start_command("{watch} --settle 5s")
+    wait(6s)
+    for number in 2..=20 {
+      save("a TXT {number}")
+      wait(2s)
+    }
+
+    expect process.stdout().ends_with(reloaded) and served_serial() == 42
+  })
+}
+
+test "reloads that hang all get their turns, and so does a save" {
+  with_tool(() => {
+    set_command(refusal)
+    others = ["a", "b", "c", "d", "e"]
+    for zone in others { write_file("zones/{zone}.zone", samples.text()) }
+    _ = run_command(publish)
+
+    set_command(Script { steps: [:sleep(1h)] })
+    _ = start_command(watch)
+    wait(40s)
+    save("a TXT 2")
+    wait(1m)
+    expect served_serial() == 43
+    wait(2m)
+    expect others.all(zone => runs().count(run => run == zone) >= 2)
+  })
+}
+
+test "watch gives the all-clear once, counting from when the reload succeeded" {
+  with_tool(() => {
+    process = start_command(watch)
+    wait(2s)
+    save("a 5m TXT 2")  // The answer before it lingers for an hour.
+    wait(2s)
+    set_command(refusal)
+    save("a 5m TXT 3")
+    wait(2s)
+    move_clock(2h)
+    wait(15s)
+    set_command(Script {})
+    wait(15s)
+    expect process.stdout().lines().last() is some(line) and line.ends_with("(in 5m)")
+
+    wait(4m + 50s)
+    expect not process.stdout().contains("expired")
+    wait(1m)
+    expect process.stdout().count("every old answer should have expired") == 1
+  })
+}
+
+test "a signal lets a reload finish" {
+  with_tool(() => {
+    set_command(Script { steps: [:sleep(10s)] })
+    process = start_command(watch)
+    wait(2s)
+    process.signal(:term)
+    expect process.wait_for_exit(10s) == 143 and process.stdout().ends_with(reloaded)
+    expect not run_command(publish).stdout.contains(reloaded)
   })
 }

@@ -17,6 +17,9 @@ const sweep_interval = 10s
 // How long to wait after a failure that needs no edit to mend, such as a full disk.
 const retry_interval = 30s
 
+// A reload may hang, so saves get their turn once retries have taken this long.
+const retry_turn = 1s
+
 // What's known about one zone's source, and the files that it includes.
 type Source {
   stat: io.Stat? = none,
@@ -31,7 +34,8 @@ type Watcher {
   next_sweep: MonotonicTime,
   sources: Map<Text, Source> = Map(),
   unclosed: Map<Text, io.Stat> = Map(),  // by path, the files with a write and no close reported
-  expiries: Map<Text, Moment> = Map(),   // when to see whether a zone's answers have expired
+  expiries: Map<Text, Moment> = Map(),  // when to see whether a zone's answers have expired
+  reloads: Map<Text, MonotonicTime> = Map(),  // when to run a zone's reload, if it's owed one
 }
 
 // Publishes each save once it has been left alone for `settle`, until the task is canceled.
@@ -58,6 +62,7 @@ fn follow(zone_keeper: Keeper, settle: Duration, locked: io.Stat?, skips: fn([u8
     zone_keeper.published.fail_if_replaced(locked)
     if Clock.monotonic() >= watcher.next_sweep { watcher.sweep() }
     watcher.refresh_settled()
+    watcher.retry_reloads()
     watcher.announce_expiries()
 
     changes = tasks.limit_waits(watcher.time_to_wait(), () => watch.next_skipping(skips))
@@ -71,6 +76,8 @@ fn Watcher.time_to_wait(self) -> Duration {
   for _, source in @sources {
     if source.due is some(due) { next = min(next, due) }
   }
+
+  for _, due in @reloads { next = min(next, due) }
 
   // These go by the date. If the clock is set, the next sweep's round notices.
   var wait = next - Clock.monotonic()
@@ -165,6 +172,7 @@ fn Watcher.sweep(edit self) {
 
   var saved = Set.of(@note_included_saves(Set(), looks_again: true))
   for zone in zones {
+    if not @sources.has(zone) { @check_reload(zone) }
     is_unchanged =
       @sources.get(zone) is some(source) and source.stat == @stat(sources.file_name(zone))
     if not is_unchanged { saved.add(zone) }
@@ -197,9 +205,17 @@ fn Watcher.refresh_settled(edit self) {
 
     // A signal lets the publication that's under way finish.
     seen = @last_seen(source)
-    (outcome, _) = tasks.uncanceled(forever, () => @keeper.refresh(zone, seen))
+    (outcome, reloading) = tasks.uncanceled(forever, () => @keeper.refresh(zone, seen))
     @sources[zone].reported_wait = if outcome is :unsettled(which) { which } else { none }
-    if outcome is not :unsettled(_) { @expiries[zone] = Clock.now() }
+    if outcome is not :unsettled(_) {
+      @expiries[zone] = Clock.now()
+      match reloading {
+        :settled => _ = @reloads.swap_remove(zone)
+        :failed => @reloads[zone] = Clock.monotonic() + retry_interval
+        :owed | :unknown => @check_reload(zone)
+      }
+    }
+
     match outcome {
       :current | :no_source | :refused => @sources[zone].due = none
       :failed => @sources[zone].due = Clock.monotonic() + retry_interval
@@ -210,6 +226,31 @@ fn Watcher.refresh_settled(edit self) {
 
         @touch(zone)
       }
+    }
+  }
+}
+
+// Has the zone's reload run soon if it's owed one, unless its next try already has a time.
+fn Watcher.check_reload(edit self, zone: Str) {
+  if @keeper.reload_command is not none and not @reloads.has(zone) {
+    @reloads[zone] = Clock.monotonic()
+  }
+}
+
+// The zone that has waited longest goes first, so that none is left out when turns run short.
+fn Watcher.retry_reloads(edit self) {
+  start = Clock.monotonic()
+  due = @reloads.filter((_, time) => time <= start).entry_list().sorted_by(entry => entry.value)
+  for entry in due {
+    if not tasks.yield_now() or Clock.monotonic() - start > retry_turn { return }
+
+    zone = entry.key
+    retry = tasks.uncanceled(forever, () => @keeper.retry_reload(zone))
+    if retry is :reloaded { @expiries[zone] = Clock.now() }
+    if retry is :failed {
+      @reloads[zone] = Clock.monotonic() + retry_interval
+    } else {
+      _ = @reloads.swap_remove(zone)
     }
   }
 }
