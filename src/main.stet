@@ -185,8 +185,9 @@ fn print_status(folder: Published, zone: Str) -> Bool {
     return false
   }
 
-  for line in reports.status(zone, ledger, Clock.now()) { output.print(line) }
-  true
+  now = Clock.now()
+  for line in reports.status(zone, ledger, now) { output.print(line) }
+  ledger.expiry(now) is not :awaits_reload
 }
 
 spec fn is_keeper_of(

@@ -205,7 +205,13 @@ test "there's no all-clear while the server has the old copy, and lifetimes coun
       == "example.com: published serial 43 (1 added, 1 removed)\n" + unknown
 
     move_clock(24h)
-    expect run_command("status out").stdout.ends_with(unknown)
+    expect run_command("status out") == CommandResult {
+      exit_code: 1,
+      stdout: "example.com: serial 43 is in service\n"
+        + "  a.example.com. TXT \"1\": TTL 1h, from when the copy is reloaded\n"
+        + unknown,
+    }
+
     expect run_command("{publish} --lag 1m").stdout == """
       example.com: no change, so serial 43 stays in service
       example.com: reloaded

@@ -87,6 +87,10 @@ pub fn status(zone: Str, ledger: Ledger, now: Moment) -> List<Text> {
     "  {entry.answer.describe()}: TTL {ttl}, until {deadline(entry.expires, now)}"
   })
 
+  lines.append(ledger.pending.map(answer => {
+    "  {answer.describe()}: TTL {length_of_time(answer.ttl)}, from when the copy is reloaded"
+  }))
+
   lines.sort()
   lines.insert(0, in_service(zone, ledger.version.serial))
   lines.push(expiry(zone, ledger, now))
