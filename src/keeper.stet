@@ -101,8 +101,9 @@ fn Keeper.load(self, zone: Str, seen: ZoneSeen?) -> (Sound?, Outcome) {
 
 fn Keeper.publish(self, zone: Str, source: Sound?) -> Reloading {
   // The plan is made from this zone's ledger and copy, as they were just read.
-  claim before ledgers.plan(saved, in_service, planned_from, _) {
+  claim before ledgers.plan(saved, in_service, planned_from, _, has_command) {
     identical(planned_from, source)
+      and has_command == (@reload_command is not none)
       and (last Published.ledger(folder, name) returned ledger
         and folder == @published
         and name == zone
@@ -120,6 +121,21 @@ fn Keeper.publish(self, zone: Str, source: Sound?) -> Reloading {
       and lag == @lag
       and last ledgers.plan returned some(chosen)
       and identical(chosen, ledger)
+  }
+
+  // With a command, each new copy is reloaded once it's in place, and nothing else is.
+  claim if succeeds and @reload_command is not none {
+    ledgers.plan returned none
+      or (last Keeper.reload returned is_reloaded and (result is :failed) == not is_reloaded)
+  }
+
+  claim before Keeper.reload(keeper, name, ledger, is_own) {
+    keeper == self
+      and name == zone
+      and is_own
+      and Published.install returned _
+      and last Published.save_ledger(_, _, saved) returned _
+      and identical(saved, ledger)
   }
 
   claim before reports.expiry { Published.install returned _ }
@@ -158,6 +174,24 @@ fn Keeper.publish(self, zone: Str, source: Sound?) -> Reloading {
 // `is_own` says whether that copy has the ledger's version. `serial` is for a caller that hasn't
 // just printed it.
 fn Keeper.reload(self, zone: Str, edit ledger: Ledger, is_own: Bool, serial: u32? = none) -> Bool {
+  claim before reloads.run(command, name) { @reload_command == command and name == zone }
+
+  // It's reloaded, or is reported as not.
+  claim if result { reloads.run returned _ } else { output.print_error called }
+  claim before reports.reloaded { reloads.run returned _ }
+
+  // The reload stays owed until it has succeeded, and lifetimes count from after that.
+  claim before Clock.now { reloads.run returned _ }
+  claim before Published.save_ledger(folder, name, saved) {
+    folder == @published
+      and name == zone
+      and reloads.run returned _
+      and last Clock.now returned now
+      and ledgers.is_reloaded(saved, old ledger, is_own, now, @lag)
+  }
+
+  claim never uses files except [reloads.run, Published.save_ledger]
+
   command = @reload_command else panic("the caller has checked that there's one")
   reloads.run(command, zone) catch failure {
     output.print_error(reports.not_reloaded(zone, "{failure}"))
@@ -179,6 +213,30 @@ pub type Retry = not_owed | reloaded | failed
 
 // Runs the reload that the zone is still owed, if any, without looking at its source.
 pub fn Keeper.retry_reload(self, zone: Str, is_serial_shown: Bool = false) -> Retry {
+  // It goes by the ledger and the copy that are on the disk, and runs only if one is due.
+  claim before Keeper.reload(keeper, name, ledger, is_own) {
+    keeper == self
+      and name == zone
+      and (last Published.ledger(_, read_name) returned some(saved)
+        and read_name == zone
+        and identical(saved, ledger))
+      and last Published.in_service(_, read_name) returned some(served)
+      and read_name == zone
+      and ledger.is_reload_due(served)
+      and is_own == (served == ledger.version)
+  }
+
+  // One that's due is never passed over in silence.
+  claim match result {
+    :reloaded => Keeper.reload returned true
+    :failed => output.print_error called
+    :not_owed => @reload_command is none
+      or Published.ledger returned none
+      or (last Published.ledger returned some(saved)
+        and (saved.reload is :not_needed
+          or (last Published.in_service returned served and not saved.is_reload_due(served))))
+  }
+
   if @reload_command is none { return :not_owed }
 
   saved = @published.ledger(zone) catch failure {

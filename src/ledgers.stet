@@ -258,6 +258,9 @@ fn next_reload(saved: Ledger?, in_service: Version?, reloads: Bool) -> Reload {
 
 // Returns true if a copy has been put in place, and its reload hasn't succeeded.
 pub fn Ledger.is_reload_due(self, in_service: Version?) -> Bool {
+  // A marked version is never in place without being due, wherever its publication stopped.
+  claim if in_service == @version { result == (@reload is not :not_needed) }
+
   match @reload {
     :not_needed => false
     :awaits_copy => in_service == @version

@@ -190,24 +190,39 @@ fn print_status(folder: Published, zone: Str) -> Bool {
   ledger.expiry(now) is not :awaits_reload
 }
 
-spec fn is_keeper_of(
-  zone_keeper: Keeper,
-  from: cli.File,
-  to: cli.File,
-  lag: Duration,
-  reload_command: ReloadCommand?,
-) -> Bool {
-  zone_keeper
-    == Keeper { sources: from.path(), published: Published.new(to.path()), lag, reload_command }
+spec fn is_keeper_of(zone_keeper: Keeper, command: Zonekeeper) -> Bool {
+  match command {
+    :watch(from, to, options) => zone_keeper == Keeper {
+      sources: from.path(),
+      published: Published.new(to.path()),
+      lag: options.lag,
+      reload_command: options.reload,
+    }
+    :publish(from, to, options) => zone_keeper == Keeper {
+      sources: from.path(),
+      published: Published.new(to.path()),
+      lag: options.lag,
+      reload_command: options.reload,
+    }
+    :check(_) | :status(_, _) => false
+  }
 }
 
 fn run(command: Zonekeeper) -> Bool {
   // The folders and the options are those on the command line, and the lock has been taken.
   claim before Keeper.refresh(zone_keeper, _, _) {
-    Published.lock returned _ and match command {
-      :watch(from, to, options) => is_keeper_of(zone_keeper, from, to, options.lag, options.reload)
-      :publish(from, to, options) =>
-        is_keeper_of(zone_keeper, from, to, options.lag, options.reload)
+    Published.lock returned _ and is_keeper_of(zone_keeper, command)
+  }
+
+  claim before Keeper.retry_reload(zone_keeper, _, _) {
+    Published.lock returned _ and is_keeper_of(zone_keeper, command)
+  }
+
+  // Nothing is run but the command line's own --reload.
+  claim before reloads.run(line, _) {
+    match command {
+      :watch(_, _, options) => options.reload == line
+      :publish(_, _, options) => options.reload == line
       :check(_) | :status(_, _) => false
     }
   }

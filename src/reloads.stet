@@ -29,6 +29,17 @@ const max_error_bytes = 64 << 10
 
 // Fails unless the command exits with 0.
 pub fn run(command: ReloadCommand, zone: Str) {
+  // The shell's only code is the command, whatever the zone is called. One that the library
+  // rejects, as for a NUL, has no words and starts nothing.
+  claim before exec.start(started, _) {
+    started.words() == ["sh", "-c", command] or started.words().is_empty()
+  }
+
+  claim exec.start.calls.size == 1
+  claim if succeeds {
+    last Children<Int>.next returned some(:exited(_, ending)) and ending.status is :exited(0)
+  }
+
   claim never uses files except [exec.start]
 
   // The name goes in a variable, so the shell never reads it as code.
