@@ -66,6 +66,7 @@ example.com: every old answer should have expired'
 save example.com 3
 publish 0 'sleep 40 & echo $! > server'
 publish 0 false
+if is_gone server; then exit 1; fi
 kill "$(cat server)"
 
 # If the keeper is killed, the command goes with it, and the next run sees to the reload.
@@ -75,7 +76,7 @@ keeper=$!
 trap 'kill $keeper 2> /dev/null || true' EXIT
 wait_for test -s child
 kill -9 $keeper
-wait $keeper || true
+wait $keeper 2> /dev/null || true
 trap - EXIT
 wait_for is_gone child
 publish 0 true
