@@ -63,9 +63,9 @@
 - Each `published serial` line calls for a reload, even if it only puts back a copy, makes a lost ledger again or finishes a publication that was cut short. A kill may make a reload run twice.
 - A run without the option calls for none, and forgets none that's owed. One success covers all of a zone's earlier failures.
 - A retry that has no line with the serial to follow prints `ZONE: serial N is in service` before `reloaded`. In `watch`, the 30 s count from the end of the last try, and a save that publishes nothing doesn't bring the next one forward.
-- While the copy is missing or damaged, a retry is reported as failed, and nothing is run.
+- While the copy is missing or damaged, a retry is reported as failed, and nothing is run. If the ledger can't be read, or a success can't be saved in it, that's reported as `can't keep track of reloads`, and is tried again like a failure.
 - A command that's only blanks counts as empty. It has no terminal, and doesn't get the variables whose names begin with `STET_`.
-- A command that's stopped gets SIGTERM, and SIGKILL a second later, as does all that it started. What it leaves running when it exits is left alone, and isn't waited for.
+- A command that's stopped gets SIGTERM, and SIGKILL a second later, as does all that it started. What it leaves running when it exits is left alone and isn't waited for, but its standard error is closed.
 - The line of errors that's shown is the first that isn't blank, up to 64 KiB of it.
 
 **Expiry**

@@ -39,9 +39,30 @@ example.com: old answers may linger until 2027-01-09T09:00:04Z (in 1d)
 | `status PUBLISHED [ZONE...]` | Lists the old answers that may still be cached, including "no such record" and a wildcard's |
 | `check FILE...` | Only looks for mistakes |
 
-The keeper doesn't reload your name server. Give `watch` and `publish` the time that your slowest server takes to follow a new copy, as in `--lag 5m`, and it's added to each expiry.
+Give `watch` and `publish` the time that your slowest server takes to follow a new copy, as in `--lag 5m`, and it's added to each expiry.
 
-The exit code is 1 if a zone was refused or couldn't be handled, and 2 if the command couldn't run. Keep the published folder, with its `.ledgers/`: that's where the serials and expiries are. A control character in a name is printed as a zone file would have it, such as `\010` for a line feed. [NOTES.md](NOTES.md) has the finer rules.
+The exit code is 1 if a zone was refused, wasn't reloaded or couldn't be handled, and 2 if the command couldn't run. Keep the published folder, with its `.ledgers/`: that's where the serials and expiries are. A control character in a name is printed as a zone file would have it, such as `\010` for a line feed. [NOTES.md](NOTES.md) has the finer rules.
+
+## Reloading the name server
+```sh
+zonekeeper watch zones published --reload 'rndc reload "$ZONE"'
+```
+
+With `--reload`, `watch` and `publish` run the command once each new copy is in place. It's run by `sh -c`, in the keeper's folder, with its environment and no input. `ZONE` holds the source's name without `.zone`. Without the option, nothing is run.
+
+```text
+example.com: published serial 43 (1 added, 1 removed)
+example.com: reloaded
+example.com: old answers may linger until 2027-01-09T09:00:04Z (in 1d)
+```
+
+It fails unless it exits with 0 within 30 s. The copy then stays, the other zones go on, and standard error gets the reason, with the first line of the command's own errors:
+
+```text
+example.com: reload failed: it exited with 1: rndc: connect failed: 127.0.0.1#953: connection refused
+```
+
+A reload that failed, or was cut off by a kill, is tried again until it succeeds, whatever state the source is in: once by each `publish` with the option, and by `watch` at its start and every 30 s. Until then the server is still giving out the old answers, so they have no expiry, and `status` exits with 1 if there are any. Their lifetimes count from the reload. If you've reloaded by hand instead, say so with `publish SOURCES PUBLISHED --reload true`.
 
 ## Shared files and ranges
 ```text
@@ -76,7 +97,10 @@ The next publication then counts on from the source's serial, so 50 gives 51. Th
 - The keeper can't notice a mistyped serial. If it's larger and in reach, the next change counts on from it, and lowering it again does nothing. Each serial is only compared with the one before, so a secondary that misses jumps of 2³¹ or more in all won't fetch the result.
 - A source or an included file has to end with a line feed, even after a comment or blanks, or it's refused as possibly cut short. A cut at a line's end can't be noticed: if what's left is a sound zone, it's published.
 - A lost ledger is made again from the copy. Earlier answers are then taken to linger for the longest TTL in that copy, from that publication plus the lag, and `status` lists them as `answers from before the ledger was lost`. An earlier TTL may have been longer, and then the all-clear comes early.
-- Expiry counts from when the copy is in place, plus `--lag`. If a server takes longer than that to follow, the all-clear comes early. The SOA's old serial is no old answer, so caches may still show it after the all-clear.
+- Reloads run one at a time, so each one that hangs holds up the other zones, and their retries, for 30 s.
+- An owed reload is kept in the zone's ledger. If that's lost, the zone is reloaded when it's made again, but only if that run has `--reload`.
+- Versions of the keeper from before `--reload` take this one's ledgers for damaged, even if the option was never used.
+- Expiry counts from when the copy is in place, or has been reloaded, plus `--lag`. If a server takes longer than that to follow, the all-clear comes early. The SOA's old serial is no old answer, so caches may still show it after the all-clear.
 - Answers from before the first publication aren't counted, and nor are a child zone's, even when its delegation is removed. Either may outlast the all-clear.
 - Run the keeper as root or as the files' owner. Linux tells nobody else that a file is still open for writing, so as another user it may publish one that's half saved.
 - An alias that loops through a DNAME is allowed. It's published, and the names in the loop won't resolve.
@@ -99,13 +123,20 @@ Most of these are about records that have already been read. They know only the 
 - Every removed or changed record is noted with the TTL that it had, and so are the others of its name and type, and an SOA that changed in more than its serial. That holds for the copy and for the ledger's last version, even if the copy is missing, stale or edited.
 - When a ledger is made again from a copy, the lost answers are noted with exactly the longest TTL in that copy, its SOA's included.
 - Nothing else is noted but a record below a new delegation, a wildcard's record for a name that's new, and a "no such record" where a type was added, a name was removed or the lifetime of such answers fell. Each has the lifetime that the old zone gave it. Whether one of those three is really needed, or is missing, is only tested.
-- A noted answer expires exactly that long after publication, plus the lag. Later publications don't drop it early.
+- A noted answer expires exactly that long after publication, or after the reload if one is called for, plus the lag. Later publications don't drop it early.
 - A ledger gives the all-clear exactly when publishing has finished and all its noted answers have expired. `status` and the watcher's announcement report from it only after finding that the copy agrees.
 
 **From the decision to the disk** (src/main.stet, src/keeper.stet, src/sources.stet and src/published.stet)
 - The choice is made from the zone's own source, ledger and copy.
 - Just what was chosen is saved, with the lag from the command line, and a publication that doesn't fail has saved both files. The whole ledger is saved before the copy, and the time of publication is read after the copy is saved.
-- A ledger that reads back at all has what was saved. No other code saves files, except to forget a ledger's expired answers.
+- A ledger that reads back at all has what was saved. No other code saves files, except to forget a ledger's expired answers or to note a reload.
+
+**Reloading** (src/reloads.stet, src/keeper.stet, src/ledgers.stet and src/main.stet)
+- The only program that's started is `sh -c` with the command line's `--reload`, unchanged, so no zone's name becomes part of the command. That the name arrives in `ZONE` is only tested.
+- With the option, the ledger that's saved before a new copy says that it needs a reload. Later publications keep that mark, with or without the option.
+- With the option, a publication that doesn't fail goes on to the reload, once both files are saved. That succeeds only if Stet's library reports an exit code of 0, and otherwise an error is printed.
+- A reload is noted as done only after it has succeeded, and the answers that wait for it have no expiry before then.
+- A retry runs the command only if the ledger and the copy on the disk show that it's due, and then it reloads or prints an error. When retries are made is only tested.
 
 **Reading a zone's files** (src/snapshots.stet)
 - Neither a source nor an included file is read while Linux says that it, or the file that it links to, is open for writing.
@@ -123,13 +154,14 @@ Most of these are about records that have already been read. They know only the 
 
 ## What's checked on every call
 - A copy is read back before it's saved, and isn't published unless that gives the chosen serial and records. That uses the keeper's own reader. The copies haven't been loaded by a real name server.
-- The runtime refuses any write outside the published folder.
+- The runtime refuses any write outside the published folder. That doesn't bind the reload command, which has all of the keeper's user's rights.
 
 ## What's only tested
 - Reading and writing zone files: that comments and spelling don't change the records, that different values stay different, and that each accepted value passes the check above. src/spellings.tests tries every known type.
 - What `$INCLUDE` and `$GENERATE` mean, their limits, and that `watch` follows each zone that includes a saved file.
 - Finding contradictions.
-- Finding the old answers that aren't changed records. src/caches.tests compares the ledger with a model of caches, for expiries that are early, late or needless. It has wildcards, delegations, DNAME, DS, a lag, lost, stale and edited copies, lost ledgers, and publications that stop part way.
+- Finding the old answers that aren't changed records. src/caches.tests compares the ledger with a model of caches, for expiries that are early, late or needless. It has wildcards, delegations, DNAME, DS, a lag, lost, stale and edited copies, lost ledgers, failed reloads, and publications that stop part way.
+- How the reload command is run and stopped. test/reload.sh uses a real shell, but no real `rndc`.
 - That a sound save gets as far as being published, that the all-clear is ever announced, settling, noticing an open file where Linux won't say, holding the lock, leaving the sources alone when the folders are mixed up, recovery from kills, power cuts and full disks, and the words that are printed.
 
-A change to a zone of a million records took 12 s and 1.6 GB, during which other zones wait. Looking over 5,000 small zones took 0.3 s, or 1.1 s if each includes a file.
+A change to a zone of a million records took 12 s and 1.6 GB, during which other zones wait. `--reload` adds about a quarter to that, since the ledger is saved once more. Looking over 5,000 small zones took 0.3 s, or 1.1 s if each includes a file.
