@@ -296,6 +296,7 @@ pub fn Keeper.announce_expiry(self, zone: Str) -> Moment? {
       and last Published.ledger(_, read_name) returned some(was)
       and read_name == zone
       and identical(saved.version, was.version)
+      and saved.reload == was.reload
       and saved.is_installed
       and was.is_installed
       and last Clock.now returned now
