@@ -110,20 +110,26 @@ The next publication then counts on from the source's serial, so 50 gives 51. Th
 - Files with signatures are refused.
 
 ## What's proved
-Most of these are about records that have already been read. They know only the ledger and the copy that the keeper finds at a save. An edit to the copy that's gone by then is unknown to it. If a ledger is rolled back to a backup, or is removed, the all-clear may come early, and if the copy goes with it, a serial may be used twice.
+Most of these are about records that have already been read. "In service" means in the published copy, whether or not a server has loaded it.
+
+The proofs go by the ledger and the copy as the keeper finds them, so they don't cover an edit to the copy that's gone by then. If a ledger is removed, or rolled back to a backup, the all-clear may come early and an owed reload may be forgotten. If the copy goes with it, a serial may be used twice.
 
 **Serials** (src/ledgers.stet)
 - A save with the records that are in service keeps the serial, unless a publication was cut short, or someone has tampered with the copy or the ledger.
 - What's chosen for publishing has exactly the save's records. Without a sound file, nothing is chosen but what's already in service.
-- If it differs from the copy, or from the ledger's last version, its serial is higher than that one's as secondaries compare them, even across the wrap at 2³². The choice fails only if no serial is higher than both.
-- So while a ledger is kept, the keeper never gives one serial to two sets of records, until the count has gone all the way round, which a few large jumps in the source's serial can bring about.
-- A new serial is above the source's too, if that's a larger number than both and the next one after it is higher than both. Otherwise the source's has no effect, after the first publication. It never makes a new serial due. Just which number is chosen, such as today's date, is only tested.
+- A version that differs from the copy has a higher serial than the copy, as secondaries compare them, even across the wrap at 2³². The same goes for the ledger's last version. Choosing a serial fails only if none is higher than both.
+- So while a ledger is kept, no serial is given to two sets of records, until the count has gone all the way round. A few large jumps in the source's serial can take it round.
+- The first serial is above the source's. So is a later one, if the source's is a larger number than the copy's and the ledger's, and isn't too far ahead for secondaries to follow. Otherwise the source's is ignored. Editing it alone never raises the serial.
+- Just which number is chosen, such as today's date, is only tested.
 
 **Old answers** (src/ledgers.stet and src/old_answers.stet)
 - Every removed or changed record is noted with the TTL that it had, and so are the others of its name and type, and an SOA that changed in more than its serial. That holds for the copy and for the ledger's last version, even if the copy is missing, stale or edited.
 - When a ledger is made again from a copy, the lost answers are noted with exactly the longest TTL in that copy, its SOA's included.
-- Nothing else is noted but a record below a new delegation, a wildcard's record for a name that's new, and a "no such record" where a type was added, a name was removed or the lifetime of such answers fell. Each has the lifetime that the old zone gave it. Whether one of those three is really needed, or is missing, is only tested.
-- A noted answer expires exactly that long after publication, or after the reload if one is called for, plus the lag. Later publications don't drop it early.
+- Only three other kinds of answer can be noted, each with the lifetime that the old zone gave it. Whether one of these is really needed, or is missing, is only tested.
+  - A record below a new delegation.
+  - A wildcard's record, for a name that's new.
+  - A "no such record", where a type was added, a name was removed or the lifetime of such answers fell.
+- A noted answer expires after exactly its lifetime plus the lag. That counts from the publication, or from the reload if one is called for. After a retry, the lag is the one given to the run that retried. Later publications don't drop an answer early.
 - A ledger gives the all-clear exactly when publishing has finished and all its noted answers have expired. `status` and the watcher's announcement report from it only after finding that the copy agrees.
 
 **From the decision to the disk** (src/main.stet, src/keeper.stet, src/sources.stet and src/published.stet)
@@ -132,14 +138,14 @@ Most of these are about records that have already been read. They know only the 
 - A ledger that reads back at all has what was saved. No other code saves files, except to forget a ledger's expired answers or to note a reload.
 
 **Reloading** (src/reloads.stet, src/keeper.stet, src/ledgers.stet and src/main.stet)
-- The only program that's started is `sh -c` with the command line's `--reload`, unchanged, so no zone's name becomes part of the command. That the name arrives in `ZONE` is only tested.
+- The only program that's started is `sh -c` with the command line's `--reload`, unchanged, so no zone's name becomes part of the command. That the name arrives in `ZONE` is only tested. Your command can still run the name, if it hands `$ZONE` to another shell, as `ssh` and `eval` do.
 - With the option, the ledger that's saved before a new copy says that it needs a reload. Later publications keep that mark, with or without the option.
 - With the option, a publication that doesn't fail goes on to the reload, once both files are saved. That succeeds only if Stet's library reports an exit code of 0, and otherwise an error is printed.
 - A reload is noted as done only after it has succeeded, and the answers that wait for it have no expiry before then.
-- A retry runs the command only if the ledger and the copy on the disk show that it's due, and then it reloads or prints an error. When retries are made is only tested.
+- A retry runs the command only if the ledger and the copy on the disk show that it's due, and then it reloads or prints an error. That `publish` and `watch` retry at all, after a failure or a kill, is only tested.
 
 **Reading a zone's files** (src/snapshots.stet)
-- Neither a source nor an included file is read while Linux says that it, or the file that it links to, is open for writing.
+- Before a source or an included file is read, Linux is asked whether it, or the file that it links to, is open for writing. If Linux says that it is, it isn't read. Noticing a write that begins during the reading is only tested.
 - An included file is opened only after Stet's library has found its name to stay inside the source's folder.
 - A zone that includes files is checked only if two readings of them were the same. That the right files are read, and that this gives one moment's contents, is only tested.
 
@@ -147,10 +153,10 @@ Most of these are about records that have already been read. They know only the 
 - A zone isn't found sound if the last byte of its source, or of an included file that was read, isn't a line feed. So it's never chosen for publishing.
 
 **Printing** (src/output.stet and src/main.stet)
-- No line that the keeper prints has an ASCII control character inside it, so a name can't begin a line of its own. That leaves out the help and mistakes in the command line, which Stet's library prints. That such a character comes out as `\010` does, and the rest unchanged, is only tested.
+- No line that the keeper prints has an ASCII control character inside it, so a name can't begin a line of its own. That leaves out what Stet itself prints: the help, mistakes in the command line and its own warnings. That such a character is printed in the form `\010`, and the rest unchanged, is only tested.
 
 **Order** (src/proofs/record_order.stet)
-- Swapping two neighboring records that each have their own name doesn't change the records that are read. That starts from lines that are already split into words.
+- Swapping two neighboring records that each have their own name doesn't change the records that are read, unless an indented record follows, which takes the name above it. The proof starts from lines that are already split into words, and doesn't cover moving a `$INCLUDE` or `$GENERATE` line.
 
 ## What's checked on every call
 - A copy is read back before it's saved, and isn't published unless that gives the chosen serial and records. That uses the keeper's own reader. The copies haven't been loaded by a real name server.
@@ -161,7 +167,7 @@ Most of these are about records that have already been read. They know only the 
 - What `$INCLUDE` and `$GENERATE` mean, their limits, and that `watch` follows each zone that includes a saved file.
 - Finding contradictions.
 - Finding the old answers that aren't changed records. src/caches.tests compares the ledger with a model of caches, for expiries that are early, late or needless. It has wildcards, delegations, DNAME, DS, a lag, lost, stale and edited copies, lost ledgers, failed reloads, and publications that stop part way.
-- How the reload command is run and stopped. test/reload.sh uses a real shell, but no real `rndc`.
-- That a sound save gets as far as being published, that the all-clear is ever announced, settling, noticing an open file where Linux won't say, holding the lock, leaving the sources alone when the folders are mixed up, recovery from kills, power cuts and full disks, and the words that are printed.
+- How the reload command is run and stopped, and that its own output isn't shown. test/reload.sh uses a real shell, but no real `rndc`.
+- That a sound save gets as far as being published, that the all-clear is ever announced, settling, noticing an open file where Linux won't say, holding the lock, leaving the sources alone when the folders are mixed up, recovery from kills, power cuts and full disks, the exit codes, and the words that are printed.
 
 A change to a zone of a million records took 12 s and 1.6 GB, during which other zones wait. `--reload` adds about a quarter to that, since the ledger is saved once more. Looking over 5,000 small zones took 0.3 s, or 1.1 s if each includes a file.
