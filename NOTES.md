@@ -17,6 +17,7 @@
 11. No file is included from outside the folder of the zone's source.
 12. With `--reload`, every new copy is reloaded or is reported as not. If the keeper is killed first, its next run with the option sees to that.
 13. No part of a zone's name is ever run as a command.
+14. A run keeps to the published folder that it began with. Once that's moved, removed or replaced, no further zone is published or reloaded, nothing is made or written in its place, and the run names the folder and exits with 2.
 
 ## Other rules
 **Files**
@@ -26,7 +27,9 @@
 - A file counts as half-saved while it's open for writing, under any of its names. Linux only tells that to root and the file's owner, so the keeper has to run as one of those. For anyone else, `watch` goes by the writes and closes that it has seen in and below the sources' folder, and `publish` can't tell.
 - A source with no final line feed is refused for that alone, and its other mistakes are reported once it has one. An empty one is refused for having no SOA. A copy needs no final line feed.
 - Removing a source isn't an error, and leaves its copy. To retire a zone, remove its copy and its ledger too.
-- After a failure such as a full disk, `watch` tries that zone again every 30 s. It exits with 2 if either folder is moved or removed, as when the published one is restored from a backup.
+- After a failure such as a full disk, `watch` tries that zone again every 30 s. It exits with 2 if the sources' folder is moved or removed.
+- If the published folder goes during a run, the zone in hand may be finished in the old one, but it isn't reloaded. A reload that was running just then is reported as failed and stays owed, since the server may have loaded another folder's copy. A move that's undone before the keeper next looks isn't noticed, and an idle `watch` looks every 10 s.
+- A link in the published folder has to stay inside it. A copy or a ledger that's a link is read, but can't be replaced.
 - Only one keeper may publish to a folder at a time, and it can't be the sources' folder. A folder with ledgers can't be the sources, which catches the two being swapped. If some other folder of sources is named as the published one, any file there that has the keeper's first line is taken for a copy.
 
 **Reading**

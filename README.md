@@ -41,7 +41,7 @@ example.com: old answers may linger until 2027-01-09T09:00:04Z (in 1d)
 
 Give `watch` and `publish` the time that your slowest server takes to follow a new copy, as in `--lag 5m`, and it's added to each expiry.
 
-The exit code is 1 if a zone was refused, wasn't reloaded or couldn't be handled, and 2 if the command couldn't run. Keep the published folder, with its `.ledgers/`: that's where the serials and expiries are. A control character in a name is printed as a zone file would have it, such as `\010` for a line feed. [NOTES.md](NOTES.md) has the finer rules.
+The exit code is 1 if a zone was refused, wasn't reloaded or couldn't be handled, and 2 if the command couldn't run. Keep the published folder, with its `.ledgers/`: that's where the serials and expiries are. If it's moved, removed or replaced during a run, the keeper goes on to no other zone, and exits with 2. A control character in a name is printed as a zone file would have it, such as `\010` for a line feed. [NOTES.md](NOTES.md) has the finer rules.
 
 ## Reloading the name server
 ```sh
@@ -85,7 +85,7 @@ Either directive may be in lower case. A copy has the records written out, so re
 - VALUE is one word. Quotes around it are dropped, and `\"` inside them becomes a quote. So a TXT string with a space or a `;` needs both kinds, as in `"\"pool $; spare\""`. A `;` that would begin a comment there is a mistake.
 
 ## After a restore
-The keeper can't notice that the published folder was restored from a backup. It would count on from the backup's serial, which secondaries may already have or have passed. So before you start it again, for each zone:
+The keeper can't notice that the published folder was restored from a backup while it was stopped. It would count on from the backup's serial, which secondaries may already have or have passed. So before you start it again, for each zone:
 
 1. Find the highest serial that any of your servers has, and set the source's serial to that or more.
 2. Make sure that the source's records differ from the restored copy's, if only in a TTL. Editing the serial alone publishes nothing.
@@ -96,6 +96,7 @@ The next publication then counts on from the source's serial, so 50 gives 51. Th
 ## Limits
 - The keeper can't notice a mistyped serial. If it's larger and in reach, the next change counts on from it, and lowering it again does nothing. Each serial is only compared with the one before, so a secondary that misses jumps of 2³¹ or more in all won't fetch the result.
 - A source or an included file has to end with a line feed, even after a comment or blanks, or it's refused as possibly cut short. A cut at a line's end can't be noticed: if what's left is a sound zone, it's published.
+- A published folder that's being emptied, as by `rm -r`, hasn't gone yet. A zone that's published just then is taken to have lost its copy or its ledger.
 - A lost ledger is made again from the copy. Earlier answers are then taken to linger for the longest TTL in that copy, from that publication plus the lag, and `status` lists them as `answers from before the ledger was lost`. An earlier TTL may have been longer, and then the all-clear comes early.
 - Reloads run one at a time, so each one that hangs holds up the other zones, and their retries, for 30 s.
 - An owed reload is kept in the zone's ledger. If that's lost, the zone is reloaded when it's made again, but only if that run has `--reload`.
@@ -136,6 +137,7 @@ The proofs go by the ledger and the copy as the keeper finds them, so they don't
 - The choice is made from the zone's own source, ledger and copy.
 - Just what was chosen is saved, with the lag from the command line, and a publication that doesn't fail has saved both files. The whole ledger is saved before the copy, and the time of publication is read after the copy is saved.
 - A ledger that reads back at all has what was saved. No other code saves files, except to forget a ledger's expired answers or to note a reload.
+- A run opens or makes the published folder once, and copies and ledgers are read and saved through that open folder. It's found to still have its name before each publication and each reload, and again before a reload is noted as done. That the run then ends with 2 is only tested.
 
 **Reloading** (src/reloads.stet, src/keeper.stet, src/ledgers.stet and src/main.stet)
 - The only program that's started is `sh -c` with the command line's `--reload`, unchanged, so no zone's name becomes part of the command. That the name arrives in `ZONE` is only tested. Your command can still run the name, if it hands `$ZONE` to another shell, as `ssh` and `eval` do.

@@ -229,13 +229,13 @@ test "a record that moves between two files while they're read is never left out
     _ = publish()
 
     // The record is added before it's removed, so at every moment one of the files has it.
-    operation = each(1..=120)
+    operation = each(1..=150)
     (result, move) = sim.pause_at_file_operation(operation, 1m, publish, _ => {
       write("one", "a TXT 1\nb TXT 1\n")
       write("two", "; moved\n")
     })
 
-    if operation == 120 { expect move is none }
+    if operation == 150 { expect move is none }
     expect result.stdout == "a: no change, so serial 42 stays in service\n"
       or result.stderr.ends_with(": it's still being written (included by a.zone)\n")
     expect read_file("out/a.zone") is some(text) and text.contains("b.a. 0 IN TXT")

@@ -44,6 +44,7 @@ pub fn Keeper.zones(self) -> List<Text> {
   zones.into_list().sorted()
 }
 
+// Fails only if the published folder has gone, as `retry_reload` does.
 pub fn Keeper.refresh(self, zone: Str, seen: ZoneSeen? = none) -> (Outcome, Reloading) {
   // A plan's source is always this zone's file, read in full and found sound.
   claim before ledgers.plan(_, _, source, _) {
@@ -59,9 +60,12 @@ pub fn Keeper.refresh(self, zone: Str, seen: ZoneSeen? = none) -> (Outcome, Relo
     }
   }
 
-  claim before Keeper.publish(keeper, name, _) { keeper == self and name == zone }
-  claim if result.0 is :current { sources.load returned _ and Keeper.publish returned _ }
+  claim before Keeper.publish(keeper, name, _) { identical(keeper, self) and name == zone }
+  claim if succeeds and result.0 is :current {
+    sources.load returned _ and Keeper.publish returned _
+  }
 
+  @published.fail_if_replaced()
   (source, outcome) = @load(zone, seen)
   if outcome is :unsettled(_) { return (outcome, :unknown) }
 
@@ -105,18 +109,18 @@ fn Keeper.publish(self, zone: Str, source: Sound?) -> Reloading {
     identical(planned_from, source)
       and has_command == (@reload_command is not none)
       and (last Published.ledger(folder, name) returned ledger
-        and folder == @published
+        and identical(folder, @published)
         and name == zone
         and identical(ledger, saved))
       and (last Published.in_service(folder, name) returned served
-        and folder == @published
+        and identical(folder, @published)
         and name == zone
         and identical(served, in_service))
   }
 
   // Just what it chose is installed, with the keeper's lag, and that's never left out.
   claim before Published.install(folder, name, ledger, lag) {
-    folder == @published
+    identical(folder, @published)
       and name == zone
       and lag == @lag
       and last ledgers.plan returned some(chosen)
@@ -130,12 +134,17 @@ fn Keeper.publish(self, zone: Str, source: Sound?) -> Reloading {
   }
 
   claim before Keeper.reload(keeper, name, ledger, is_own) {
-    keeper == self
+    identical(keeper, self)
       and name == zone
       and is_own
       and Published.install returned _
       and last Published.save_ledger(_, _, saved) returned _
       and identical(saved, ledger)
+  }
+
+  // Nothing is begun in a folder that has gone, however long the files took to read.
+  claim before Published.install {
+    after ledgers.plan returned _ { Published.check_in_place returned _ }
   }
 
   claim before reports.expiry { Published.install returned _ }
@@ -158,6 +167,7 @@ fn Keeper.publish(self, zone: Str, source: Sound?) -> Reloading {
     // Installing forgets the answers that have expired, so this is the last chance to say so.
     has_old_answers = not planned.pending.is_empty() or not planned.lingering.is_empty()
     var ledger = planned
+    @published.check_in_place()
     @published.install(zone, edit ledger, @lag)
     output.print(reports.published(zone, in_service, ledger))
     has_failed = @reload_command is not none and not @reload(zone, edit ledger, is_own: true)
@@ -183,18 +193,33 @@ fn Keeper.reload(self, zone: Str, edit ledger: Ledger, is_own: Bool, serial: u32
   // The reload stays owed until it has succeeded, and lifetimes count from after that.
   claim before Clock.now { reloads.run returned _ }
   claim before Published.save_ledger(folder, name, saved) {
-    folder == @published
+    identical(folder, @published)
       and name == zone
       and reloads.run returned _
       and last Clock.now returned now
       and ledgers.is_reloaded(saved, old ledger, is_own, now, @lag)
   }
 
-  claim never uses files except [reloads.run, Published.save_ledger]
+  // The server goes by the folder's name, so that has to be this folder's before and after.
+  claim before reloads.run { Published.check_in_place returned _ }
+  claim before Published.save_ledger {
+    after reloads.run returned _ { Published.check_in_place returned _ }
+  }
+
+  claim never uses files except [files.read, reloads.run, Published.save_ledger]
 
   command = @reload_command else panic("the caller has checked that there's one")
-  reloads.run(command, zone) catch failure {
-    output.print_error(reports.not_reloaded(zone, "{failure}"))
+  {
+    @published.check_in_place()
+    reloads.run(command, zone)
+    @published.check_in_place()
+  } catch failure {
+    reason = match failure {
+      io.Error(e) => reports.file_error(e)
+      else => "{failure}"
+    }
+
+    output.print_error(reports.not_reloaded(zone, reason))
     return false
   }
 
@@ -215,7 +240,7 @@ pub type Retry = not_owed | reloaded | failed
 pub fn Keeper.retry_reload(self, zone: Str, is_serial_shown: Bool = false) -> Retry {
   // It goes by the ledger and the copy that are on the disk, and runs only if one is due.
   claim before Keeper.reload(keeper, name, ledger, is_own) {
-    keeper == self
+    identical(keeper, self)
       and name == zone
       and (last Published.ledger(_, read_name) returned some(saved)
         and read_name == zone
@@ -227,7 +252,8 @@ pub fn Keeper.retry_reload(self, zone: Str, is_serial_shown: Bool = false) -> Re
   }
 
   // One that's due is never passed over in silence.
-  claim match result {
+  claim if fails { Published.fail_if_replaced failed _ }
+  claim fails or match result {
     :reloaded => Keeper.reload returned true
     :failed => output.print_error called
     :not_owed => @reload_command is none
@@ -238,6 +264,7 @@ pub fn Keeper.retry_reload(self, zone: Str, is_serial_shown: Bool = false) -> Re
   }
 
   if @reload_command is none { return :not_owed }
+  @published.fail_if_replaced()
 
   saved = @published.ledger(zone) catch failure {
     reason = match failure {
@@ -291,7 +318,7 @@ pub fn Keeper.announce_expiry(self, zone: Str) -> Moment? {
 
   // The ledger is only rewritten to forget expired answers.
   claim before Published.save_ledger(folder, name, saved) {
-    folder == @published
+    identical(folder, @published)
       and name == zone
       and last Published.ledger(_, read_name) returned some(was)
       and read_name == zone

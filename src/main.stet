@@ -17,6 +17,7 @@ import ./zone_file { Broken }
 // reload command writes.
 claim never uses files except [
   files.read,
+  Published.open_or_create,
   Published.lock,
   Published.install,
   Published.save_ledger,
@@ -38,9 +39,9 @@ claim never uses reloads.run except [Keeper.reload]
 claim never uses programs except [reloads.run]
 
 // Only the help and mistakes in the command line are printed without going through output.stet.
-// io.lock would report a long wait, but it's never asked to wait.
+// Taking the lock would report a long wait, but it's never asked to wait.
 claim never uses Stdout except [output.print, cli.read, cli.report]
-claim never uses Log except [output.print_error, cli.report, io.lock]
+claim never uses Log except [output.print_error, cli.report, io.Folder.lock]
 
 // Publishes hand-edited zone files, and raises their serials only when their meaning changes.
 type Zonekeeper =
@@ -106,11 +107,11 @@ fn with_keeper(
 ) -> Bool {
   _ = io.Folder.open_to_read(from)  // A mistyped name shouldn't leave a new folder behind.
   if io.is_same_file(from, to) { fail CannotStart.same_folder }
-  if not Published.new(from).zones().is_empty() { fail CannotStart.swapped }
+  if not Published.open(from).zones().is_empty() { fail CannotStart.swapped }
 
-  folder = Published.new(to)
+  folder = Published.open_or_create(to)
   _lock = folder.lock() catch io.Error { reason: :busy, .. } { fail CannotStart.locked }
-  work(Keeper { sources: from, published: folder, lag, reload_command })
+  work(Keeper { sources: from, published: take folder, lag, reload_command })
 }
 
 fn publish_all(zone_keeper: Keeper) -> Bool {
@@ -131,6 +132,7 @@ fn publish_all(zone_keeper: Keeper) -> Bool {
     if not is_reloaded or outcome is :refused | :unsettled(_) | :failed { is_ok = false }
   }
 
+  zone_keeper.published.fail_if_replaced()
   is_ok
 }
 
@@ -143,11 +145,11 @@ fn watch(zone_keeper: Keeper, settle: Duration) {
   if received is some(signal) { Signals.exit_with_signal(signal) }
 }
 
-fn status(folder: Published, named: List<Text>) -> Bool {
-  zones = if named.is_empty() { folder.all_zones() } else { named }
+fn status(top: Path, named: List<Text>) -> Bool {
+  zones = if named.is_empty() { Published.open(top).all_zones() } else { named }
   var is_ok = true
   for zone in zones {
-    is_known = print_status(folder, zone) catch failure {
+    is_known = print_status(top, zone) catch failure {
       reason = match failure {
         io.Error(e) => reports.file_error(e)
         else => "{failure}"
@@ -163,7 +165,7 @@ fn status(folder: Published, named: List<Text>) -> Bool {
   is_ok
 }
 
-fn print_status(folder: Published, zone: Str) -> Bool {
+fn print_status(top: Path, zone: Str) -> Bool {
   // A status is of the ledger that's on the disk, and only if the copy agrees with it.
   claim before reports.status(_, ledger, now) {
     last Clock.now returned now
@@ -175,7 +177,8 @@ fn print_status(folder: Published, zone: Str) -> Bool {
       and identical(checked, ledger)
   }
 
-  ledger = folder.ledger(zone) else {
+  found: Published? = Published.open(top) catch io.Error { reason: :missing, .. } { none }
+  (some(folder), some(ledger)) = (found, found?.ledger(zone)) else {
     output.print_error("{zone}: it has no ledger in that folder")
     return false
   }
@@ -192,20 +195,25 @@ fn print_status(folder: Published, zone: Str) -> Bool {
 
 spec fn is_keeper_of(zone_keeper: Keeper, command: Zonekeeper) -> Bool {
   match command {
-    :watch(from, to, options) => zone_keeper == Keeper {
-      sources: from.path(),
-      published: Published.new(to.path()),
-      lag: options.lag,
-      reload_command: options.reload,
-    }
-    :publish(from, to, options) => zone_keeper == Keeper {
-      sources: from.path(),
-      published: Published.new(to.path()),
-      lag: options.lag,
-      reload_command: options.reload,
-    }
+    :watch(from, to, options) => is_set_up(zone_keeper, from, to, options.lag, options.reload)
+    :publish(from, to, options) => is_set_up(zone_keeper, from, to, options.lag, options.reload)
     :check(_) | :status(_, _) => false
   }
+}
+
+spec fn is_set_up(
+  zone_keeper: Keeper,
+  from: cli.File,
+  to: cli.File,
+  lag: Duration,
+  reload: ReloadCommand?,
+) -> Bool {
+  zone_keeper.sources == from.path()
+    and zone_keeper.lag == lag
+    and zone_keeper.reload_command == reload
+    and any Published.open_or_create(top) returned folder {
+      top == to.path() and identical(folder, zone_keeper.published)
+    }
 }
 
 fn run(command: Zonekeeper) -> Bool {
@@ -217,6 +225,9 @@ fn run(command: Zonekeeper) -> Bool {
   claim before Keeper.retry_reload(zone_keeper, _, _) {
     Published.lock returned _ and is_keeper_of(zone_keeper, command)
   }
+
+  // The published folder is made, if at all, just once.
+  claim Published.open_or_create.calls.size <= 1
 
   // Nothing is run but the command line's own --reload.
   claim before reloads.run(line, _) {
@@ -241,7 +252,7 @@ fn run(command: Zonekeeper) -> Bool {
     :check(files) => files.count(file => not check(file)) == 0
     :publish(from, to, options) =>
       with_keeper(from.path(), to.path(), options.lag, options.reload, publish_all)
-    :status(folder, zones) => status(Published.new(folder.path()), zones)
+    :status(folder, zones) => status(folder.path(), zones)
   }
 }
 

@@ -1,4 +1,5 @@
 // The folder that the name server reads. Beside the copies, .ledgers/ has a ledger for each zone.
+import file_details
 import io
 import json
 import ./ledgers { Ledger }
@@ -6,7 +7,9 @@ import ./sources
 import ./zone_file
 import ./zones { Version }
 
-pub type Published { top: Path }
+// The folder is held open and its files are reached through that, so whatever becomes of its name,
+// they're never mixed up with another folder's.
+pub type Published { top: Path, folder: io.Folder, opened: io.Stat? }
 
 // The keeper can't tell what this file stands for, and so won't replace it.
 pub data Untrusted { path: Text, reason: Text }
@@ -24,37 +27,76 @@ pub Misspelled is Shown {
   }
 }
 
-pub fn Published.new(top: Path) -> Published { Published { top } }
+pub fn Published.open(top: Path) -> Published { Published.of(top, io.Folder.open_to_read(top)) }
 
-fn Published.ledger_folder(self) -> Path { "{@top}/.ledgers" }
-fn Published.ledger_file(self, zone: Str) -> Path { "{@ledger_folder()}/{zone}.json" }
-fn Published.copy_file(self, zone: Str) -> Path { "{@top}/{sources.file_name(zone)}" }
+pub fn Published.open_or_create(top: Path) -> Published {
+  // Making a folder syncs even if it's there, which would leave time for it to be replaced.
+  folder = io.Folder.open_to_edit(top) catch io.Error { reason: :missing, .. } {
+    io.Folder.open_or_create(top)
+  }
 
-// Makes the folder if it's missing. Fails with :busy if another keeper is publishing there.
+  Published.of(top, folder)
+}
+
+fn Published.of(top: Path, take folder: io.Folder) -> Published {
+  Published { top, opened: folder.stat(), folder }
+}
+
+const ledger_folder = ".ledgers"
+
+fn ledger_file(zone: Str, folder: Str = ledger_folder) -> Text { "{folder}/{zone}.json" }
+
+// An open folder follows no link, so this returns the name in it that `name` leads to.
+fn Published.follow(self, name: Str) -> Text {
+  is_linked = (@folder.stat(name)?.kind == :link) catch io.Error { reason: :link, .. } { true }
+  if not is_linked { return name }
+  file_details.resolve_inside_text(@top, name, :follow) catch e {
+    fail @folder.error(name, e.reason)
+  }
+}
+
+// Fails with :busy if another keeper is publishing there.
 pub fn Published.lock(self) -> io.Lock {
-  claim never uses files except [io.make_folders, io.lock, io.sync]
+  claim never uses files except [files.read, io.Folder.make_folders, io.Folder.lock, io.Folder.sync]
 
-  io.make_folders(@ledger_folder())
-  lock = io.lock("{@top}/", 0s)
+  ledgers_name = @follow(ledger_folder)
+  @folder.make_folders(ledgers_name)
+  lock = @folder.lock(0s)
 
   // A keeper that was killed may have left a ledger that's visible, but not yet on the disk.
-  io.sync(@ledger_folder())
+  @folder.sync(ledgers_name)
   lock
 }
 
-pub fn Published.stat(self) -> io.Stat? { io.stat(@top) }
+pub fn Published.stat(self) -> io.Stat? { @opened }
 
-// The lock stays with its folder, so it keeps nobody out of another that has taken the name.
-pub fn Published.fail_if_replaced(self, locked: io.Stat?) {
+// Fails unless this is still the folder that the name server finds under its name.
+pub fn Published.check_in_place(self) {
+  claim if succeeds {
+    last io.stat(path) returned some(found)
+      and path == @top
+      and @opened is some(own)
+      and own.is_same_file(found)
+  }
+
+  found = io.stat(@top) else fail io.error(@top, :missing)
+  if not (@opened is some(own) and own.is_same_file(found)) { fail io.error(@top, :changed) }
+}
+
+// Fails if the folder has been moved, removed or replaced, which ends a keeper's run.
+pub fn Published.fail_if_replaced(self) {
   // A disk that can't be read may recover, and meanwhile each zone reports its own failure.
-  found = @stat() catch _ { return }
-  now = found else fail io.error(@top, :missing)
-  if not (locked is some(was) and was.is_same_file(now)) { fail io.error(@top, :changed) }
+  @check_in_place() catch e {
+    if e.reason is :missing | :changed { fail e }
+  }
 }
 
 // Returns the zones that have a ledger.
 pub fn Published.zones(self) -> List<Text> {
-  names = io.list_names(@ledger_folder()) catch io.Error { reason: :missing, .. } { return [] }
+  names = @folder.list_names(@follow(ledger_folder)) catch io.Error { reason: :missing, .. } {
+    return []
+  }
+
   names.filter_map(name => name.strip_suffix(".json").map(zone => "{zone}"))
 }
 
@@ -62,39 +104,44 @@ pub fn Published.zones(self) -> List<Text> {
 // nor .ledgers, since then it's probably the wrong one.
 pub fn Published.all_zones(self) -> List<Text> {
   var zones = Set.of(@zones())
-  for name in io.list_names(@top) {
+  for name in @folder.list_names() {
     zone = sources.zone_of(name) else continue
     if not zones.has(zone) and @may_have_copy(zone) { zones.add(zone) }
   }
 
-  if zones.is_empty() { _ = io.Folder.open_to_read(@ledger_folder()) }
+  if zones.is_empty() { _ = @folder.subfolder(@follow(ledger_folder)) }
   zones.into_list().sorted()
 }
 
 // The name server's folder may also hold zones that aren't the keeper's.
 fn Published.may_have_copy(self, zone: Str) -> Bool {
-  text = io.read(@copy_file(zone)) catch e {
+  text = @folder.read(@follow(sources.file_name(zone))) catch e {
     return e.reason is not :missing | :is_folder | :not_file
   }
 
   text.starts_with(zone_file.header)
 }
 
-fn read_if_present(path: Path) -> List<u8>? {
-  // A file that can't be read is never taken for a missing one.
-  claim if succeeds and result is none { io.read failed io.Error { reason: :missing, .. } }
-  claim if succeeds and result is some(bytes) {
-    last io.read(from, _) returned contents and from == path and contents == bytes
+fn Published.read_if_present(self, name: Str) -> List<u8>? {
+  claim before io.Folder.read(folder, path, _) {
+    identical(folder, @folder) and last Published.follow(_, given) returned path and given == name
   }
 
-  io.read(path) catch io.Error { reason: :missing, .. } { return none }
+  // A file that can't be read is never taken for a missing one.
+  claim if succeeds and result is none { io.Folder.read failed io.Error { reason: :missing, .. } }
+  claim if succeeds and result is some(bytes) {
+    last io.Folder.read returned contents and contents == bytes
+  }
+
+  path = @follow(name)
+  @folder.read(path) catch io.Error { reason: :missing, .. } { return none }
 }
 
 pub fn Published.ledger(self, zone: Str) -> Ledger? {
   // A ledger reads back as it was saved.
   claim if succeeds {
-    last read_if_present(path) returned found
-      and path == @ledger_file(zone)
+    last Published.read_if_present(_, path) returned found
+      and path == ledger_file(zone)
       and if found is some(bytes) {
         result is not none and every saved: Ledger {
           if json.spells(bytes, saved) { result == saved }
@@ -104,17 +151,17 @@ pub fn Published.ledger(self, zone: Str) -> Ledger? {
       }
   }
 
-  path = @ledger_file(zone)
-  saved = try read_if_present(path)
+  path = ledger_file(zone)
+  saved = try @read_if_present(path)
   json.decode_saved<Ledger>(saved) catch e {
-    fail Untrusted { path: path.display(), reason: "it's damaged ({e})" }
+    fail Untrusted { path: @folder.name_of(path), reason: "it's damaged ({e})" }
   }
 }
 
 pub fn Published.in_service(self, zone: Str) -> Version? {
   claim if succeeds {
-    last read_if_present(path) returned found
-      and path == @copy_file(zone)
+    last Published.read_if_present(_, path) returned found
+      and path == sources.file_name(zone)
       and if found is some(text) {
         result is some(version) and read_copy(text, zone) == version
       } else {
@@ -122,13 +169,16 @@ pub fn Published.in_service(self, zone: Str) -> Version? {
       }
   }
 
-  path = @copy_file(zone)
-  text = try read_if_present(path)
+  path = sources.file_name(zone)
+  text = try @read_if_present(path)
   version = read_copy(text, zone) catch broken {
-    fail Untrusted { path: path.display(), reason: "it's damaged ({broken.problems[0].message})" }
+    fail Untrusted {
+      path: @folder.name_of(path),
+      reason: "it's damaged ({broken.problems[0].message})",
+    }
   }
 
-  version else fail Untrusted { path: path.display(), reason: "zonekeeper didn't write it" }
+  version else fail Untrusted { path: @folder.name_of(path), reason: "zonekeeper didn't write it" }
 }
 
 // Returns none if the text is somebody's own work.
@@ -162,7 +212,7 @@ pub fn Published.is_in_step(self, zone: Str, ledger: Ledger) -> Bool {
 pub fn Published.install(self, zone: Str, edit ledger: Ledger, lag: Duration) {
   // The copy reads back as the ledger's version, and the whole ledger is on record before it.
   claim before Published.save_copy(folder, name, text) {
-    folder == self
+    identical(folder, self)
       and name == zone
       and read_copy(text, zone) == (old ledger).version
       and last Published.save_ledger(_, _, saved) returned _
@@ -177,7 +227,7 @@ pub fn Published.install(self, zone: Str, edit ledger: Ledger, lag: Duration) {
 
   // What's saved is the ledger as it was given, or else as it is once the copy is in place.
   claim before Published.save_ledger(folder, name, saved) {
-    folder == self
+    identical(folder, self)
       and name == zone
       and (identical(saved, old ledger)
         or (last Clock.now returned now and ledgers.is_confirmed(saved, old ledger, now, lag)))
@@ -199,24 +249,30 @@ pub fn Published.install(self, zone: Str, edit ledger: Ledger, lag: Duration) {
 }
 
 pub fn Published.save_ledger(self, zone: Str, ledger: Ledger) {
-  claim before io.save(path, bytes, durable) {
-    path == @ledger_file(zone) and json.spells(bytes, ledger) and durable
+  claim before io.Folder.save(folder, path, bytes, _, durable) {
+    identical(folder, @folder)
+      and last Published.follow(_, given) returned followed
+      and given == ledger_folder
+      and path == ledger_file(zone, followed)
+      and json.spells(bytes, ledger)
+      and durable
   }
 
-  claim if succeeds { io.save returned _ }
-  claim never uses files except [files.read, io.make_folders, io.save]
+  claim if succeeds { io.Folder.save returned _ }
+  claim never uses files except [files.read, io.Folder.make_folders, io.Folder.save]
 
-  if not io.exists(@ledger_folder()) { io.make_folders(@ledger_folder()) }
-  io.save(@ledger_file(zone), json.encode(ledger))
+  ledgers_name = @follow(ledger_folder)
+  if not @folder.exists(ledgers_name) { @folder.make_folders(ledgers_name) }
+  @folder.save(ledger_file(zone, ledgers_name), json.encode(ledger))
 }
 
 fn Published.save_copy(self, zone: Str, text: Str) {
-  claim before io.save(path, bytes, durable) {
-    path == @copy_file(zone) and bytes == text and durable
+  claim before io.Folder.save(folder, path, bytes, _, durable) {
+    identical(folder, @folder) and path == sources.file_name(zone) and bytes == text and durable
   }
 
-  claim if succeeds { io.save returned _ }
-  claim never uses files except [io.save]
+  claim if succeeds { io.Folder.save returned _ }
+  claim never uses files except [io.Folder.save]
 
-  io.save(@copy_file(zone), text)
+  @folder.save(sources.file_name(zone), text)
 }

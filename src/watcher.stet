@@ -29,7 +29,7 @@ type Source {
 }
 
 type Watcher {
-  keeper: Keeper,
+  keeper: read Keeper,
   settle: Duration,
   next_sweep: MonotonicTime,
   sources: Map<Text, Source> = Map(),
@@ -43,27 +43,28 @@ pub fn run(zone_keeper: Keeper, settle: Duration) {
   locked = zone_keeper.published.stat()
 
   // If the published folder is below the sources, the keeper's own saves could flood the watch.
-  follow(zone_keeper, settle, locked, (path, is_folder) => {
+  follow(zone_keeper, settle, (path, is_folder) => {
     is_folder
       and locked is some(own)
       and file_id(zone_keeper.sources, system.decode_file_name(path)) == (own.device, own.inode)
   }) catch io.Error { reason: :too_many, .. } {
     output.print_error(reports.too_many_folders)
-    follow(zone_keeper, settle, locked, (_, is_folder) => is_folder)
+    follow(zone_keeper, settle, (_, is_folder) => is_folder)
   }
 }
 
 // Changes below a folder that `skips` chooses are left to the sweep.
-fn follow(zone_keeper: Keeper, settle: Duration, locked: io.Stat?, skips: fn([u8], Bool) -> Bool) {
+fn follow(zone_keeper: Keeper, settle: Duration, skips: fn([u8], Bool) -> Bool) {
   // The watch begins before the first sweep, so that no save falls between the two.
   var watch = file_watch.watch_tree_filtered(zone_keeper.sources, [], skips)
   var watcher = Watcher { keeper: zone_keeper, settle, next_sweep: Clock.monotonic() }
   while not tasks.is_canceled() {
-    zone_keeper.published.fail_if_replaced(locked)
+    zone_keeper.published.fail_if_replaced()
     if Clock.monotonic() >= watcher.next_sweep { watcher.sweep() }
     watcher.refresh_settled()
     watcher.retry_reloads()
     watcher.announce_expiries()
+    zone_keeper.published.fail_if_replaced()
 
     changes = tasks.limit_waits(watcher.time_to_wait(), () => watch.next_skipping(skips))
     if changes is some(batch) { watcher.handle(batch) }
@@ -259,6 +260,7 @@ fn Watcher.announce_expiries(edit self) {
   now = Clock.now()
   for zone, _ in @expiries.filter((_, expiry) => expiry <= now) {
     if not tasks.yield_now() { return }
+    @keeper.published.fail_if_replaced()
 
     next: Moment? = tasks.uncanceled(forever, () => @keeper.announce_expiry(zone)) catch failure {
       reason = match failure {

@@ -8,8 +8,11 @@ with Fs, Disk, FileInfo, FileControl = FakeDisk.new()
 
 const source = "example.com.zone"
 
-fn new_watcher() -> Watcher {
-  zone_keeper = Keeper { sources: "zones", published: Published.new("out"), lag: 0s }
+fn new_keeper() -> Keeper {
+  Keeper { sources: "zones", published: Published.open_or_create("out"), lag: 0s }
+}
+
+fn new_watcher(zone_keeper: Keeper) -> Watcher {
   Watcher { keeper: zone_keeper, settle: 0s, next_sweep: Clock.monotonic() }
 }
 
@@ -50,7 +53,8 @@ fn is_published() -> Bool { io.exists("out/{source}") }
 test "however a source leads to its file, it's published only once that's closed" {
   name = make_source(each(Route.all))
   var writer: io.File? = io.open_to_write("zones/{name}")
-  var watcher = new_watcher()
+  zone_keeper = new_keeper()
+  var watcher = new_watcher(zone_keeper)
 
   // The file's owner needs no event, as when the write began before the watch.
   if each(true, false) {
@@ -69,7 +73,8 @@ test "however a source leads to its file, it's published only once that's closed
 test "a write holds its file back until it's closed, or its close may have been lost" {
   name = make_source(:same_name)
   become_stranger()
-  var watcher = new_watcher()
+  zone_keeper = new_keeper()
+  var watcher = new_watcher(zone_keeper)
   watcher.receive(:written, name)
   watcher.receive(:metadata_changed, name)
   expect not is_published()
@@ -82,32 +87,35 @@ test "a write to another file, such as an editor's own, holds nothing back" {
   _ = make_source(each(Route.all))
   io.save("zones/.swap", "")
   become_stranger()
-  var watcher = new_watcher()
+  zone_keeper = new_keeper()
+  var watcher = new_watcher(zone_keeper)
   watcher.receive(:written, ".swap")
   expect is_published()
 }
 
 // Gives the zone an included file, which a stranger has seen a write to and no close.
-fn watcher_with_unclosed_include() -> Watcher {
+fn watcher_with_unclosed_include(zone_keeper: Keeper) -> Watcher {
   _ = make_source(:same_name)
   io.make_folders("zones/common")
   io.save("zones/common/a.inc", "a TXT 1\n")
   io.save("zones/{source}", samples.text("$INCLUDE common/a.inc"))
   become_stranger()
-  var watcher = new_watcher()
+  var watcher = new_watcher(zone_keeper)
   watcher.receive(:written, "common/a.inc")
   expect not is_published()
   watcher
 }
 
 test "a write to an included file holds its zone back, though it came before the file was known" {
-  var watcher = watcher_with_unclosed_include()
+  zone_keeper = new_keeper()
+  var watcher = watcher_with_unclosed_include(zone_keeper)
   watcher.receive(each(:closed_after_write, :events_lost), "common/a.inc")
   expect is_published()
 }
 
 test "a write is forgotten when its folder moves, since its close won't come under that name" {
-  var watcher = watcher_with_unclosed_include()
+  zone_keeper = new_keeper()
+  var watcher = watcher_with_unclosed_include(zone_keeper)
   watcher.handle([
     unix.Change { id: 1, kind: :moved_away, is_folder: true, name: copy "common".bytes },
   ])
@@ -118,7 +126,8 @@ test "a write is forgotten when its folder moves, since its close won't come und
 test "the sweep finds a save of an included file that had no event" {
   _ = make_source(:same_name)
   io.save("zones/{source}", samples.text("$INCLUDE a.inc"))
-  var watcher = new_watcher()
+  zone_keeper = new_keeper()
+  var watcher = new_watcher(zone_keeper)
   watcher.receive(:closed_after_write, source)
   expect not is_published()
 

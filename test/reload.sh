@@ -91,6 +91,24 @@ for name in '0\04725.2.0.192.in-addr.arpa' 'a$(touch ran)b' 'a`touch ran`b' 'a;t
   test ! -e ran
 done
 
+# If the folder goes meanwhile, the run ends there, and the reload stays owed in the old one.
+for upheaval in 'mv published old' 'mv published old; cp -a old published' 'rm -r published'; do
+  start_again
+  rm -rf old
+  save a.example 1
+  save b.example 1
+  publish 2 "$upheaval"
+  expect_file out 'a.example: published serial 42 (3 records)'
+  grep -q '^zonekeeper: published: ' err
+  test ! -e published/b.example.zone
+  test ! -e old/b.example.zone
+  if [ -e old ]; then
+    "$PROGRAM" publish zones old --reload true > out
+    grep -qx 'a.example: reloaded' out
+  fi
+done
+test ! -e published
+
 # After 30 seconds it's stopped, with all that it started, and the other zones go on.
 start_again
 save a.example 1
