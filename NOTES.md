@@ -18,10 +18,12 @@
 12. With `--reload`, every new copy is reloaded or is reported as not. If the keeper is killed first, its next run with the option sees to that.
 13. No part of a zone's name is ever run as a command.
 14. A run keeps to the published folder that it began with. Once that's moved, removed or replaced, no further zone is published or reloaded, nothing is made or written in its place, and the run names the folder and exits with 2.
+15. No zone is given a second history under another spelling of its name, whether by case, escapes or a final dot. A source with no copy or ledger of its own is refused while another source, copy or ledger names its zone.
 
 ## Other rules
 **Files**
-- A source is `ZONE.zone`, directly in the folder. Other names, hidden files and subfolders are ignored, unless a zone includes them. Write a slash in a zone's name as `\047`. The history goes by the file's name, so a renamed file starts anew, even if only its case has changed.
+- A source is `ZONE.zone`, directly in the folder. Other names, hidden files and subfolders are ignored, unless a zone includes them. Write a slash in a zone's name as `\047`. The history goes by the file's name, so a file that's renamed for another zone starts anew.
+- A source that's refused for another spelling has its own mistakes reported too. The message names one of the other's files: its source, or else its copy, or else its ledger. A subfolder or a link to nothing is no source, and a file without the keeper's first line is no copy. Two spellings that both have a history both go on. `watch` reports a clash once for each save, or when the file to blame changes, and looks for its end every 10 s.
 - In what's printed, each ASCII control character in the name of a zone, a file or a folder is written as `\DDD`. A backslash is left as it is, so two files that spell one zone's name in those two ways print alike. An unknown option or command is quoted with `\xHH`.
 - A source may be a link to a file in the same folder. Edits that inotify misses, as behind a link or over NFS, are found within 10 s.
 - A file counts as half-saved while it's open for writing, under any of its names. Linux only tells that to root and the file's owner, so the keeper has to run as one of those. For anyone else, `watch` goes by the writes and closes that it has seen in and below the sources' folder, and `publish` can't tell.
@@ -56,7 +58,7 @@
 - A published copy that someone has given either directive is a damaged one.
 
 **Serials**
-- The first copy has the next serial after the source's. So that has to be the one that's in service then, as it does after a source is renamed.
+- The first copy has the next serial after the source's. So that has to be the one that's in service then.
 - Whenever a new serial is due, it counts on from the source's if that's a larger number than both the copy's and the ledger's, and secondaries would take the result as higher than both. Otherwise the source's is ignored, with no warning. Editing it alone publishes nothing. A jump has no further limit.
 - A serial in the form YYYYMMDDnn moves on to today's date in UTC, if every secondary would take that as higher. Otherwise it goes up by one. One that counts past a month's last day is no longer a date, and only counts up from then on.
 - A copy that was removed or edited by hand is replaced at the zone's next sound save, or at the next start if the source is sound. If secondaries may have taken up the edit, the serial goes above it. If the edit moved the serial so far (about 2³¹) that none is above both it and the ledger's, changes are refused until the copy or the ledger is removed.

@@ -84,6 +84,23 @@ Either directive may be in lower case. A copy has the records written out, so re
 - In NAME and VALUE, `$` is the number. `${OFFSET[,WIDTH[,BASE]]}` adds OFFSET, and pads with zeros to WIDTH, at most 255. BASE is `d`, `o`, `x` or `X`. The result can't be negative. `$$` and `\$` are a dollar sign.
 - VALUE is one word. Quotes around it are dropped, and `\"` inside them becomes a quote. So a TXT string with a space or a `;` needs both kinds, as in `"\"pool $; spare\""`. A `;` that would begin a comment there is a mistake.
 
+## Renaming a source
+A zone's history goes by its file's name. So a source with no copy or ledger of its own is refused while another source, copy or ledger spells the same zone another way, by case, escapes or a final dot:
+
+```text
+example.com.zone: it names the same zone as published/Example.com.zone
+```
+
+A spelling that has a history goes on as before, and `watch` takes up the refused one once the clash has ended. To change a spelling and keep the serial and the expiries, stop the keeper and rename all three files:
+
+```sh
+mv zones/Example.com.zone zones/example.com.zone
+mv published/Example.com.zone published/example.com.zone
+mv published/.ledgers/Example.com.json published/.ledgers/example.com.json
+```
+
+Then point your name server at the renamed copy, and start the keeper again. Don't end a clash by removing the old copy and ledger: the count would start again from the source's serial, and the old answers would be forgotten.
+
 ## After a restore
 The keeper can't notice that the published folder was restored from a backup while it was stopped. It would count on from the backup's serial, which secondaries may already have or have passed. So before you start it again, for each zone:
 
@@ -135,6 +152,7 @@ The proofs go by the ledger and the copy as the keeper finds them, so they don't
 
 **From the decision to the disk** (src/main.stet, src/keeper.stet, src/sources.stet and src/published.stet)
 - The choice is made from the zone's own source, ledger and copy.
+- A source is published only after a search for other spellings of its zone has reported no clash. The search itself is only tested.
 - Just what was chosen is saved, with the lag from the command line, and a publication that doesn't fail has saved both files. The whole ledger is saved before the copy, and the time of publication is read after the copy is saved.
 - A ledger that reads back at all has what was saved. No other code saves files, except to forget a ledger's expired answers or to note a reload.
 - A run opens or makes the published folder once, and copies and ledgers are read and saved through that open folder. It's found to still have its name before each publication and each reload, and again before a reload is noted as done. That the run then ends with 2 is only tested.

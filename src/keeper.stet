@@ -3,6 +3,7 @@ import io
 import time
 import ./checks { Sound }
 import ./ledgers { Ledger, NoHigherSerial }
+import ./namesakes { Namesakes }
 import ./output
 import ./published { Published, Untrusted }
 import ./reloads { ReloadCommand }
@@ -22,6 +23,7 @@ pub type Outcome =
   | current  // The copy means what the source does.
   | no_source
   | refused               // The source needs another edit.
+  | clashes(file: Text)   // It has no history, and that file spells its zone another way.
   | unsettled(Unsettled)  // One of its files is still being written.
   | failed                // Something else is wrong, and it's worth trying again.
 
@@ -44,8 +46,27 @@ pub fn Keeper.zones(self) -> List<Text> {
   zones.into_list().sorted()
 }
 
+// Returns the file that keeps a zone from beginning a history, since it spells the same name
+// another way.
+pub fn Keeper.find_clash(self, zone: Str, edit namesakes: Namesakes) -> Text? {
+  if @published.has_history(zone) { return none }
+  for other in namesakes.find(zone, () => @zones() + @published.named_zones()) {
+    path = @source_file(other)
+    is_source = (io.stat(path) is some(found) and found.kind != :folder) catch _ { true }
+    if is_source { return path.display() }
+    if @published.history_path(other) is some(file) { return file }
+  }
+
+  none
+}
+
 // Fails only if the published folder has gone, as `retry_reload` does.
-pub fn Keeper.refresh(self, zone: Str, seen: ZoneSeen? = none) -> (Outcome, Reloading) {
+pub fn Keeper.refresh(
+  self,
+  zone: Str,
+  edit namesakes: Namesakes,
+  seen: ZoneSeen? = none,
+) -> (Outcome, Reloading) {
   // A plan's source is always this zone's file, read in full and found sound.
   claim before ledgers.plan(_, _, source, _) {
     if source is some(sound) {
@@ -61,6 +82,12 @@ pub fn Keeper.refresh(self, zone: Str, seen: ZoneSeen? = none) -> (Outcome, Relo
   }
 
   claim before Keeper.publish(keeper, name, _) { identical(keeper, self) and name == zone }
+
+  // No source is published while it clashes with another spelling.
+  claim before Keeper.publish(_, _, source) {
+    source is none or Keeper.find_clash(zone: zone) returned none
+  }
+
   claim if succeeds and result.0 is :current {
     sources.load returned _ and Keeper.publish returned _
   }
@@ -69,7 +96,14 @@ pub fn Keeper.refresh(self, zone: Str, seen: ZoneSeen? = none) -> (Outcome, Relo
   (source, outcome) = @load(zone, seen)
   if outcome is :unsettled(_) { return (outcome, :unknown) }
 
-  reloading = @publish(zone, source) catch failure {
+  reloading = {
+    if outcome is not :no_source and @find_clash(zone, edit namesakes) is some(file) {
+      output.print_error(reports.clash(sources.file_name(zone), file))
+      return (:clashes(file), :settled)
+    }
+
+    @publish(zone, source)
+  } catch failure {
     reason = match failure {
       io.Error(e) => reports.file_error(e)
       else => "{failure}"

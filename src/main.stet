@@ -4,6 +4,7 @@ import cli
 import io
 import sockets
 import ./keeper { Keeper }
+import ./namesakes { Namesakes }
 import ./output
 import ./published { Published }
 import ./reloads { ReloadCommand }
@@ -115,9 +116,9 @@ fn with_keeper(
 }
 
 fn publish_all(zone_keeper: Keeper) -> Bool {
-  var is_ok = true
+  var is_ok = true, namesakes = Namesakes.new()
   for zone in zone_keeper.zones() {
-    (outcome, reloading) = zone_keeper.refresh(zone)
+    (outcome, reloading) = zone_keeper.refresh(zone, edit namesakes)
     if outcome is :unsettled(which) {
       output.print_error(reports.unsettled(sources.file_name(zone), which))
     }
@@ -129,7 +130,9 @@ fn publish_all(zone_keeper: Keeper) -> Bool {
       :unknown => zone_keeper.retry_reload(zone) is not :failed
     }
 
-    if not is_reloaded or outcome is :refused | :unsettled(_) | :failed { is_ok = false }
+    if not is_reloaded or outcome is :refused | :clashes(_) | :unsettled(_) | :failed {
+      is_ok = false
+    }
   }
 
   zone_keeper.published.fail_if_replaced()
@@ -218,7 +221,7 @@ spec fn is_set_up(
 
 fn run(command: Zonekeeper) -> Bool {
   // The folders and the options are those on the command line, and the lock has been taken.
-  claim before Keeper.refresh(zone_keeper, _, _) {
+  claim before Keeper.refresh(zone_keeper, _, _, _) {
     Published.lock returned _ and is_keeper_of(zone_keeper, command)
   }
 

@@ -104,13 +104,32 @@ pub fn Published.zones(self) -> List<Text> {
 // nor .ledgers, since then it's probably the wrong one.
 pub fn Published.all_zones(self) -> List<Text> {
   var zones = Set.of(@zones())
-  for name in @folder.list_names() {
-    zone = sources.zone_of(name) else continue
+  for zone in @named_zones() {
     if not zones.has(zone) and @may_have_copy(zone) { zones.add(zone) }
   }
 
   if zones.is_empty() { _ = @folder.subfolder(@follow(ledger_folder)) }
   zones.into_list().sorted()
+}
+
+// Returns each zone that a file beside the ledgers' folder is named for, whoever wrote it.
+pub fn Published.named_zones(self) -> List<Text> {
+  @folder.list_names().filter_map(name => sources.zone_of(name).map(zone => "{zone}"))
+}
+
+// Returns true if there's anything where the zone's copy or its ledger belongs.
+pub fn Published.has_history(self, zone: Str) -> Bool {
+  @folder.exists(sources.file_name(zone)) or @has_ledger(zone)
+}
+
+// Returns the path of the zone's copy, or else of its ledger, for a message.
+pub fn Published.history_path(self, zone: Str) -> Text? {
+  if @may_have_copy(zone) { return @folder.name_of(sources.file_name(zone)) }
+  if @has_ledger(zone) { @folder.name_of(ledger_file(zone)) } else { none }
+}
+
+fn Published.has_ledger(self, zone: Str) -> Bool {
+  @folder.exists(ledger_file(zone, @follow(ledger_folder)))
 }
 
 // The name server's folder may also hold zones that aren't the keeper's.

@@ -63,6 +63,8 @@ pub fn unsettled(source: Str, which: Unsettled) -> Text {
   about_file(source, which.included, none, "it's still being written")
 }
 
+pub fn clash(source: Str, other: Str) -> Text { "{source}: it names the same zone as {other}" }
+
 pub const too_many_folders =
   "zonekeeper: there are too many subfolders to watch, so saves in them may take 10s to notice"
 

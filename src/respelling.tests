@@ -174,3 +174,22 @@ test "watch reports a clash once, and takes the source up however it ends" {
     expect process.stdout().contains("a.b: published serial {if is_inherited { 43 } else { 42 }} ")
   })
 }
+
+test "renaming all three files keeps the serial and the old answers" {
+  with_tool(() => {
+    for number in 1..=2 {
+      write_file("zones/A.B.zone", samples.text("www TXT {number}"))
+      _ = run_command(publish)
+    }
+
+    before = run_command("status out").stdout
+    for part in Part.all {
+      write_file(path_of(:dotted, part), read_file(path_of(:upper, part)) else panic("it's there"))
+      remove_file(path_of(:upper, part))
+    }
+
+    expect run_command(publish)
+      == CommandResult { stdout: "a.b.: no change, so serial 43 stays in service\n" }
+    expect run_command("status out").stdout == before.replace("A.B:", "a.b.:")
+  })
+}

@@ -6,6 +6,7 @@ import system
 import tasks
 import unix
 import ./keeper { Keeper }
+import ./namesakes { Namesakes }
 import ./output
 import ./reports
 import ./snapshots { LastSeen, Unsettled, ZoneSeen }
@@ -26,6 +27,7 @@ type Source {
   included: Map<Text, io.Stat?> = Map(),
   due: MonotonicTime? = none,  // when to read it, unless one of them changes again first
   reported_wait: Unsettled? = none,
+  clash: Text? = none,  // the file that it was refused for, which spells its zone another way
 }
 
 type Watcher {
@@ -180,6 +182,17 @@ fn Watcher.sweep(edit self) {
   }
 
   for zone in saved { @touch(zone) }
+  @review_clashes()
+}
+
+// A clash may end with a change to the published folder, which isn't watched.
+fn Watcher.review_clashes(edit self) {
+  var namesakes = Namesakes.new()
+  for zone, edit source in @sources {
+    if source.clash is none or source.due is not none { continue }
+    clash = @keeper.find_clash(zone, edit namesakes) catch _ { none }  // A refresh will say why.
+    if clash != source.clash { source.due = Clock.monotonic() }
+  }
 }
 
 // If the file can't be looked at, the keeper says why when it tries to read it.
@@ -201,12 +214,15 @@ fn Watcher.touch(edit self, zone: Str) {
 
 fn Watcher.refresh_settled(edit self) {
   now = Clock.monotonic()
+  var namesakes = Namesakes.new()
   for zone, source in @sources.filter((_, each) => each.due is some(due) and due <= now) {
     if not tasks.yield_now() { return }
 
     // A signal lets the publication that's under way finish.
     seen = @last_seen(source)
-    (outcome, reloading) = tasks.uncanceled(forever, () => @keeper.refresh(zone, seen))
+    (outcome, reloading) =
+      tasks.uncanceled(forever, () => @keeper.refresh(zone, edit namesakes, seen))
+    @sources[zone].clash = if outcome is :clashes(file) { file } else { none }
     @sources[zone].reported_wait = if outcome is :unsettled(which) { which } else { none }
     if outcome is not :unsettled(_) {
       @expiries[zone] = Clock.now()
@@ -218,7 +234,7 @@ fn Watcher.refresh_settled(edit self) {
     }
 
     match outcome {
-      :current | :no_source | :refused => @sources[zone].due = none
+      :current | :no_source | :refused | :clashes(_) => @sources[zone].due = none
       :failed => @sources[zone].due = Clock.monotonic() + retry_interval
       :unsettled(which) => {
         if source.reported_wait != which {

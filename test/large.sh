@@ -24,6 +24,14 @@ grep -q 'published serial 3' log
 "$PROGRAM" status out > log
 test "$(grep -c 'TTL 1d, until' log)" = 90002
 
+# Each of many new zones is compared with the names of all the others.
+mkdir many
+small=$(top 1d)
+for name in $(seq -f z%g 5000) $(seq -f Z%g 2 5000); do echo "$small" > many/$name.zone; done
+if "$PROGRAM" publish many many-out > log 2> errors; then exit 1; fi
+test "$(cat log)" = 'z1: published serial 2 (2 records)'
+test "$(grep -c 'it names the same zone as' errors)" = 9998
+
 # Both limits at once: 1,000 files, each within the one before, that generate 1,000 records each.
 { top 1d; echo '$INCLUDE 1.inc'; } > $source
 for n in $(seq 1000); do
