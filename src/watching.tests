@@ -93,6 +93,29 @@ test "editors' own files and subfolders are ignored, and an idle watcher says no
   })
 }
 
+// Writes over a file as `cp -p` does, from one with the same size and time.
+fn overwrite_keeping_time(path: Path, text: Str) {
+  main_host().run_function(() => {
+    was = file_details.metadata(path, follow: true) else panic("it's there")
+    io.open_to_write(path).write_at(0, text)
+    file_details.set_times(path, was.modified, was.accessed)
+  })
+}
+
+test "a save behind a link is published, though it keeps the file's size and time" {
+  with_watcher(_ => {
+    main_host().run_function(() => {
+      io.rename("zones/example.com.zone", "zones/live.db")
+      file_details.make_symlink("live.db", "zones/example.com.zone")
+    })
+
+    wait(2s + 1s * each(0..10))
+    overwrite_keeping_time("zones/live.db", samples.text("a TXT 2"))
+    wait(10s)
+    expect is_served(43, "a TXT 2")
+  })
+}
+
 test "a save that meets a full disk is published once there's room" {
   with_watcher(process => {
     save("a TXT 2", then_wait: 100ms)
