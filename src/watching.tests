@@ -116,6 +116,67 @@ test "a save behind a link is published, though it keeps the file's size and tim
   })
 }
 
+// How the zone leads to zones/live.db.
+type Route = link | two_links | hard_link | included | included_by_link
+
+fn Route.text(self, number: Int) -> Text {
+  records = "a TXT {number}"
+  if self is :included | :included_by_link { "{records}\n" } else { samples.text(records) }
+}
+
+// The file's other name is outside the sources, so a write by that has no event, as over NFS.
+fn lead_by(route: Route) {
+  write_file("zones/live.db", route.text(1))
+  remove_file(source)
+  main_host().run_function(() => {
+    path: Path = "zones/example.com.zone"
+    file_details.make_hard_link("zones/live.db", "elsewhere.db")
+    file_details.make_symlink("live.db", "zones/between")
+    match route {
+      :link => file_details.make_symlink("live.db", path)
+      :two_links => file_details.make_symlink("between", path)
+      :hard_link => file_details.make_hard_link("zones/live.db", path)
+      :included => io.save(path, samples.text("$INCLUDE live.db"))
+      :included_by_link => io.save(path, samples.text("$INCLUDE between"))
+    }
+  })
+}
+
+test "however a zone leads to a file, a change is found without its size or time to go by" {
+  with_watcher(process => {
+    route = each(Route.all)
+    lead_by(route)
+    wait(2s + 1s * each(0..10))
+    has_event = each(true, false)
+    for number in 2..=3 {
+      path: Path = if has_event { "zones/live.db" } else { "elsewhere.db" }
+      overwrite_keeping_time(path, route.text(number))
+      wait(if has_event { 1100ms } else { 11_100ms })  // That's a sweep, and the settling time.
+      expect is_served(u32(41 + number), "a TXT {number}")
+    }
+
+    printed = process.stdout()
+    wait(30s)
+    expect process.stdout() == printed and process.stderr() == ""
+  })
+}
+
+test "a burst of saves that keep the size and time is published once, when it has settled" {
+  with_watcher(_ => {
+    route = each(Route.all)
+    lead_by(route)
+    path: Path = if each(true, false) { "zones/live.db" } else { "elsewhere.db" }
+    for round in 0..30 {
+      wait(800ms)
+      overwrite_keeping_time(path, route.text(2 + round % 8))
+    }
+
+    expect is_served(42, "a TXT 1")
+    wait(3s)
+    expect is_served(43, "a TXT 7")
+  })
+}
+
 test "a save that meets a full disk is published once there's room" {
   with_watcher(process => {
     save("a TXT 2", then_wait: 100ms)
