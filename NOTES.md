@@ -25,7 +25,7 @@
 - A source is `ZONE.zone`, directly in the folder. Other names, hidden files and subfolders are ignored, unless a zone includes them. Write a slash in a zone's name as `\047`. The history goes by the file's name, so a file that's renamed for another zone starts anew.
 - A source that's refused for another spelling has its own mistakes reported too. The message names one of the other's files: its source, or else its copy, or else its ledger. A subfolder or a link to nothing is no source, and a file without the keeper's first line is no copy. Two spellings that both have a history both go on. `watch` reports a clash once for each save, or when the file to blame changes, and looks for its end every 10 s.
 - In what's printed, each ASCII control character in the name of a zone, a file or a folder is written as `\DDD`. A backslash is left as it is, so two files that spell one zone's name in those two ways print alike. An unknown option or command is quoted with `\xHH`.
-- A source may be a link to a file in the same folder. Edits that inotify misses, as behind a link or over NFS, are found within 10 s.
+- A source may be a link to a file in the same folder. A save of that file counts as one of the source. Edits that inotify misses, as over NFS or by a name outside the folder, are found within 10 s, even if they keep the file's size and time.
 - A file counts as half-saved while it's open for writing, under any of its names. Linux only tells that to root and the file's owner, so the keeper has to run as one of those. For anyone else, `watch` goes by the writes and closes that it has seen in and below the sources' folder, and `publish` can't tell.
 - A source with no final line feed is refused for that alone, and its other mistakes are reported once it has one. An empty one is refused for having no SOA. A copy needs no final line feed.
 - Removing a source isn't an error, and leaves its copy. To retire a zone, remove its copy and its ledger too.

@@ -3,20 +3,21 @@ import file_details
 import io
 import system
 import ./includes { Contents, Includes }
+import ./stamps { Stamp }
 
 // Someone is still writing a file, so what it holds may be only the first part. That's the source,
 // unless an included one is named.
 pub data Unsettled { included: Text? = none }
 
 // What a watcher knew of a file when its settling time began.
-pub data LastSeen { stat: io.Stat?, is_unclosed: Bool }
+pub data LastSeen { stamp: Stamp?, is_unclosed: Bool }
 pub data ZoneSeen { source: LastSeen, included: Map<Text, LastSeen> = Map() }
 
 pub type Snapshot {
   pub readonly source: List<u8>,
   pub readonly included: Includes = Map(),
   pub readonly has_unreadable: Bool = false,  // whether a file is there, but couldn't be read
-  stats: List<io.Stat>,  // of each file that was read, and the first of a file's is at its id
+  files: List<Stamp>,  // one for each reading, and the first of a file's is at its id
   line_count: Int = 0,
   unsettled: Text? = none,  // the first included file that's still being written
 }
@@ -77,14 +78,14 @@ fn Snapshot.read(folder: Path, path: Path, seen: ZoneSeen?) -> Snapshot {
   }
 
   // Each file goes through the one function that asks whether it's open for writing.
-  claim never uses files except [read_closed, locate, stat_included]
+  claim never uses files except [read_closed, locate, stamp_included]
 
   // No other file is opened unless its name was just found to stay inside the folder.
   claim before read_closed(file, _) { file == path or was_found_inside(folder, file) }
 
-  (stat, source) = read_closed(path, seen?.source)
+  (stamp, source) = read_closed(path, seen?.source)
   names = includes.names_in(source)
-  var snapshot = Snapshot { source, stats: [stat] }
+  var snapshot = Snapshot { source, files: [stamp] }
   snapshot.follow(folder, names, seen)
   snapshot
 }
@@ -103,7 +104,7 @@ fn Snapshot.follow(edit self, folder: Path, names: [Text], seen: ZoneSeen?) {
     @line_count += 1
     if @included.has(name) { continue }
 
-    (stat, text) = read_included(folder, name, seen) catch failure {
+    (stamp, text) = read_included(folder, name, seen) catch failure {
       @included[name] = :refused(match failure {
         Outside(_) => "it's outside the source's folder, or in one that can't be entered"
         io.Error(e) => {
@@ -122,10 +123,10 @@ fn Snapshot.follow(edit self, folder: Path, names: [Text], seen: ZoneSeen?) {
       continue
     }
 
-    earlier = @stats.find_where(other => other.is_same_file(stat))
+    earlier = @files.find_where(other => other.id == stamp.id)
     inner_names = if earlier is none { includes.names_in(text) } else { [] }
-    @included[name] = :found(Contents { id: earlier else @stats.size, text })
-    @stats.push(stat)
+    @included[name] = :found(Contents { id: earlier else @files.size, text })
+    @files.push(stamp)
     @follow(folder, inner_names, seen)
   }
 }
@@ -139,11 +140,11 @@ fn locate(folder: Path, name: Str) -> Path {
 }
 
 // Returns none for a name that's refused or leads to nothing.
-pub fn stat_included(folder: Path, name: Str) -> io.Stat? {
-  io.stat(locate(folder, name)) catch _ { none }
+pub fn stamp_included(folder: Path, name: Str) -> Stamp? {
+  stamps.of_path(locate(folder, name)) catch _ { none }
 }
 
-fn read_included(folder: Path, name: Str, seen: ZoneSeen?) -> (io.Stat, List<u8>) {
+fn read_included(folder: Path, name: Str, seen: ZoneSeen?) -> (Stamp, List<u8>) {
   // Under a watcher, it's read only with what the watcher knows of that name.
   claim before read_closed(_, given) {
     if seen is some(zone) { given is not none and given == zone.included.get(name) }
@@ -154,11 +155,11 @@ fn read_included(folder: Path, name: Str, seen: ZoneSeen?) -> (io.Stat, List<u8>
   // A file that the watcher didn't know of has had no settling time, and nor has one that just
   // went.
   last = zone.included.get(name) else fail Unsettled {}
-  if last.stat != stat_included(folder, name) { fail Unsettled {} }
+  if last.stamp != stamp_included(folder, name) { fail Unsettled {} }
   read_closed(locate(folder, name), last)
 }
 
-fn read_closed(path: Path, seen: LastSeen?) -> (io.Stat, List<u8>) {
+fn read_closed(path: Path, seen: LastSeen?) -> (Stamp, List<u8>) {
   // The result is the whole file, and it's never read while it's known to be open for writing.
   claim before io.File.read_all {
     last io.real_path(given) returned real
@@ -170,7 +171,7 @@ fn read_closed(path: Path, seen: LastSeen?) -> (io.Stat, List<u8>) {
 
   // Nor is it read if it has changed since its settling time began.
   claim before io.File.read_all {
-    if seen is some(known) { last io.File.stat returned now and known.stat == now }
+    if seen is some(known) { last stamps.of_file returned now and known.stamp == now }
   }
 
   claim before file_details.open_regular_file(opened) { opened == path }
@@ -180,8 +181,8 @@ fn read_closed(path: Path, seen: LastSeen?) -> (io.Stat, List<u8>) {
 
   file = file_details.open_regular_file(path)
   file.fail_if_changed(() => {
-    stat = file.stat()
-    if seen is some(last) and last.stat != stat { fail Unsettled {} }
+    stamp = stamps.of_file(file)
+    if seen is some(last) and last.stamp != stamp { fail Unsettled {} }
 
     // A link has no writers, so ask about the file that it leads to, which is already open here.
     target = system.any_path(io.real_path(path))
@@ -189,7 +190,7 @@ fn read_closed(path: Path, seen: LastSeen?) -> (io.Stat, List<u8>) {
     // Linux only tells root and the file's owner. Anyone else has just the events to go by.
     is_open = io.is_open_for_writing(target) else seen?.is_unclosed
     if is_open == true { fail Unsettled {} }
-    (stat, file.read_all())
+    (stamp, file.read_all())
   }) catch io.Error { reason: :changed, .. } {
     fail Unsettled {}
   }

@@ -1,12 +1,13 @@
 import system { FakeDisk }
 import ./samples
 import ./snapshots { LastSeen, Unsettled }
+import ./stamps
 
 with Fs, Disk, FileInfo, FileControl = FakeDisk.new()
 
 test "a file that has changed since its settling time began isn't read" {
   io.save("a", samples.text())
-  seen = ZoneSeen { source: LastSeen { stat: io.stat("a"), is_unclosed: false } }
+  seen = ZoneSeen { source: LastSeen { stamp: stamps.of_path("a"), is_unclosed: false } }
   _ = load(".", "a", "example.com", seen)
 
   io.save("a", samples.text("b TXT 1"))
@@ -18,10 +19,10 @@ test "where Linux won't say who has a file open, a write with no close holds it 
   Fs.user = 1000
   expect io.is_open_for_writing("a") is none
 
-  stat = io.stat("a")
-  _ = load(".", "a", "example.com", ZoneSeen { source: LastSeen { stat, is_unclosed: false } })
+  stamp = stamps.of_path("a")
+  _ = load(".", "a", "example.com", ZoneSeen { source: LastSeen { stamp, is_unclosed: false } })
   expect load(".", "a", "example.com", ZoneSeen {
-    source: LastSeen { stat, is_unclosed: true },
+    source: LastSeen { stamp, is_unclosed: true },
   }) fails Unsettled { included: none }
 }
 
@@ -29,8 +30,8 @@ test "an included file isn't read unless it's as the watcher saw it, and closed"
   io.save("a", samples.text("$INCLUDE b"))
   io.save("b", "b TXT 1\n")
   Fs.user = 1000
-  var seen = ZoneSeen { source: LastSeen { stat: io.stat("a"), is_unclosed: false } }
-  seen.included["b"] = LastSeen { stat: io.stat("b"), is_unclosed: false }
+  var seen = ZoneSeen { source: LastSeen { stamp: stamps.of_path("a"), is_unclosed: false } }
+  seen.included["b"] = LastSeen { stamp: stamps.of_path("b"), is_unclosed: false }
   _ = load(".", "a", "example.com", seen)
 
   Fs.user = 0

@@ -11,8 +11,10 @@ import ./output
 import ./reports
 import ./snapshots { LastSeen, Unsettled, ZoneSeen }
 import ./sources
+import ./stamps { FileId, Stamp }
 
-// inotify misses edits that come over NFS or through a link, so the files are also looked at.
+// inotify misses edits that come over NFS or by a name outside the folder, so the files are also
+// looked at.
 const sweep_interval = 10s
 
 // How long to wait after a failure that needs no edit to mend, such as a full disk.
@@ -23,8 +25,8 @@ const retry_turn = 1s
 
 // What's known about one zone's source, and the files that it includes.
 type Source {
-  stat: io.Stat? = none,
-  included: Map<Text, io.Stat?> = Map(),
+  stamp: Stamp? = none,
+  included: Map<Text, Stamp?> = Map(),
   due: MonotonicTime? = none,  // when to read it, unless one of them changes again first
   reported_wait: Unsettled? = none,
   clash: Text? = none,  // the file that it was refused for, which spells its zone another way
@@ -35,7 +37,7 @@ type Watcher {
   settle: Duration,
   next_sweep: MonotonicTime,
   sources: Map<Text, Source> = Map(),
-  unclosed: Map<Text, io.Stat> = Map(),  // by path, the files with a write and no close reported
+  unclosed: Map<Text, Stamp> = Map(),  // by path, the files with a write and no close reported
   expiries: Map<Text, Moment> = Map(),  // when to see whether a zone's answers have expired
   reloads: Map<Text, MonotonicTime> = Map(),  // when to run a zone's reload, if it's owed one
 }
@@ -88,9 +90,6 @@ fn Watcher.time_to_wait(self) -> Duration {
   max(wait, 1ms)
 }
 
-// A file's device and inode, which are the same under all of its names.
-type FileId = (Int, Int)
-
 fn file_id(folder: Path, name: Str) -> FileId? {
   path = try folder.inside(name)
   found = file_details.metadata(path, follow: false) catch _ { none }
@@ -118,7 +117,7 @@ fn Watcher.handle(edit self, changes: [unix.Change]) {
 
   // Any change to a name, even a folder's or a link's, may make an included one lead elsewhere.
   may_have_moved = changes.any(change => change.kind is not :written | :closed_after_write)
-  saved.extend(@note_included_saves(changed, may_have_moved))
+  saved.extend(@note_saves(changed, may_have_moved))
   for zone in saved { @touch(zone) }
 }
 
@@ -127,23 +126,24 @@ fn Watcher.track_writes(edit self, change: unix.Change, name: Str) {
   if change.kind is :metadata_changed { return }
   if change.is_folder {
     @unclosed.retain((path, _) => not path.starts_with("{name}/"))
-  } else if change.kind is :written and @stat(name) is some(stat) {
-    @unclosed[name] = stat
+  } else if change.kind is :written and @stamp(name) is some(stamp) {
+    @unclosed[name] = stamp
   } else {
     _ = @unclosed.swap_remove(name)
   }
 }
 
-// Returns the zones that include one of the `changed` files, or else, if `looks_again`, one that's
-// no longer as it was.
-fn Watcher.note_included_saves(edit self, changed: Set<FileId>, looks_again: Bool) -> List<Text> {
-  var zones = List<Text>(), found = Map<Text, io.Stat?>()
+// Returns the zones whose source or included file is one of the `changed` files, under any name,
+// and, if `looks_again`, those with an included file that's no longer as it was.
+fn Watcher.note_saves(edit self, changed: Set<FileId>, looks_again: Bool) -> List<Text> {
+  var zones = List<Text>(), found = Map<Text, Stamp?>()
   for zone, edit source in @sources {
+    if source.stamp is some(own) and changed.has(own.id) { zones.push(zone) }
     for name, was in source.included {
-      is_saved = (was is some(stat) and changed.has((stat.device, stat.inode)))
+      is_saved = (was is some(stamp) and changed.has(stamp.id))
         or (looks_again
           and was
-            != found.get_or_insert_by(name, () => snapshots.stat_included(@keeper.sources, name)))
+            != found.get_or_insert_by(name, () => snapshots.stamp_included(@keeper.sources, name)))
       if not is_saved { continue }
 
       // Whoever saved this file has to hear if another one keeps the zone waiting.
@@ -156,14 +156,14 @@ fn Watcher.note_included_saves(edit self, changed: Set<FileId>, looks_again: Boo
 }
 
 fn Watcher.last_seen(self, source: Source) -> ZoneSeen {
-  var seen = ZoneSeen { source: @last_seen_file(source.stat) }
-  for name, stat in source.included { seen.included[name] = @last_seen_file(stat) }
+  var seen = ZoneSeen { source: @last_seen_file(source.stamp) }
+  for name, stamp in source.included { seen.included[name] = @last_seen_file(stamp) }
   seen
 }
 
-fn Watcher.last_seen_file(self, stat: io.Stat?) -> LastSeen {
-  is_unclosed = stat is some(found) and @unclosed.any((_, file) => file.is_same_file(found))
-  LastSeen { stat, is_unclosed }
+fn Watcher.last_seen_file(self, stamp: Stamp?) -> LastSeen {
+  is_unclosed = stamp is some(found) and @unclosed.any((_, file) => file.id == found.id)
+  LastSeen { stamp, is_unclosed }
 }
 
 fn Watcher.sweep(edit self) {
@@ -173,11 +173,11 @@ fn Watcher.sweep(edit self) {
     return
   }
 
-  var saved = Set.of(@note_included_saves(Set(), looks_again: true))
+  var saved = Set.of(@note_saves(Set(), looks_again: true))
   for zone in zones {
     if not @sources.has(zone) { @check_reload(zone) }
     is_unchanged =
-      @sources.get(zone) is some(source) and source.stat == @stat(sources.file_name(zone))
+      @sources.get(zone) is some(source) and source.stamp == @stamp(sources.file_name(zone))
     if not is_unchanged { saved.add(zone) }
   }
 
@@ -196,19 +196,19 @@ fn Watcher.review_clashes(edit self) {
 }
 
 // If the file can't be looked at, the keeper says why when it tries to read it.
-fn Watcher.stat(self, name: Str) -> io.Stat? {
-  io.stat(try @keeper.sources.inside(name)) catch _ { none }
+fn Watcher.stamp(self, name: Str) -> Stamp? {
+  stamps.of_path(try @keeper.sources.inside(name)) catch _ { none }
 }
 
 // Starts the zone's settling time again. Its $INCLUDE lines are looked at now, so that a file which
 // it has only just named has to be left alone too.
 fn Watcher.touch(edit self, zone: Str) {
-  stat = @stat(sources.file_name(zone))
+  stamp = @stamp(sources.file_name(zone))
   edit source = @sources.get_or_insert(zone, Source {})
   names =
     snapshots.included_names(@keeper.sources, @keeper.source_file(zone), source.included.keys())
-  source.stat = stat
-  source.included = Map.of(names, name => (name, snapshots.stat_included(@keeper.sources, name)))
+  source.stamp = stamp
+  source.included = Map.of(names, name => (name, snapshots.stamp_included(@keeper.sources, name)))
   source.due = Clock.monotonic() + @settle
 }
 

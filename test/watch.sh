@@ -52,11 +52,18 @@ zone 192.0.2 > $source
 wait_for grep -q "example.com.zone:4: '192.0.2' isn't an IPv4 address" log
 test "$(stat -c '%i %y' $copy)" = "$before"
 
-# An edit behind a link has no event under the zone's name, so the sweep has to find it.
+# An edit behind a link has no event under the zone's name, and may keep the size and the time.
 zone 192.0.2.6 > zones/shared; ln -sf shared $source
 wait_for serves 47 192.0.2.6
 zone 192.0.2.7 > zones/shared
 wait_for serves 48 192.0.2.7
+zone 192.0.2.9 > other; touch -r zones/shared other; cp -p other zones/shared
+wait_for serves 49 192.0.2.9
+
+# One by a name outside the folder has no event at all, so the sweep has to find it.
+ln zones/shared outside
+zone 192.0.2.7 > other; touch -r zones/shared other; cp -p other outside
+wait_for serves 50 192.0.2.7
 
 wait_for grep -q 'example.com: every old answer should have expired' log
 
@@ -81,10 +88,10 @@ test $status = 143
 # A watcher whose folder is gone says so, and doesn't sit there looking healthy.
 timeout 60 "$PROGRAM" watch zones out --settle 200ms > second.log 2>&1 &
 watcher=$!
-wait_for grep -qs 'no change, so serial 48' second.log
+wait_for grep -qs 'no change, so serial 50' second.log
 mv zones elsewhere
 status=0
 wait $watcher || status=$?
 trap - EXIT
 test $status = 2
-serves 48 192.0.2.7
+serves 50 192.0.2.7
