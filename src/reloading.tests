@@ -221,6 +221,21 @@ test "there's no all-clear while the server has the old copy, and lifetimes coun
   })
 }
 
+test "a retry keeps the lag that the change was published with" {
+  with_tool(() => {
+    save("a 1m TXT 1")
+    _ = run_command(publish)
+    save("a 1m TXT 2")
+    Exec.register_once("sh", refusal)
+    _ = run_command("{publish} --lag 1h")
+    expect run_command(publish).stdout.ends_with("(in 1h1m)\n")
+
+    save("a 1m TXT 3")
+    _ = run_command(publish)
+    expect run_command("status out").stdout.contains(`TXT "2": TTL 1m, until 2027-03-01T09:01:01Z`)
+  })
+}
+
 const watch = "watch zones out --reload 'rndc reload'"
 
 test "watch reloads each new copy, and tries a failure again every 30 s, whatever is saved" {
