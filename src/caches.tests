@@ -78,6 +78,7 @@ data Step {
   tampering: Tampering?,
   stop: Stop?,
   reload: Ending?,
+  lag: Life?,
 }
 
 data Numbered { world: World, serial: u32 }
@@ -90,7 +91,8 @@ data Given { reply: Reply, was_outdated: Bool = false }
 data Cached { given: Given, until: Moment }
 
 type Model {
-  lag: Duration,
+  lag: Duration = 0s,         // of the run at hand
+  lags: List<Duration> = [],  // of the publications that servers haven't followed, and their reload
   ledger: Ledger?,
   last: Numbered,      // the last version that the keeper numbered
   previous: Numbered,  // the one before that
@@ -106,11 +108,11 @@ type Model {
 
 const today = Date { year: 2027, month: 1, day: 8 }
 
-fn Model.new(lag: Duration) -> Model {
+fn Model.new() -> Model {
   first = Numbered { world: World([]), serial: 2 }
   var ledger = ledgers.plan(none, none, sound(first.world), today) else panic("it's the first save")
-  ledger.confirm(Moment.epoch(), lag)
-  Model { lag, ledger, last: first, previous: first, in_service: first }
+  ledger.confirm(Moment.epoch(), 0s)
+  Model { ledger, last: first, previous: first, in_service: first }
 }
 
 fn Model.tamper(edit self, tampering: Tampering) {
@@ -136,6 +138,7 @@ fn Model.save(edit self, world: World, stop: Stop?, reload: Ending?) {
 
   if planned is some(next) {
     @ledger = next
+    @lags.push(@lag)
     if reload is not none { @is_waiting = true }
     if stop != :before_copy { @in_service = @last }
     if stop is none { @finish() }
@@ -153,6 +156,7 @@ fn Model.start_again(edit self, world: World) {
   @last = @in_service else Numbered { world, serial: 2 }
   @still_given.clear()
   @caches.clear()
+  @lags.clear()
   @is_waiting = false
   @lost_seconds = if @in_service is some(served) {
     served.world.rows.map(row => row.life.seconds).max()
@@ -199,18 +203,26 @@ fn Model.reload(edit self) {
   ledger.note_reload(served == @last, @now, @lag)
   if served == @last {
     @is_waiting = false
+    @lags.push(@lag)
     if ledger.is_installed { @follow() }
   }
 }
 
 // Servers take up the last version, and stop giving out the old replies.
 fn Model.follow(edit self) {
+  lag = replace(edit @lags, []).max() else panic("something was published")
   if @lost_seconds.take() is some(seconds) {
-    @lost_until = @now + @lag + Duration.from_seconds(seconds)
+    @lost_until = @now + lag + Duration.from_seconds(seconds)
+  }
+
+  // With a smaller lag than before, they're taken to have left the earlier versions sooner too.
+  for edit cached in @caches {
+    if cached.given.was_outdated { continue }
+    cached.until = min(cached.until, @now + lag + Duration.from_seconds(cached.given.reply.seconds))
   }
 
   for given in replace(edit @still_given, []) {
-    @caches.push(Cached { until: @now + @lag + Duration.from_seconds(given.reply.seconds), given })
+    @caches.push(Cached { until: @now + lag + Duration.from_seconds(given.reply.seconds), given })
   }
 }
 
@@ -255,11 +267,11 @@ fn Model.compare(edit self) {
 
 test "the serial rises with each change, and just the stale answers in caches are reported" (
   steps: List<Step>,
-  lag: Life?,
 ) {
-  var model = Model(Duration.from_seconds(lag?.seconds else 0))
+  var model = Model()
   for step in steps.first_items(20) {
     model.now += Duration.from_seconds(step.pause?.seconds else 1)
+    model.lag = Duration.from_seconds(step.lag?.seconds else 0)
     if step.tampering is some(tampering) { model.tamper(tampering) }
 
     var next = model.last.world.after(step.first)

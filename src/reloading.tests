@@ -236,6 +236,22 @@ test "a retry keeps the lag that the change was published with" {
   })
 }
 
+test "whatever fails, the run that finishes a change doesn't shorten its lag" {
+  with_tool(() => {
+    save("a 1m TXT 1")
+    _ = run_command(publish)
+    save("a 1m TXT 2")
+    _ = simulate(() => run_command("{each(publish, "publish zones out")} --lag 24h"))
+    was_published = served_serial() == 43
+
+    set_command(Script {})
+    expect run_command(publish).exit_code == 0
+    if was_published {
+      expect run_command("status out").stdout.contains("until 2027-03-02T")
+    }
+  })
+}
+
 const watch = "watch zones out --reload 'rndc reload'"
 
 test "watch reloads each new copy, and tries a failure again every 30 s, whatever is saved" {
