@@ -8,7 +8,7 @@
 2. Whatever serial a source has, every published change raises the serial, as a secondary compares serials, and nothing else does. No serial stands for two different sets of records, even after a crash. That needs the ledger or the copy to be kept: README.md says what to do after a restore.
 3. A broken, contradictory, half-saved or missing file leaves the last good copy in service. A source that stops in the middle of a line never reaches service.
 4. The published copy is always whole, and means just what the engineer's file meant.
-5. An old answer's expiry comes from the lifetime it had when it was published, and no later edit brings it forward.
+5. An old answer's expiry comes from the lifetime it had when it was published, and no later edit brings it forward. No retry gives it less than the lag that the change was published with.
 6. Nobody is told that the old answers have expired while a cache may still hold one, and the all-clear doesn't wait for an answer that never changed. A ledger that's made again gives no all-clear before its copy's longest lifetime has passed. README.md's limits say which answers the keeper can't know of.
 7. The engineers' own files are never written.
 8. A zone means just what it would with its included and generated records written out. Rewriting it with or without the directives never raises the serial.
@@ -75,6 +75,7 @@
 
 **Expiry**
 - Lifetimes count from the moment that the copy is in place, or from its reload if one is called for, plus `--lag` (0 unless given). The SOA's old serial is no old answer.
+- Answers that wait for a reload get the largest lag of the run that reloads and of the zone's publications that are still waiting, with or without `--reload`. A retry that fails adds none. A publication that was cut short keeps its lag in the same way. A ledger from before lags were kept has none.
 - "No such record" lasts for the lesser of the old SOA's TTL and its minimum.
 - A record counts as changed if its TTL has, or if another of its name and type has. Once noted, it stays so even if a later save puts it back. A version whose publication was cut short counts as given out, and so does the ledger's last one when the copy is missing, stale or edited.
 - For a delegation, only this zone's own records are counted, and not the child zone's answers, even when the delegation is removed. Answers from before the first publication aren't counted.

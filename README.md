@@ -62,7 +62,7 @@ It fails unless it exits with 0 within 30 s. The copy then stays, the other zone
 example.com: reload failed: it exited with 1: rndc: connect failed: 127.0.0.1#953: connection refused
 ```
 
-A reload that failed, or was cut off by a kill, is tried again until it succeeds, whatever state the source is in: once by each `publish` with the option, and by `watch` at its start and every 30 s. Until then the server is still giving out the old answers, so they have no expiry, and `status` exits with 1 if there are any. Their lifetimes count from the reload. If you've reloaded by hand instead, say so with `publish SOURCES PUBLISHED --reload true`.
+A reload that failed, or was cut off by a kill, is tried again until it succeeds, whatever state the source is in: once by each `publish` with the option, and by `watch` at its start and every 30 s. Until then the server is still giving out the old answers, so they have no expiry, and `status` exits with 1 if there are any. Their lifetimes count from the reload, with the largest `--lag` of the run that reloads and the publications that waited for it. If you've reloaded by hand instead, say so with `publish SOURCES PUBLISHED --reload true`.
 
 ## Shared files and ranges
 ```text
@@ -117,7 +117,7 @@ The next publication then counts on from the source's serial, so 50 gives 51. Th
 - A lost ledger is made again from the copy. Earlier answers are then taken to linger for the longest TTL in that copy, from that publication plus the lag, and `status` lists them as `answers from before the ledger was lost`. An earlier TTL may have been longer, and then the all-clear comes early.
 - Reloads run one at a time, so each one that hangs holds up the other zones, and their retries, for 30 s.
 - An owed reload is kept in the zone's ledger. If that's lost, the zone is reloaded when it's made again, but only if that run has `--reload`.
-- Versions of the keeper from before `--reload` take this one's ledgers for damaged, even if the option was never used.
+- Versions of the keeper from before the lag was kept in a ledger take this one's ledgers for damaged, even if `--lag` was never used.
 - Expiry counts from when the copy is in place, or has been reloaded, plus `--lag`. If a server takes longer than that to follow, the all-clear comes early. The SOA's old serial is no old answer, so caches may still show it after the all-clear.
 - Answers from before the first publication aren't counted, and nor are a child zone's, even when its delegation is removed. Either may outlast the all-clear.
 - Run the keeper as root or as the files' owner. Linux tells nobody else that a file is still open for writing, so as another user it may publish one that's half saved.
@@ -147,7 +147,7 @@ The proofs go by the ledger and the copy as the keeper finds them, so they don't
   - A record below a new delegation.
   - A wildcard's record, for a name that's new.
   - A "no such record", where a type was added, a name was removed or the lifetime of such answers fell.
-- A noted answer expires after exactly its lifetime plus the lag. That counts from the publication, or from the reload if one is called for. After a retry, the lag is the one given to the run that retried. Later publications don't drop an answer early.
+- A noted answer expires after exactly its lifetime plus the lag. That counts from the publication, or from the reload if one is called for. The lag is the largest given to the publications that were still unfinished or waiting for that reload, or to the run that reloaded them. Later publications don't drop an answer early.
 - A ledger gives the all-clear exactly when publishing has finished and all its noted answers have expired. `status` and the watcher's announcement report from it only after finding that the copy agrees.
 
 **From the decision to the disk** (src/main.stet, src/keeper.stet, src/sources.stet and src/published.stet)

@@ -111,7 +111,7 @@ const today = Date { year: 2027, month: 1, day: 8 }
 fn Model.new() -> Model {
   first = Numbered { world: World([]), serial: 2 }
   var ledger = ledgers.plan(none, none, sound(first.world), today) else panic("it's the first save")
-  ledger.confirm(Moment.epoch(), 0s)
+  ledger.confirm(Moment.epoch())
   Model { ledger, last: first, previous: first, in_service: first }
 }
 
@@ -130,7 +130,7 @@ fn Model.tamper(edit self, tampering: Tampering) {
 
 fn Model.save(edit self, world: World, stop: Stop?, reload: Ending?) {
   source = sound(world)
-  planned = ledgers.plan(@ledger, @in_service?.version(), source, today, reload is not none)
+  planned = ledgers.plan(@ledger, @in_service?.version(), source, today, reload is not none, @lag)
   if source is not none {
     if @ledger is none { @start_again(world) }
     @number(world)
@@ -189,7 +189,7 @@ fn Model.number(edit self, world: World) {
 
 fn Model.finish(edit self) {
   edit ledger = @ledger else panic("it has just been planned")
-  ledger.confirm(@now, @lag)
+  ledger.confirm(@now)
   if not @is_waiting { @follow() }
 }
 

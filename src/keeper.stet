@@ -138,10 +138,12 @@ fn Keeper.load(self, zone: Str, seen: ZoneSeen?) -> (Sound?, Outcome) {
 }
 
 fn Keeper.publish(self, zone: Str, source: Sound?) -> Reloading {
-  // The plan is made from this zone's ledger and copy, as they were just read.
-  claim before ledgers.plan(saved, in_service, planned_from, _, has_command) {
+  // The plan is made from this zone's ledger and copy, as they were just read, and the keeper's
+  // lag.
+  claim before ledgers.plan(saved, in_service, planned_from, _, has_command, lag) {
     identical(planned_from, source)
       and has_command == (@reload_command is not none)
+      and lag == @lag
       and (last Published.ledger(folder, name) returned ledger
         and identical(folder, @published)
         and name == zone
@@ -152,11 +154,10 @@ fn Keeper.publish(self, zone: Str, source: Sound?) -> Reloading {
         and identical(served, in_service))
   }
 
-  // Just what it chose is installed, with the keeper's lag, and that's never left out.
-  claim before Published.install(folder, name, ledger, lag) {
+  // Just what it chose is installed, and that's never left out.
+  claim before Published.install(folder, name, ledger) {
     identical(folder, @published)
       and name == zone
-      and lag == @lag
       and last ledgers.plan returned some(chosen)
       and identical(chosen, ledger)
   }
@@ -196,13 +197,14 @@ fn Keeper.publish(self, zone: Str, source: Sound?) -> Reloading {
     source,
     time.date(Clock.now()),
     reloads: @reload_command is not none,
+    lag: @lag,
   )
   if take next is some(planned) {
     // Installing forgets the answers that have expired, so this is the last chance to say so.
     has_old_answers = not planned.pending.is_empty() or not planned.lingering.is_empty()
     var ledger = planned
     @published.check_in_place()
-    @published.install(zone, edit ledger, @lag)
+    @published.install(zone, edit ledger)
     output.print(reports.published(zone, in_service, ledger))
     has_failed = @reload_command is not none and not @reload(zone, edit ledger, is_own: true)
     if has_old_answers { output.print(reports.expiry(zone, ledger, Clock.now())) }
@@ -358,6 +360,7 @@ pub fn Keeper.announce_expiry(self, zone: Str) -> Moment? {
       and read_name == zone
       and identical(saved.version, was.version)
       and saved.reload == was.reload
+      and saved.lag == was.lag
       and saved.is_installed
       and was.is_installed
       and last Clock.now returned now

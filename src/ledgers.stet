@@ -17,6 +17,9 @@ pub type Ledger {
   pub readonly pending: List<OldAnswer> = [],
   pub readonly lingering: List<Lingering> = [],
   pub readonly reload: Reload = :not_needed,
+  // The largest lag of the publications that servers have yet to follow. A later run may finish
+  // them.
+  pub readonly lag: time.Seconds = 0s,
 }
   claim not @is_installed or @reload is :due or (@reload is :not_needed and @pending.is_empty())
 
@@ -72,13 +75,15 @@ spec fn stands_for_lost(answer: OldAnswer, found: Version) -> Bool {
 // Returns the ledger whose version has to be put in service, or none if there's nothing to write.
 //
 // `in_service` is what the published copy holds now. `source` is none if the engineer's file is
-// broken or missing. `reloads` says whether a new copy calls for a reload.
+// broken or missing. `reloads` says whether a new copy calls for a reload, and `lag` how long
+// servers take to follow it.
 pub fn plan(
   saved: Ledger?,
   in_service: Version?,
   source: Sound?,
   today: Date,
   reloads: Bool = false,
+  lag: Duration = 0s,
 ) -> Ledger? {
   // After a sound save, what's in service means what the engineer's file does.
   claim if succeeds and source is some(sound) {
@@ -200,6 +205,9 @@ pub fn plan(
     if was.is_reload_due(in_service) { next.reload is :due }
   }
 
+  // The lag is on record with the version, and doesn't lower one that an earlier run left waiting.
+  claim if succeeds and result is some(next) { next.lag == max(lag, saved?.lag else 0s) }
+
   // A save is refused only if no serial at all would do.
   claim if fails {
     saved is some(was)
@@ -212,6 +220,7 @@ pub fn plan(
     var ledger = try saved
     if ledger.is_installed or in_service != ledger.version { return none }
     ledger.reload = next_reload(saved, in_service, reloads)
+    ledger.lag = max(ledger.lag, lag)
     return ledger
   }
 
@@ -245,6 +254,7 @@ pub fn plan(
 
   if ledger.is_installed { return none }
   ledger.reload = next_reload(saved, in_service, reloads)
+  ledger.lag = max(ledger.lag, lag)
   ledger
 }
 
@@ -276,6 +286,7 @@ fn Ledger.move_to(edit self, take version: Version) {
 // A publication that keeps failing comes here at each try, so what's pending isn't added again.
 fn Ledger.supersede(edit self, earlier: Version) {
   claim not @is_installed and identical(@version, old @version) and @lingering == old @lingering
+  claim @lag == old @lag
   claim every answer in old @pending { @pending.has(answer) }
   claim accounts_for(self, earlier)
   claim every answer in @pending {
@@ -289,15 +300,16 @@ fn Ledger.supersede(edit self, earlier: Version) {
   )
 }
 
-pub spec fn is_confirmed(ledger: Ledger, planned: Ledger, now: Moment, lag: Duration) -> Bool {
+pub spec fn is_confirmed(ledger: Ledger, planned: Ledger, now: Moment) -> Bool {
   if planned.reload is :not_needed {
-    is_followed(ledger, planned, now, lag)
+    is_followed(ledger, planned, now, planned.lag)
   } else {
     // No answer starts to expire while the server may still be giving it out.
     ledger.is_installed
       and ledger.reload is :due
       and identical(ledger.version, planned.version)
       and ledger.pending == planned.pending
+      and ledger.lag == planned.lag
       and (every entry in planned.lingering { entry.expires <= now or ledger.lingering.has(entry) })
       and every entry in ledger.lingering { planned.lingering.has(entry) }
   }
@@ -307,6 +319,7 @@ pub spec fn is_confirmed(ledger: Ledger, planned: Ledger, now: Moment, lag: Dura
 pub spec fn is_followed(ledger: Ledger, planned: Ledger, now: Moment, lag: Duration) -> Bool {
   ledger.is_installed
     and ledger.reload is :not_needed
+    and ledger.lag == 0s
     and identical(ledger.version, planned.version)
     // Each old answer lasts for the lifetime that it was given out with.
     and (every answer in planned.pending {
@@ -325,18 +338,19 @@ pub spec fn is_followed(ledger: Ledger, planned: Ledger, now: Moment, lag: Durat
     }
 }
 
-// Records that the copy was in place by `now`. Servers follow it within `lag`, unless it has to be
-// reloaded first.
-pub fn Ledger.confirm(edit self, now: Moment, lag: Duration) {
-  claim is_confirmed(self, old self, now, lag)
+// Records that the copy was in place by `now`. Servers follow it within the ledger's lag, unless it
+// has to be reloaded first.
+pub fn Ledger.confirm(edit self, now: Moment) {
+  claim is_confirmed(self, old self, now)
 
   @forget_expired(now)
   if @reload is :not_needed {
     @lingering.append(@pending.map(answer => {
-      Lingering { answer, expires: now + lag + Duration.from_seconds(answer.ttl) }
+      Lingering { answer, expires: now + @lag + Duration.from_seconds(answer.ttl) }
     }))
 
     @pending.clear()
+    @lag = 0s
   } else {
     @reload = :due
   }
@@ -345,13 +359,14 @@ pub fn Ledger.confirm(edit self, now: Moment, lag: Duration) {
 }
 
 // Records that the server had loaded the copy by `now`. `is_own` says whether that copy has the
-// ledger's version.
+// ledger's version, and `lag` is that of the run which reloaded it.
 pub fn Ledger.note_reload(edit self, is_own: Bool, now: Moment, lag: Duration) {
   claim is_reloaded(self, old self, is_own, now, lag)
 
   was_installed = replace(edit @is_installed, false)
   @reload = if is_own { :not_needed } else { :awaits_copy }
-  if is_own and was_installed { @confirm(now, lag) }
+  if is_own { @lag = max(@lag, lag) }
+  if is_own and was_installed { @confirm(now) }
 }
 
 pub spec fn is_reloaded(
@@ -362,13 +377,14 @@ pub spec fn is_reloaded(
   lag: Duration,
 ) -> Bool {
   if is_own and was.is_installed {
-    is_followed(ledger, was, now, lag)
+    is_followed(ledger, was, now, max(was.lag, lag))
   } else {
     // The publication still has to be finished, and loading another copy settles nothing for it.
     not ledger.is_installed
       and ledger.reload == (if is_own { :not_needed } else { :awaits_copy })
       and identical(ledger.version, was.version)
       and ledger.pending == was.pending
+      and ledger.lag == (if is_own { max(was.lag, lag) } else { was.lag })
       and ledger.lingering == was.lingering
   }
 }

@@ -47,7 +47,7 @@ test "a record that's put back over an edited or stale copy doesn't hold up the 
   was = installed(70, "a 1w TXT 1")
   var undone = plan(was, numbered(each(69, 70, 90), "a 5m TXT urgent"), sound("a 1w TXT 1"), today)
     else panic("the copy has to be replaced")
-  undone.confirm(start, 0s)
+  undone.confirm(start)
   expect undone.expiry(start) == :at(start + 5m)
 
   var adopted = plan(
@@ -56,7 +56,7 @@ test "a record that's put back over an edited or stale copy doesn't hold up the 
     sound("a 1w TXT 1"),
     today,
   ) else panic("the serial has to rise")
-  adopted.confirm(start, 0s)
+  adopted.confirm(start)
   expect adopted.expiry(start) == :at(start + 5m)
 }
 
@@ -120,8 +120,8 @@ test "whatever serial the source has, a change raises the serial and nothing els
 const start = Moment.from_seconds(1_800_000_000)
 
 fn Ledger.publish(edit self, records: Str, now: Moment, lag: Duration = 0s) {
-  self = plan(self, @version, sound(records), today) else panic("nothing changed")
-  @confirm(now, lag)
+  self = plan(self, @version, sound(records), today, lag: lag) else panic("nothing changed")
+  @confirm(now)
 }
 
 test "lowering a TTL just before a change doesn't hurry the old answer" {
@@ -151,9 +151,9 @@ test "a remade ledger waits for the longest TTL that was found, whatever the sav
   (soa_ttl, ttl, longest) = each(("1h", "1d", 24h), ("2d", "1d", 48h), ("5m", "5m", 1h))
   text = samples.text("a {ttl} TXT 1").replace("@ SOA", "@ {soa_ttl} SOA")
   found = checks.check(text, samples.origin).version
-  var ledger = plan(none, found, sound(each("a 5m TXT 1", "a 1w TXT 1")), today)
+  var ledger = plan(none, found, sound(each("a 5m TXT 1", "a 1w TXT 1")), today, lag: 1m)
     else panic("the ledger has to be made")
-  ledger.confirm(start, 1m)
+  ledger.confirm(start)
   expect ledger.expiry(start) == :at(start + 1m + longest)
   expect ledger.lingering
       .filter(entry => entry.answer.content is :forgotten)
@@ -168,7 +168,7 @@ fn planned_with_reload(was: Ledger, in_service: Version, records: Str) -> Ledger
 test "old answers start to expire when the reload succeeds, however long that takes" {
   was = installed(70, "a 5m TXT 1")
   var ledger = planned_with_reload(was, was.version, "a TXT 2")
-  ledger.confirm(start, 1m)
+  ledger.confirm(start)
   expect ledger.expiry(start + 24h) == :awaits_reload
 
   ledger.note_reload(is_own: true, start + 24h, 1m)

@@ -228,7 +228,7 @@ pub fn Published.is_in_step(self, zone: Str, ledger: Ledger) -> Bool {
 }
 
 // Puts the ledger's version in service. After a crash at any point, the next run finishes the work.
-pub fn Published.install(self, zone: Str, edit ledger: Ledger, lag: Duration) {
+pub fn Published.install(self, zone: Str, edit ledger: Ledger) {
   // The copy reads back as the ledger's version, and the whole ledger is on record before it.
   claim before Published.save_copy(folder, name, text) {
     identical(folder, self)
@@ -240,8 +240,8 @@ pub fn Published.install(self, zone: Str, edit ledger: Ledger, lag: Duration) {
 
   // Old answers are given out until the copy is in place, so their lifetimes count from after that.
   claim before Clock.now { Published.save_copy returned _ }
-  claim before Ledger.confirm(confirmed, now, used_lag) {
-    identical(confirmed, old ledger) and used_lag == lag and last Clock.now returned now
+  claim before Ledger.confirm(confirmed, now) {
+    identical(confirmed, old ledger) and last Clock.now returned now
   }
 
   // What's saved is the ledger as it was given, or else as it is once the copy is in place.
@@ -249,7 +249,7 @@ pub fn Published.install(self, zone: Str, edit ledger: Ledger, lag: Duration) {
     identical(folder, self)
       and name == zone
       and (identical(saved, old ledger)
-        or (last Clock.now returned now and ledgers.is_confirmed(saved, old ledger, now, lag)))
+        or (last Clock.now returned now and ledgers.is_confirmed(saved, old ledger, now)))
   }
 
   claim never uses files except [Published.save_ledger, Published.save_copy]
@@ -263,7 +263,7 @@ pub fn Published.install(self, zone: Str, edit ledger: Ledger, lag: Duration) {
   text = write_copy(ledger.version, zone)
   @save_ledger(zone, ledger)
   @save_copy(zone, text)
-  ledger.confirm(Clock.now(), lag)
+  ledger.confirm(Clock.now())
   @save_ledger(zone, ledger)
 }
 

@@ -17,17 +17,17 @@ test "a record that wouldn't read back as itself leaves the copy and the ledger 
   folder = Published.open_or_create("out")
   _lock = folder.lock()
   var good = ledger_with(`"fine"`)
-  folder.install("example.com", edit good, 0s)
+  folder.install("example.com", edit good)
 
   var bad = ledger_with(each("unquoted", `"unclosed`, "\"one\"\nb 60 TXT two"))
-  expect folder.install("example.com", edit bad, 0s) fails Misspelled {}
+  expect folder.install("example.com", edit bad) fails Misspelled {}
   expect folder.ledger("example.com") == good and folder.in_service("example.com") == good.version
 }
 
 test "whatever has taken its name, a folder's own files are read and written" {
   folder = Published.open_or_create("out")
   var ledger = ledger_with(`"one"`)
-  folder.install("example.com", edit ledger, 0s)
+  folder.install("example.com", edit ledger)
 
   io.rename("out", "old")
   is_replaced = each(false, true)
@@ -36,7 +36,7 @@ test "whatever has taken its name, a folder's own files are read and written" {
 
   io.remove_tree("old/.ledgers")
   ledger = ledger_with(`"two"`)
-  folder.install("example.com", edit ledger, 0s)
+  folder.install("example.com", edit ledger)
   expect Published.open("old").ledger("example.com") == ledger
   expect if is_replaced { io.list_names("out").is_empty() } else { not io.exists("out") }
 }
@@ -44,7 +44,7 @@ test "whatever has taken its name, a folder's own files are read and written" {
 test "links within the folder are followed" {
   folder = Published.open_or_create("out")
   var ledger = ledger_with(`"one"`)
-  folder.install("example.com", edit ledger, 0s)
+  folder.install("example.com", edit ledger)
   for name in [".ledgers", "example.com.zone"] {
     io.rename("out/{name}", "out/real{name}")
     file_details.make_symlink(system.any_path("real{name}"), "out/{name}")

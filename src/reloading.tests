@@ -236,6 +236,20 @@ test "a retry keeps the lag that the change was published with" {
   })
 }
 
+test "a ledger from before lags were kept goes by the lag of the run that reloads" {
+  with_tool(() => {
+    _ = run_command(publish)
+    save("a TXT 2")
+    Exec.register_once("sh", refusal)
+    _ = run_command("{publish} --lag 1h")
+
+    path = "out/.ledgers/example.com.json"
+    ledger = read_file(path) else panic("it was just published")
+    write_file(path, ledger.replace(`,"lag":3600`, ""))
+    expect run_command("{publish} --lag 5m").stdout.ends_with("(in 1h5m)\n")
+  })
+}
+
 test "whatever fails, the run that finishes a change doesn't shorten its lag" {
   with_tool(() => {
     save("a 1m TXT 1")
