@@ -266,6 +266,31 @@ test "whatever fails, the run that finishes a change doesn't shorten its lag" {
   })
 }
 
+const not_reloaded = "example.com: the copy hasn't been reloaded\n"
+
+test "status shows a failed reload of a first copy or of added glue" {
+  with_tool(() => {
+    has_glue = each(false, true)
+    if has_glue {
+      save("child NS ns.example.net.")
+      _ = run_command(publish)
+      save("child NS ns.example.net.\nns.child A 192.0.2.1")
+    }
+
+    Exec.register_once("sh", refusal)
+    _ = run_command(publish)
+    usual = """
+      example.com: serial {if has_glue { 43 } else { 42 }} is in service
+      example.com: every old answer should have expired
+
+      """
+    expect run_command("status out") == CommandResult { exit_code: 1, stdout: usual + not_reloaded }
+
+    _ = run_command(publish)
+    expect run_command("status out") == CommandResult { stdout: usual }
+  })
+}
+
 const watch = "watch zones out --reload 'rndc reload'"
 
 test "watch reloads each new copy, and tries a failure again every 30 s, whatever is saved" {
