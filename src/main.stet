@@ -149,6 +149,11 @@ fn watch(zone_keeper: Keeper, settle: Duration) {
 }
 
 fn status(top: Path, named: List<Text>) -> Bool {
+  // One zone that isn't well is enough.
+  claim if succeeds and result {
+    print_status never returned false and print_status never failed _
+  }
+
   zones = if named.is_empty() { Published.open(top).all_zones() } else { named }
   var is_ok = true
   for zone in zones {
@@ -178,6 +183,13 @@ fn print_status(top: Path, zone: Str) -> Bool {
       and last Published.is_in_step(_, name, checked) returned true
       and name == zone
       and identical(checked, ledger)
+  }
+
+  // A zone is never well while its ledger is marked for a reload.
+  claim if succeeds and result {
+    last Published.ledger(_, name) returned some(saved)
+      and name == zone
+      and saved.reload is :not_needed
   }
 
   found: Published? = Published.open(top) catch io.Error { reason: :missing, .. } { none }

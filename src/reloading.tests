@@ -291,6 +291,39 @@ test "status shows a failed reload of a first copy or of added glue" {
   })
 }
 
+type CopyState = kept | removed | edited | damaged
+
+test "whatever else status has to say, it shows an owed reload, unless old answers wait for it" {
+  with_tool(() => {
+    write_file("zones/example.org.zone", samples.text())
+    cut = "child NS ns.example.net.\n"
+    save(cut + "a TXT 1")
+    _ = run_command(publish)
+    save(cut + each("a TXT 1", "a TXT 2"))  // An earlier change may have left an answer lingering.
+    _ = run_command(publish)
+
+    has_old_answer = each(false, true)
+    change = if has_old_answer { "a TXT 3\n" } else { "ns.child A 192.0.2.1\n" }
+    write_file(source, ((read_file(source) else panic("it was just saved")).bytes) + change)
+    Exec.register_once("sh", refusal)
+    _ = run_command(publish)
+    text = read_file(published_copy) else panic("it was just published")
+    match each(CopyState.all) {
+      :kept => {}
+      :removed => remove_file(published_copy)
+      :edited => write_file(published_copy, text + "urgent 60 TXT 1\n")
+      :damaged => write_file(published_copy, zone_file.header)
+    }
+
+    named = run_command("status out example.com")
+    other = run_command("status out example.org")
+    expect named.exit_code == 1 and other.exit_code == 0
+    expect named.stdout.ends_with(not_reloaded) == not has_old_answer
+    expect run_command("status out")
+      == CommandResult { ..named, stdout: named.stdout + other.stdout }
+  })
+}
+
 const watch = "watch zones out --reload 'rndc reload'"
 
 test "watch reloads each new copy, and tries a failure again every 30 s, whatever is saved" {
