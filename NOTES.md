@@ -15,7 +15,7 @@
 9. A copy has what all of the zone's files held at one moment. While any is broken, missing or being written, the last good copy stays.
 10. Once a shared file has settled, every zone that includes it is brought up to date, or is reported as not.
 11. No file is included from outside the folder of the zone's source.
-12. With `--reload`, every new copy is reloaded or is reported as not. If the keeper is killed first, its next run with the option sees to that.
+12. With `--reload`, every new copy is reloaded or is reported as not. If the keeper is killed first, its next run with the option sees to that. `status` never exits with 0 while a zone that it reports on is owed a reload.
 13. No part of a zone's name is ever run as a command.
 14. A run keeps to the published folder that it began with. Once that's moved, removed or replaced, no further zone is published or reloaded, nothing is made or written in its place, and the run names the folder and exits with 2.
 15. No zone is given a second history under another spelling of its name, whether by case, escapes or a final dot. A source with no copy or ledger of its own is refused while another source, copy or ledger names its zone.
@@ -69,6 +69,7 @@
 - A run without the option calls for none, and forgets none that's owed. One success covers all of a zone's earlier failures.
 - A retry that has no line with the serial to follow prints `ZONE: serial N is in service` before `reloaded`. In `watch`, the 30 s count from the end of the last try, and a save that publishes nothing doesn't bring the next one forward.
 - While the copy is missing or damaged, a retry is reported as failed, and nothing is run. If the ledger can't be read, or a success can't be saved in it, that's reported as `can't keep track of reloads`, and is tried again like a failure.
+- `status` shows an owed reload even if the copy is unfinished, missing, edited or damaged.
 - A command that's only blanks counts as empty. It has no terminal, and doesn't get the variables whose names begin with `STET_`.
 - A command that's stopped gets SIGTERM, and SIGKILL a second later, as does all that it started. What it leaves running when it exits is left alone and isn't waited for, but its standard error is closed.
 - The line of errors that's shown is the first that isn't blank, up to 64 KiB of it.

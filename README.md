@@ -62,7 +62,9 @@ It fails unless it exits with 0 within 30 s. The copy then stays, the other zone
 example.com: reload failed: it exited with 1: rndc: connect failed: 127.0.0.1#953: connection refused
 ```
 
-A reload that failed, or was cut off by a kill, is tried again until it succeeds, whatever state the source is in: once by each `publish` with the option, and by `watch` at its start and every 30 s. Until then the server is still giving out the old answers, so they have no expiry, and `status` exits with 1 if there are any. Their lifetimes count from the reload, with the largest `--lag` of the run that reloads and the publications that waited for it. If you've reloaded by hand instead, say so with `publish SOURCES PUBLISHED --reload true`.
+A reload that failed, or was cut off by a kill, is tried again until it succeeds, whatever state the source is in: once by each `publish` with the option, and by `watch` at its start and every 30 s. Until then the server is still giving out the old answers, so they have no expiry. Their lifetimes count from the reload, with the largest `--lag` of the run that reloads and the publications that waited for it. `status` exits with 1 while a reload is owed, and if no old answers wait for it, adds `example.com: the copy hasn't been reloaded` to the zone's lines.
+
+If you've reloaded by hand instead, say so with `publish SOURCES PUBLISHED --reload true`.
 
 ## Shared files and ranges
 ```text
@@ -162,6 +164,7 @@ The proofs go by the ledger and the copy as the keeper finds them, so they don't
 - With the option, the ledger that's saved before a new copy says that it needs a reload. Later publications keep that mark, with or without the option.
 - With the option, a publication that doesn't fail goes on to the reload, once both files are saved. That succeeds only if Stet's library reports an exit code of 0, and otherwise an error is printed.
 - A reload is noted as done only after it has succeeded, and the answers that wait for it have no expiry before then.
+- `status` reports success only if none of the ledgers that it read is marked for a reload.
 - A retry runs the command only if the ledger and the copy on the disk show that it's due, and then it reloads or prints an error. That `publish` and `watch` retry at all, after a failure or a kill, is only tested.
 
 **Reading a zone's files** (src/snapshots.stet)

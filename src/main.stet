@@ -4,6 +4,7 @@ import cli
 import io
 import sockets
 import ./keeper { Keeper }
+import ./ledgers { Ledger }
 import ./namesakes { Namesakes }
 import ./output
 import ./published { Published }
@@ -157,7 +158,7 @@ fn status(top: Path, named: List<Text>) -> Bool {
   zones = if named.is_empty() { Published.open(top).all_zones() } else { named }
   var is_ok = true
   for zone in zones {
-    is_known = print_status(top, zone) catch failure {
+    is_well = print_status(top, zone) catch failure {
       reason = match failure {
         io.Error(e) => reports.file_error(e)
         else => "{failure}"
@@ -167,7 +168,7 @@ fn status(top: Path, named: List<Text>) -> Bool {
       false
     }
 
-    if not is_known { is_ok = false }
+    if not is_well { is_ok = false }
   }
 
   is_ok
@@ -198,14 +199,26 @@ fn print_status(top: Path, zone: Str) -> Bool {
     return false
   }
 
-  if not folder.is_in_step(zone, ledger) {
-    output.print(reports.out_of_step(zone))
-    return false
+  is_in_step = folder.is_in_step(zone, ledger) catch failure {
+    print_owed_reload(zone, ledger)
+    fail failure
   }
 
-  now = Clock.now()
-  for line in reports.status(zone, ledger, now) { output.print(line) }
-  ledger.expiry(now) is not :awaits_reload
+  if is_in_step {
+    for line in reports.status(zone, ledger, Clock.now()) { output.print(line) }
+  } else {
+    output.print(reports.out_of_step(zone))
+  }
+
+  print_owed_reload(zone, ledger)
+  is_in_step and ledger.reload is :not_needed
+}
+
+// If old answers wait for the reload, the zone's other lines say why they have no expiry.
+fn print_owed_reload(zone: Str, ledger: Ledger) {
+  if ledger.reload is not :not_needed and ledger.pending.is_empty() {
+    output.print(reports.owed_reload(zone))
+  }
 }
 
 spec fn is_keeper_of(zone_keeper: Keeper, command: Zonekeeper) -> Bool {

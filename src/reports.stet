@@ -55,6 +55,8 @@ pub fn reloaded(zone: Str) -> Text { "{zone}: reloaded" }
 
 pub fn not_reloaded(zone: Str, why: Str) -> Text { "{zone}: reload failed: {why}" }
 
+pub fn owed_reload(zone: Str) -> Text { "{zone}: the copy hasn't been reloaded" }
+
 pub fn untracked_reload(zone: Str, why: Str) -> Text {
   "{zone}: can't keep track of reloads: {why}"
 }
