@@ -1,7 +1,7 @@
 # Notes
 
 ## Open questions
-- **Should a failed reload hold back the all-clear?** Taken as yes, by rule 6, since the server is still giving out the old answers. So with `--reload` their lifetimes count from when it succeeds, and until then no expiry is given. Someone who reloads by hand and drops the option gets none either, until they run `publish --reload true`.
+None.
 
 ## Rules that always hold
 1. Reordering records, changing comments or spelling a record another way never raises the serial.
@@ -66,6 +66,7 @@
 
 **Reloading**
 - Each `published serial` line calls for a reload, even if it only puts back a copy, makes a lost ledger again or finishes a publication that was cut short. A kill may make a reload run twice.
+- A failed reload holds back the all-clear, since the server is still giving out the old answers. So someone who reloads by hand and drops the option gets none until a run with it succeeds.
 - A run without the option calls for none, and forgets none that's owed. One success covers all of a zone's earlier failures.
 - A retry that has no line with the serial to follow prints `ZONE: serial N is in service` before `reloaded`. In `watch`, the 30 s count from the end of the last try, and a save that publishes nothing doesn't bring the next one forward.
 - While the copy is missing or damaged, a retry is reported as failed, and nothing is run. If the ledger can't be read, or a success can't be saved in it, that's reported as `can't keep track of reloads`, and is tried again like a failure.

@@ -64,7 +64,9 @@ example.com: reload failed: it exited with 1: rndc: connect failed: 127.0.0.1#95
 
 A reload that failed, or was cut off by a kill, is tried again until it succeeds, whatever state the source is in: once by each `publish` with the option, and by `watch` at its start and every 30 s. Until then the server is still giving out the old answers, so they have no expiry. Their lifetimes count from the reload, with the largest `--lag` of the run that reloads and the publications that waited for it. `status` exits with 1 while a reload is owed, and if no old answers wait for it, adds `example.com: the copy hasn't been reloaded` to the zone's lines.
 
-If you've reloaded by hand instead, say so with `publish SOURCES PUBLISHED --reload true`.
+If you've reloaded by hand instead, say so with `publish SOURCES PUBLISHED --reload true`. **That publishes every zone that has changed, and vouches for every zone.** Each is taken to be reloaded, its expiry starts, and no later run tells the server. So reload all of the zones by hand, and again if that run publishes anything.
+
+**A process that the command leaves running must have its errors redirected,** as in `named 2>>named.log &`. The keeper closes the command's standard error when the command exits, so such a process would die at its first message.
 
 ## Shared files and ranges
 ```text
