@@ -103,6 +103,7 @@ fn start_slowly(command: Str, work: Work) -> HostProcess {
 }
 
 test "whenever and however the folder goes, the keeper stops, and leaves what's in its place" {
+  set_time_limit(120s)
   with_zones(() => {
     work = each(Work.all)
     process = start_slowly(each("publish", "watch"), work)

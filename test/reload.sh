@@ -109,6 +109,27 @@ for upheaval in 'mv published old' 'mv published old; cp -a old published' 'rm -
 done
 test ! -e published
 
+# A zone that wasn't reached has kept its serial, and the one in hand is shown to be owed a reload.
+start_again
+save b.example 1
+publish 0 true
+save a.example 1
+save b.example 2
+publish 2 'mv published old; false'
+if "$PROGRAM" status old a.example b.example > out; then exit 1; fi
+expect_file out "a.example: serial 42 is in service
+a.example: every old answer should have expired
+a.example: the copy hasn't been reloaded
+b.example: serial 42 is in service
+b.example: every old answer should have expired"
+"$PROGRAM" publish zones old --reload 'test ! -e published' > out
+expect_file out 'a.example: no change, so serial 42 stays in service
+a.example: reloaded
+b.example: published serial 43 (1 added, 1 removed)
+b.example: reloaded
+b.example: every old answer should have expired'
+"$PROGRAM" status old > out
+
 # After 30 seconds it's stopped, with all that it started, and the other zones go on.
 start_again
 save a.example 1
