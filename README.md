@@ -157,7 +157,7 @@ The proofs go by the ledger and the copy as the keeper finds them, so they don't
 **From the decision to the disk** (src/main.stet, src/keeper.stet, src/sources.stet and src/published.stet)
 - The choice is made from the zone's own source, ledger and copy.
 - A source is published only after a search for other spellings of its zone has reported no clash. The search itself is only tested.
-- Just what was chosen is saved, with the lag from the command line, and a publication that doesn't fail has saved both files. The whole ledger is saved before the copy, and the time of publication is read after the copy is saved.
+- The choice is given the lag from the command line. Just what was chosen is saved, and a publication that doesn't fail has saved both files. The whole ledger is saved before the copy, and the time of publication is read after the copy is saved.
 - A ledger that reads back at all has what was saved. No other code saves files, except to forget a ledger's expired answers or to note a reload.
 - A run opens or makes the published folder once, and copies and ledgers are read and saved through that open folder. It's found to still have its name before each publication and each reload, and again before a reload is noted as done. That the run then ends with 2 is only tested.
 
@@ -190,8 +190,9 @@ The proofs go by the ledger and the copy as the keeper finds them, so they don't
 ## What's only tested
 - Reading and writing zone files: that comments and spelling don't change the records, that different values stay different, and that each accepted value passes the check above. src/spellings.tests tries every known type.
 - What `$INCLUDE` and `$GENERATE` mean, their limits, and that `watch` follows each zone that includes a saved file.
-- Finding contradictions.
-- Finding the old answers that aren't changed records. src/caches.tests compares the ledger with a model of caches, for expiries that are early, late or needless. It has wildcards, delegations, DNAME, DS, a lag, lost, stale and edited copies, lost ledgers, failed reloads, and publications that stop part way.
+- Finding contradictions, and other spellings of a zone's name.
+- That `watch` notices each save, even one that keeps a file's size and time.
+- Finding the old answers that aren't changed records. src/caches.tests compares the ledger with a model of caches, for expiries that are early, late or needless. It has wildcards, delegations, DNAME, DS, a lag for each run, lost, stale and edited copies, lost ledgers, failed reloads, and publications that stop part way.
 - How the reload command is run and stopped, and that its own output isn't shown. test/reload.sh uses a real shell, but no real `rndc`.
 - That a sound save gets as far as being published, that the all-clear is ever announced, settling, noticing an open file where Linux won't say, holding the lock, leaving the sources alone when the folders are mixed up, recovery from kills, power cuts and full disks, the exit codes, and the words that are printed.
 
