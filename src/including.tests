@@ -3,14 +3,10 @@ import file_details
 import sim
 import system
 import server/scenarios { CommandResult, main_host, read_file, run_command, write_file }
-import ./main
+import ./machine { with_tool, write }
 import ./samples { brief_top }
 
 with scenarios
-
-fn with_tool(scene: fn()) { scenarios.run(main.main, autostart: false, scene) }
-
-fn write(name: Str, text: Str) { write_file("zones/{name}", text) }
 
 fn publish() -> CommandResult { run_command("publish zones out") }
 

@@ -5,20 +5,16 @@ import server/scenarios {
   remove_file, run_command, start_command, wait, write_file,
 }
 import system
+import ./machine { is_served, ledger, published_copy, save, served, source, with_tool }
 import ./samples
 import ./zones { Version }
 
 with scenarios
 
-const source = "zones/example.com.zone"
-
-fn with_tool(scene: fn()) {
-  text = samples.text("www 5m A 192.0.2.1")
-  scenarios.run(main, autostart: false, files: [(source, text.bytes)], scene)
-}
+const first_records = "www 5m A 192.0.2.1"
 
 test "check reports on every file, and exits with 1 if any is bad" {
-  with_tool(() => {
+  with_tool(first_records, () => {
     expect run_command("check {source}") == CommandResult { stdout: "example.com: ok, 4 records\n" }
 
     write_file("example.net.zone", samples.text("www A 192.0.2"))
@@ -37,19 +33,13 @@ test "check reports on every file, and exits with 1 if any is bad" {
   })
 }
 
-const published_copy = "out/example.com.zone"
-
 fn publish(records: Str) -> CommandResult {
-  write_file(source, samples.text(records))
+  save(records)
   run_command("publish zones out")
 }
 
-fn served() -> Version {
-  zone_file.parse(read_file(published_copy) else panic("there's no copy"), samples.origin).version
-}
-
 test "a change is published, and a reordering or a broken file isn't" {
-  with_tool(() => {
+  with_tool(first_records, () => {
     expect publish("a TXT 1\nb TXT 2")
       == CommandResult { stdout: "example.com: published serial 42 (5 records)\n" }
     first = read_file(published_copy)
@@ -69,7 +59,7 @@ test "a change is published, and a reordering or a broken file isn't" {
 
     expect publish("a TXT 3").stdout.lines()[0]
       == "example.com: published serial 43 (1 added, 2 removed)"
-    expect served() == Version { serial: 43, zone: samples.version("a TXT 3").zone }
+    expect is_served(43, "a TXT 3")
     expect read_file(source) == samples.text("a TXT 3")
   })
 }
@@ -82,7 +72,7 @@ fn brief_zone(serial: u32, www: Str) -> Text {
 const cut_short = "the last line has no newline, so the file may have been cut short"
 
 test "a file that was cut short in an address or a comment is refused" {
-  with_tool(() => {
+  with_tool(first_records, () => {
     whole = brief_zone(41, "192.0.2.1")
     write_file(source, whole)
     expect run_command("publish zones out")
@@ -102,7 +92,7 @@ test "a file that was cut short in an address or a comment is refused" {
 }
 
 test "a change counts on from the source's serial, if secondaries would take that as higher" {
-  with_tool(() => {
+  with_tool(first_records, () => {
     all_clear = "example.com: every old answer should have expired\n"
     for (serial, www, expected) in [
       (41, "192.0.2.1", "published serial 42 (4 records)\n"),
@@ -117,9 +107,9 @@ test "a change counts on from the source's serial, if secondaries would take tha
 }
 
 test "after a restore from a backup, raising the source's serial gets past the one in service" {
-  with_tool(() => {
+  with_tool(first_records, () => {
     _ = publish("a TXT 1")
-    backup = [published_copy, "out/.ledgers/example.com.json"].map(path => {
+    backup = [published_copy, ledger].map(path => {
       (path, read_file(path) else panic("it was just published"))
     })
 
@@ -127,12 +117,12 @@ test "after a restore from a backup, raising the source's serial gets past the o
     for (path, text) in backup { write_file(path, text) }
     write_file(source, samples.text("a TXT 3").replace(" 41 ", " 50 "))
     expect run_command("publish zones out").exit_code == 0
-    expect served() == Version { serial: 51, zone: samples.version("a TXT 3").zone }
+    expect is_served(51, "a TXT 3")
   })
 }
 
 test "a change to any part of the SOA but its serial is published" {
-  with_tool(() => {
+  with_tool(first_records, () => {
     _ = publish("")
     write_file(source, samples.text().replace(" 41 ", " 99 "))
     expect run_command("publish zones out").stdout.contains("no change, so serial 42")
@@ -153,21 +143,21 @@ test "a change to any part of the SOA but its serial is published" {
 }
 
 test "one bad zone doesn't hold up the others" {
-  with_tool(() => {
+  with_tool(first_records, () => {
     write_file("zones/a.example.zone", "")
     expect publish("").exit_code == 1 and served().serial == 42
   })
 }
 
 test "a subfolder isn't a zone, whatever its name" {
-  with_tool(() => {
+  with_tool(first_records, () => {
     write_file("zones/old.zone/example.com.zone", "junk")
     expect publish("") == CommandResult { stdout: "example.com: published serial 42 (3 records)\n" }
   })
 }
 
 test "a file that the keeper didn't write is never replaced" {
-  with_tool(() => {
+  with_tool(first_records, () => {
     _ = publish("")
     expect run_command("publish zones zones/").exit_code == 2
 
@@ -182,7 +172,7 @@ test "a file that the keeper didn't write is never replaced" {
 }
 
 test "swapping the folders doesn't replace a source that began as a published copy" {
-  with_tool(() => {
+  with_tool(first_records, () => {
     _ = publish("")
     edited = zone_file.render(served()) + "new 60 TXT unpublished ; by hand\n"
     write_file(source, edited)
@@ -192,7 +182,7 @@ test "swapping the folders doesn't replace a source that began as a published co
 }
 
 test "no mix-up of the two folders changes or adds a source" {
-  with_tool(() => {
+  with_tool(first_records, () => {
     _ = publish("a TXT 1")
     as_published = zone_file.render(served())
     text: Text? = each(samples.text("a TXT 2"), as_published, as_published + "b 60 TXT 3\n", none)
@@ -206,10 +196,10 @@ test "no mix-up of the two folders changes or adds a source" {
 }
 
 test "a damaged ledger or copy stops its zone, and the count goes on once it's removed" {
-  with_tool(() => {
+  with_tool(first_records, () => {
     _ = publish("a TXT 1")
     _ = publish("a TXT 2")
-    damaged = each(published_copy, "out/.ledgers/example.com.json")
+    damaged = each(published_copy, ledger)
     write_file(damaged, zone_file.header)
     result = publish("a TXT 3")
     expect result.exit_code == 1 and result.stderr.contains("{damaged}: it's damaged")
@@ -220,7 +210,7 @@ test "a damaged ledger or copy stops its zone, and the count goes on once it's r
 }
 
 test "a copy that someone has given a directive for other records is damaged" {
-  with_tool(() => {
+  with_tool(first_records, () => {
     _ = publish("")
     directive = each("$GENERATE 1-2 a 60 TXT $\n", "$INCLUDE a.inc\n")
     write_file(published_copy, zone_file.render(served()) + directive)
@@ -229,29 +219,29 @@ test "a copy that someone has given a directive for other records is damaged" {
 }
 
 test "a copy whose serial is half way round stops its zone, until it or the ledger is removed" {
-  with_tool(() => {
+  with_tool(first_records, () => {
     _ = publish("a TXT 1")
     write_file(published_copy, zone_file.render(Version { ..served(), serial: 2_147_483_689 }))
     result = publish("a TXT 2")
     expect result.exit_code == 1 and served().zone == samples.version("a TXT 1").zone
     expect result.stderr.contains("above both the copy's 2147483689 and the ledger's 42")
 
-    (removed, serial) = each((published_copy, 43), ("out/.ledgers/example.com.json", 2_147_483_690))
+    (removed, serial) = each((published_copy, 43), (ledger, 2_147_483_690))
     remove_file(removed)
     expect publish("a TXT 2").exit_code == 0 and served().serial == serial
   })
 }
 
 test "two keepers at once act as if one ran after the other" {
-  with_tool(() => check_concurrent("publish zones out", "publish zones out", busy: [
+  with_tool(first_records, () => check_concurrent("publish zones out", "publish zones out", busy: [
     "another zonekeeper",
   ]))
 }
 
 test "whatever fails, the copy is whole, and no serial stands for two versions" {
-  with_tool(() => {
+  with_tool(first_records, () => {
     _ = publish("a TXT 1")
-    write_file(source, samples.text("a TXT 2"))
+    save("a TXT 2")
     result = simulate(() => run_command("publish zones out"))
 
     seen = served()
@@ -272,9 +262,9 @@ test "whatever fails, the copy is whole, and no serial stands for two versions" 
 }
 
 test "a publication says how long old answers may linger" {
-  with_tool(() => {
+  with_tool(first_records, () => {
     _ = publish("www 1d A 192.0.2.1")
-    write_file(source, samples.text("www 5m A 192.0.2.2"))
+    save("www 5m A 192.0.2.2")
     expect run_command("publish zones out --lag 30s").stdout == """
       example.com: published serial 43 (1 added, 1 removed)
       example.com: old answers may linger until 2027-03-02T09:00:31Z (in 1d30s)
@@ -284,7 +274,7 @@ test "a publication says how long old answers may linger" {
 }
 
 test "status lists each old answer until it expires" {
-  with_tool(() => {
+  with_tool(first_records, () => {
     _ = publish("www 1d A 192.0.2.1")
     _ = publish("www 5m A 192.0.2.2\nnew TXT 1")
     expect run_command("status out").stdout == """
@@ -314,10 +304,10 @@ test "status lists each old answer until it expires" {
 }
 
 test "a lost ledger's answers linger for the copy's longest TTL, through later edits" {
-  with_tool(() => {
+  with_tool(first_records, () => {
     _ = publish("www 1d A 192.0.2.1")
     _ = publish("www 1d A 192.0.2.2")
-    remove_file("out/.ledgers/example.com.json")
+    remove_file(ledger)
     expect run_command("publish zones out --lag 30s") == CommandResult {
       stdout: """
         example.com: published serial 43 (0 added, 0 removed)
@@ -345,10 +335,10 @@ test "a lost ledger's answers linger for the copy's longest TTL, through later e
 }
 
 test "whatever fails while a ledger is made again, the all-clear waits for the old copy's TTL" {
-  with_tool(() => {
+  with_tool(first_records, () => {
     _ = publish("a 1d TXT 1")
-    remove_file("out/.ledgers/example.com.json")
-    write_file(source, samples.text(each("a 1d TXT 1", "a 5m TXT 1")))
+    remove_file(ledger)
+    save(each("a 1d TXT 1", "a 5m TXT 1"))
     _ = simulate(() => run_command("publish zones out"))
     expect not run_command("status out").stdout.contains("expired")
 
@@ -358,16 +348,16 @@ test "whatever fails while a ledger is made again, the all-clear waits for the o
 }
 
 test "status doesn't pass over a zone whose ledger is missing" {
-  with_tool(() => {
+  with_tool(first_records, () => {
     _ = publish("")
-    remove_file("out/.ledgers/example.com.json")
+    remove_file(ledger)
     expect run_command("status out")
       == CommandResult { exit_code: 1, stderr: "example.com: it has no ledger in that folder\n" }
   })
 }
 
 test "status names each copy when all of .ledgers is gone" {
-  with_tool(() => {
+  with_tool(first_records, () => {
     write_file("zones/example.net.zone", samples.text())
     _ = publish("")
     main_host().run_function(() => io.remove_tree("out/.ledgers"))
@@ -383,7 +373,7 @@ test "status names each copy when all of .ledgers is gone" {
 }
 
 test "whatever is gone, status reports each zone that's left, and 2 means that nothing is" {
-  with_tool(() => {
+  with_tool(first_records, () => {
     _ = publish("")
     write_file("out/theirs.example.zone", samples.text())
     has_copy = each(true, false)
@@ -407,11 +397,11 @@ test "whatever is gone, status reports each zone that's left, and 2 means that n
 }
 
 test "status says the same of a zone whether or not it's named, and nothing of others' files" {
-  with_tool(() => {
+  with_tool(first_records, () => {
     _ = publish("")
     write_file("out/theirs.example.zone", samples.text())
     write_file("out/old.zone/notes", "")
-    path = each(published_copy, "out/.ledgers/example.com.json")
+    path = each(published_copy, ledger)
     match each("kept", "removed", "damaged") {
       "removed" => remove_file(path)
       "damaged" => write_file(path, "junk")
@@ -423,7 +413,7 @@ test "status says the same of a zone whether or not it's named, and nothing of o
 }
 
 test "status gives no all-clear for a copy that someone has edited" {
-  with_tool(() => {
+  with_tool(first_records, () => {
     _ = publish("")
     write_file(published_copy, zone_file.render(served()) + "urgent 60 TXT 1\n")
     result = run_command("status out")
@@ -432,9 +422,9 @@ test "status gives no all-clear for a copy that someone has edited" {
 }
 
 test "whatever fails, an old answer's day counts from when it left service, or later" {
-  with_tool(() => {
+  with_tool(first_records, () => {
     _ = publish("a 1d TXT 1")
-    write_file(source, samples.text("a 5m TXT 2"))
+    save("a 5m TXT 2")
     var last_served_at = checkpoint().at
     _ = simulate(() => run_command("publish zones out"))
     if served().serial == 43 {
@@ -454,7 +444,7 @@ test "whatever fails, an old answer's day counts from when it left service, or l
 }
 
 test "a file's name can't forge a line of a report" {
-  with_tool(() => {
+  with_tool(first_records, () => {
     remove_file(source)
     write_file("zones/a\nexample.com.zone", samples.text())
     _ = run_command("publish zones out")
@@ -471,7 +461,7 @@ test "a file's name can't forge a line of a report" {
 }
 
 test "check counts a range's records, and refuses one that's too long without making them" {
-  with_tool(() => {
+  with_tool(first_records, () => {
     write_file("example.com.zone", samples.brief_top + "$GENERATE 0-2147483647 host$ A 192.0.2.1\n")
     write_file(
       "example.org.zone",
@@ -491,7 +481,7 @@ test "check counts a range's records, and refuses one that's too long without ma
 }
 
 test "check refuses a generated value that would lose its second half, but not with inner quotes" {
-  with_tool(() => {
+  with_tool(first_records, () => {
     line = "$GENERATE 1-2 k$._domainkey TXT"
     write_file("example.com.zone", "{samples.brief_top}{line} \"v=DKIM1; k=rsa\"\n")
     write_file(

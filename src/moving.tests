@@ -6,7 +6,7 @@ import system
 import server/scenarios {
   HostProcess, main_host, read_file, run_command, set_disk_fault, start_command, wait, write_file,
 }
-import ./main
+import ./machine { reloads, set_command, with_tool, write }
 import ./samples
 
 with scenarios
@@ -14,14 +14,12 @@ with scenarios
 const zones: [Str] = ["a", "b", "c"]
 
 fn save_all(number: Int) {
-  for zone in zones {
-    write_file("zones/{zone}.zone", samples.text("www TXT {number}"))
-  }
+  for zone in zones { write("{zone}.zone", samples.text("www TXT {number}")) }
 }
 
 // Each zone is at 44 and has been edited, and backup/ has it at 42.
 fn with_zones(scene: fn()) {
-  scenarios.run(main.main, autostart: false, () => {
+  with_tool(() => {
     for number in 1..=3 {
       save_all(number)
       if number == 1 { _ = run_command("publish zones backup") }
@@ -33,12 +31,9 @@ fn with_zones(scene: fn()) {
   })
 }
 
-// Returns the zone of each run of the reload command so far.
-fn reloads() -> List<Text> { Exec.start_settings.map(start => start.env[0].value) }
-
 test "once the folder is moved during a reload, no other zone is published" {
   with_zones(() => {
-    Exec.register("sh", Script { steps: [:sleep(3s)] })
+    set_command(Script { steps: [:sleep(3s)] })
     process = start_command("{each("publish", "watch")} zones out --reload 'sleep 3'")
     wait(2s)
     is_restored = each(false, true)
@@ -91,11 +86,11 @@ table Work           | seconds: Int {
 // Each sync and each reload takes a second, so there's a moment between any two of a zone's steps.
 fn start_slowly(command: Str, work: Work) -> HostProcess {
   if work is :retry_reload {
-    Exec.register("sh", Script { code: 1 })
+    set_command(Script { code: 1 })
     _ = run_command("publish zones out --reload false")
   }
 
-  Exec.register("sh", Script { steps: [:sleep(1s)] })
+  set_command(Script { steps: [:sleep(1s)] })
   set_disk_fault(:slow(1s))
   settle = if command == "watch" { " --settle 0s" } else { "" }
   reload = if work is :publish { "" } else { " --reload 'sleep 1'" }

@@ -4,7 +4,7 @@ import server/scenarios {
   main_host, move_clock, remove_file, run_command, set_disk_fault, start_command, wait, write_file,
 }
 import system
-import ./main
+import ./machine { with_tool }
 import ./samples
 import ./zone_file
 
@@ -53,7 +53,7 @@ fn all_that_is_printed(name: Str) -> Text {
 
 test "whatever is printed, a control character in a name comes out as a zone file spells it" {
   code = if each(true, false) { each(1..32) } else { 127 }
-  scenarios.run(main.main, autostart: false, () => {
+  with_tool(() => {
     spelled = "a\\{code.zero_pad(3)}b"
     printed = all_that_is_printed("a{Char(u8(code))}b")
     expect printed.split('\n').filter(line => line.has_controls()) == []

@@ -4,37 +4,29 @@ import server/scenarios {
   CommandResult, move_clock, power_loss, read_file, remove_file, run_command, start_command, wait,
   write_file,
 }
-import ./main
+import ./machine { ledger, published_copy, reloads, save, served, set_command, source, with_tool }
 import ./samples
 import ./zone_file
 
 with scenarios
 
-const source = "zones/example.com.zone"
-const published_copy = "out/example.com.zone"
 const publish = "publish zones out --reload 'rndc reload'"
 
 const refusal = Script { code: 3, steps: [:stderr("connection refused\nmore\n")] }
 const refused = "example.com: reload failed: it exited with 3: connection refused\n"
 const reloaded = "example.com: reloaded\n"
 
-fn with_tool(scene: fn()) {
-  scenarios.run(main.main, autostart: false, () => {
+// The command succeeds, though it writes to both of its streams.
+fn with_command(scene: fn()) {
+  with_tool(() => {
     set_command(Script { steps: [:stdout("zone reload queued\n"), :stderr("a warning\n")] })
     save("a TXT 1")
     scene()
   })
 }
 
-fn set_command(script: Script) { Exec.register("sh", script) }
-
-fn save(records: Str) { write_file(source, samples.text(records)) }
-
-// Returns the zone of each run of the command so far.
-fn runs() -> List<Text> { Exec.start_settings.map(start => start.env[0].value) }
-
 test "each new copy is reloaded, even the first, and no unchanged or refused one" {
-  with_tool(() => {
+  with_command(() => {
     write_file("zones/example.org.zone", samples.text())
     expect run_command(publish) == CommandResult {
       stdout: """
@@ -62,12 +54,12 @@ test "each new copy is reloaded, even the first, and no unchanged or refused one
 
     save("a TXT 2 ; only a comment")
     _ = run_command(publish)
-    expect runs() == ["example.com", "example.org", "example.com"]
+    expect reloads() == ["example.com", "example.org", "example.com"]
   })
 }
 
 test "a failed reload leaves the copy and the other zones, and is tried until it succeeds" {
-  with_tool(() => {
+  with_command(() => {
     write_file("zones/example.org.zone", samples.text())
     Exec.register_once("sh", refusal)
     expect run_command(publish) == CommandResult {
@@ -88,12 +80,12 @@ test "a failed reload leaves the copy and the other zones, and is tried until it
       == CommandResult { exit_code: 1, stdout: kept + other, stderr: refused }
     expect run_command(publish) == CommandResult { stdout: kept + reloaded + other }
     expect run_command(publish) == CommandResult { stdout: kept + other }
-    expect runs() == ["example.com", "example.org", "example.com", "example.com"]
+    expect reloads() == ["example.com", "example.org", "example.com", "example.com"]
   })
 }
 
 test "an empty command is a mistake in the command line" {
-  with_tool(() => {
+  with_command(() => {
     result = run_command("{each("publish", "watch")} zones out --reload '{each("", " ")}'")
     expect result.exit_code == 2 and result.stdout == "" and result.stderr.contains("--reload")
     expect read_file(published_copy) is none
@@ -101,21 +93,21 @@ test "an empty command is a mistake in the command line" {
 }
 
 test "without the option nothing is run, no reload is called for and none is forgotten" {
-  with_tool(() => {
+  with_command(() => {
     _ = run_command("publish zones out")
-    expect run_command(publish).exit_code == 0 and runs() == []
+    expect run_command(publish).exit_code == 0 and reloads() == []
 
     save("a TXT 2")
     Exec.register_once("sh", refusal)
     _ = run_command(publish)
     save(each("a TXT 2", "a TXT 3"))
-    expect run_command("publish zones out").exit_code == 0 and runs().size == 1
+    expect run_command("publish zones out").exit_code == 0 and reloads().size == 1
     expect run_command(publish).stdout.contains(reloaded)
   })
 }
 
 test "a failed reload is tried again once, whether the source is changed, broken or gone" {
-  with_tool(() => {
+  with_command(() => {
     Exec.register_once("sh", refusal)
     _ = run_command(publish)
     records: Str? = each("a TXT 2", "a AA 1", none)
@@ -123,14 +115,14 @@ test "a failed reload is tried again once, whether the source is changed, broken
 
     Exec.register_once("sh", refusal)
     failed = run_command(publish)
-    expect failed.exit_code == 1 and failed.stderr.ends_with(refused) and runs().size == 2
+    expect failed.exit_code == 1 and failed.stderr.ends_with(refused) and reloads().size == 2
     expect run_command(publish).stdout.contains("stays in service\n" + reloaded)
-    expect runs().size == 3
+    expect reloads().size == 3
   })
 }
 
 test "a copy that's missing or damaged isn't reloaded, and that's reported" {
-  with_tool(() => {
+  with_command(() => {
     Exec.register_once("sh", refusal)
     _ = run_command(publish)
     remove_file(source)
@@ -142,15 +134,14 @@ test "a copy that's missing or damaged isn't reloaded, and that's reported" {
 
     result = run_command(publish)
     expect result.exit_code == 1 and result.stderr.contains("example.com: reload failed: ")
-    expect runs().size == 1
+    expect reloads().size == 1
   })
 }
 
 test "a reload that was lost with its ledger is run when the ledger is made again" {
-  with_tool(() => {
+  with_command(() => {
     Exec.register_once("sh", refusal)
     _ = run_command(publish)
-    ledger = "out/.ledgers/example.com.json"
     write_file(ledger, "junk")
     expect run_command(publish).stderr.contains("can't keep track of reloads: mend or remove")
     remove_file(ledger)
@@ -159,23 +150,18 @@ test "a reload that was lost with its ledger is run when the ledger is made agai
 }
 
 test "if the keeper is killed or loses power during a reload, its next run sees to it" {
-  with_tool(() => {
+  with_command(() => {
     Exec.register_once("sh", Script { steps: [:sleep(20s)] })
     process = start_command(publish)
     wait(5s)
     if each(false, true) { process.signal(:kill) } else { power_loss() }
     remove_file(source)
-    expect run_command(publish).stdout.ends_with(reloaded) and runs().size == 2
+    expect run_command(publish).stdout.ends_with(reloaded) and reloads().size == 2
   })
 }
 
-fn served_serial() -> u32 {
-  text = read_file(published_copy) else panic("there's no copy")
-  zone_file.parse(text, samples.origin).version.serial
-}
-
 test "whatever fails, a new copy is reloaded by the next run, and an old one never is" {
-  with_tool(() => {
+  with_command(() => {
     _ = run_command("publish zones out")
     save("a TXT 2")
     result = simulate(() => run_command(publish))
@@ -184,11 +170,11 @@ test "whatever fails, a new copy is reloaded by the next run, and an old one nev
     save("a AA 1")
     set_command(Script {})
     printed = result.stdout + run_command(publish).stdout
-    if served_serial() == 43 {
+    if served().serial == 43 {
       expect printed.contains(reloaded)
     } else {
       // A power cut may have undone a copy that was in place, but whose sync had failed.
-      expect runs().is_empty() or printed.contains("serial 43 is in service\n" + reloaded)
+      expect reloads().is_empty() or printed.contains("serial 43 is in service\n" + reloaded)
     }
 
     expect not run_command(publish).stdout.contains(reloaded)
@@ -196,7 +182,7 @@ test "whatever fails, a new copy is reloaded by the next run, and an old one nev
 }
 
 test "there's no all-clear while the server has the old copy, and lifetimes count from the reload" {
-  with_tool(() => {
+  with_command(() => {
     _ = run_command(publish)
     save("a TXT 2")
     Exec.register_once("sh", refusal)
@@ -222,7 +208,7 @@ test "there's no all-clear while the server has the old copy, and lifetimes coun
 }
 
 test "a retry keeps the lag that the change was published with" {
-  with_tool(() => {
+  with_command(() => {
     save("a 1m TXT 1")
     _ = run_command(publish)
     save("a 1m TXT 2")
@@ -237,26 +223,25 @@ test "a retry keeps the lag that the change was published with" {
 }
 
 test "a ledger from before lags were kept goes by the lag of the run that reloads" {
-  with_tool(() => {
+  with_command(() => {
     _ = run_command(publish)
     save("a TXT 2")
     Exec.register_once("sh", refusal)
     _ = run_command("{publish} --lag 1h")
 
-    path = "out/.ledgers/example.com.json"
-    ledger = read_file(path) else panic("it was just published")
-    write_file(path, ledger.replace(`,"lag":3600`, ""))
+    saved = read_file(ledger) else panic("it was just published")
+    write_file(ledger, saved.replace(`,"lag":3600`, ""))
     expect run_command("{publish} --lag 5m").stdout.ends_with("(in 1h5m)\n")
   })
 }
 
 test "whatever fails, the run that finishes a change doesn't shorten its lag" {
-  with_tool(() => {
+  with_command(() => {
     save("a 1m TXT 1")
     _ = run_command(publish)
     save("a 1m TXT 2")
     _ = simulate(() => run_command("{each(publish, "publish zones out")} --lag 24h"))
-    was_published = served_serial() == 43
+    was_published = served().serial == 43
 
     set_command(Script {})
     expect run_command(publish).exit_code == 0
@@ -269,7 +254,7 @@ test "whatever fails, the run that finishes a change doesn't shorten its lag" {
 const not_reloaded = "example.com: the copy hasn't been reloaded\n"
 
 test "status shows a failed reload of a first copy or of added glue" {
-  with_tool(() => {
+  with_command(() => {
     has_glue = each(false, true)
     if has_glue {
       save("child NS ns.example.net.")
@@ -294,7 +279,7 @@ test "status shows a failed reload of a first copy or of added glue" {
 type CopyState = kept | removed | edited | damaged
 
 test "whatever else status has to say, it shows an owed reload, unless old answers wait for it" {
-  with_tool(() => {
+  with_command(() => {
     write_file("zones/example.org.zone", samples.text())
     cut = "child NS ns.example.net.\n"
     save(cut + "a TXT 1")
@@ -327,24 +312,24 @@ test "whatever else status has to say, it shows an owed reload, unless old answe
 const watch = "watch zones out --reload 'rndc reload'"
 
 test "watch reloads each new copy, and tries a failure again every 30 s, whatever is saved" {
-  with_tool(() => {
+  with_command(() => {
     set_command(refusal)
     process = start_command(watch)
     wait(2s)
-    expect runs().size == 1
+    expect reloads().size == 1
 
     records: Str? = each("a TXT 1 ; the same", "a AA 1", none)
     if records is some(text) { save(text) } else { remove_file(source) }
     wait(28s)
-    expect runs().size == 1
+    expect reloads().size == 1
     wait(2s)
-    expect runs().size == 2 and process.stderr().count(refused) == 2
+    expect reloads().size == 2 and process.stderr().count(refused) == 2
 
     set_command(Script {})
     wait(30s)
     expect process.stdout().ends_with("example.com: serial 42 is in service\n" + reloaded)
     wait(2m)
-    expect runs().size == 3
+    expect reloads().size == 3
 
     save("a TXT 2")
     wait(2s)
@@ -353,20 +338,20 @@ test "watch reloads each new copy, and tries a failure again every 30 s, whateve
 }
 
 test "watch tries a failed reload once at its start, without waiting for the source to settle" {
-  with_tool(() => {
+  with_command(() => {
     set_command(refusal)
     _ = run_command(publish)
     if each(false, true) { remove_file(source) }
     _ = start_command("{watch} --settle {each("0s", "1s", "1h")}")
     wait(500ms)
-    expect runs().size == 2
+    expect reloads().size == 2
     wait(25s)
-    expect runs().size == 2
+    expect reloads().size == 2
   })
 }
 
 test "watch reloads while a source keeps changing, and doesn't publish it" {
-  with_tool(() => {
+  with_command(() => {
     Exec.register_once("sh", refusal)
     process = start_command("{watch} --settle 5s")
     wait(6s)
@@ -375,12 +360,12 @@ test "watch reloads while a source keeps changing, and doesn't publish it" {
       wait(2s)
     }
 
-    expect process.stdout().ends_with(reloaded) and served_serial() == 42
+    expect process.stdout().ends_with(reloaded) and served().serial == 42
   })
 }
 
 test "reloads that hang all get their turns, and so does a save" {
-  with_tool(() => {
+  with_command(() => {
     set_command(refusal)
     others = ["a", "b", "c", "d", "e"]
     for zone in others { write_file("zones/{zone}.zone", samples.text()) }
@@ -391,14 +376,14 @@ test "reloads that hang all get their turns, and so does a save" {
     wait(40s)
     save("a TXT 2")
     wait(1m)
-    expect served_serial() == 43
+    expect served().serial == 43
     wait(2m)
-    expect others.all(zone => runs().count(run => run == zone) >= 2)
+    expect others.all(zone => reloads().count(run => run == zone) >= 2)
   })
 }
 
 test "watch gives the all-clear once, counting from when the reload succeeded" {
-  with_tool(() => {
+  with_command(() => {
     process = start_command(watch)
     wait(2s)
     save("a 5m TXT 2")  // The answer before it lingers for an hour.
@@ -420,7 +405,7 @@ test "watch gives the all-clear once, counting from when the reload succeeded" {
 }
 
 test "a signal lets a reload finish" {
-  with_tool(() => {
+  with_command(() => {
     set_command(Script { steps: [:sleep(10s)] })
     process = start_command(watch)
     wait(2s)

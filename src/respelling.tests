@@ -2,25 +2,23 @@
 import server/scenarios {
   CommandResult, read_file, remove_file, run_command, start_command, wait, write_file,
 }
-import ./main
+import ./machine { with_tool, write }
 import ./samples
 
 with scenarios
 
 const publish = "publish zones out"
 
-fn save(zone: Str, number: Int) {
-  write_file("zones/{zone}.zone", samples.brief_top + "www TXT {number}\n")
+fn save_numbered(zone: Str, number: Int) {
+  write("{zone}.zone", samples.brief_top + "www TXT {number}\n")
 }
-
-fn with_tool(scene: fn()) { scenarios.run(main.main, autostart: false, scene) }
 
 test "a second spelling is refused, and the one with a history goes on" {
   with_tool(() => {
-    save("Example.com", 1)
+    save_numbered("Example.com", 1)
     _ = run_command(publish)
-    save("Example.com", 2)
-    save("example.com", 9)
+    save_numbered("Example.com", 2)
+    save_numbered("example.com", 9)
     expect run_command(publish) == CommandResult {
       exit_code: 1,
       stdout: """
@@ -46,7 +44,7 @@ test "a second spelling is refused, and the one with a history goes on" {
 test "two new spellings are both refused" {
   with_tool(() => {
     for zone in ["example.com", "example.com.", "example.edu", "example.org", `\101xample.org`] {
-      save(zone, 1)
+      save_numbered(zone, 1)
     }
 
     expect run_command(publish) == CommandResult {
@@ -110,7 +108,7 @@ test "however a zone is spelled it has one history, and just the sources that wo
     write_file("zones/notes", "")
     for number, step in steps.first_items(20) + [:run] {
       match step {
-        :save(spelling) => save(spelling.text, number)
+        :save(spelling) => save_numbered(spelling.text, number)
         :break_source(spelling) => write_file(path_of(spelling, :source), "")
         :remove(spelling, part) => if has(spelling, part) { remove_file(path_of(spelling, part)) }
         :run => publish_and_compare()
@@ -139,7 +137,7 @@ fn publish_and_compare() {
 test "a subfolder, or a file that the keeper didn't publish, is no spelling" {
   with_tool(() => {
     write_file(each("zones/A.zone/notes", "out/A.zone/notes", "out/A.zone"), samples.text())
-    save("a", 1)
+    save_numbered("a", 1)
     expect run_command(publish) == CommandResult { stdout: "a: published serial 42 (4 records)\n" }
   })
 }
@@ -147,13 +145,13 @@ test "a subfolder, or a file that the keeper didn't publish, is no spelling" {
 test "watch reports a clash once, and takes the source up however it ends" {
   with_tool(() => {
     rival = each(Part.all)
-    save("A.B", 1)
+    save_numbered("A.B", 1)
     if rival is not :source { _ = run_command(publish) }
     for part in Part.all {
       if part != rival and has(:upper, part) { remove_file(path_of(:upper, part)) }
     }
 
-    save("a.b", 2)
+    save_numbered("a.b", 2)
     process = start_command("watch zones out")
     wait(1m + 1s * each(0, 1, 2, 9))
     expect process.stderr().count("a.b.zone: it names the same zone as ") == 1

@@ -6,16 +6,14 @@ import tasks
 import server/scenarios {
   HostProcess, main_host, read_file, remove_file, start_command, wait, write_file,
 }
-import ./main
+import ./machine { with_tool, write }
 import ./samples { brief_top }
 
 with scenarios
 
-fn write(name: Str, text: Str) { write_file("zones/{name}", text) }
-
 // Zone a includes common/x.inc directly, b includes it through another file, and c doesn't.
-fn with_watcher(scene: fn(HostProcess)) {
-  scenarios.run(main.main, autostart: false, () => {
+fn with_shared_files(scene: fn(HostProcess)) {
+  with_tool(() => {
     write("a.zone", brief_top + "$INCLUDE common/x.inc\n")
     write("b.zone", brief_top + "$INCLUDE outer.inc\n")
     write("c.zone", brief_top)
@@ -69,7 +67,7 @@ fn save_shared(save: Save, text: Str) {
 }
 
 test "however a shared file is saved, just the zones that include it follow, each time" {
-  with_watcher(process => {
+  with_shared_files(process => {
     save = each(Save.all)
     expect printed_after(process, () => save_shared(save, "x TXT 2\n")) == both_published
     expect printed_after(process, () => save_shared(:in_place, "x TXT 3\n"))
@@ -78,7 +76,7 @@ test "however a shared file is saved, just the zones that include it follow, eac
 }
 
 test "a shared file that's removed is reported for each zone, and followed when it's back" {
-  with_watcher(process => {
+  with_shared_files(process => {
     path = each("zones/common/x.inc", "zones/common")
     printed = printed_after(process, () => {
       main_host().run_function(() => io.remove_tree(system.any_path(path)))
@@ -95,7 +93,7 @@ test "a shared file that's removed is reported for each zone, and followed when 
 }
 
 test "a zone that's refused for any reason is reported again when its shared file is saved" {
-  with_watcher(process => {
+  with_shared_files(process => {
     write(
       "c.zone",
       brief_top + each(
@@ -113,7 +111,7 @@ test "a zone that's refused for any reason is reported again when its shared fil
 }
 
 test "a zone that has stopped including a file prints nothing when it's saved" {
-  with_watcher(process => {
+  with_shared_files(process => {
     write("outer.inc", each("; nothing\n", "a AA 1\n"))
     wait(2s)
     expect printed_after(process, () => write("common/x.inc", "x TXT 2\n")) == [both_published[0]]
@@ -122,7 +120,7 @@ test "a zone that has stopped including a file prints nothing when it's saved" {
 }
 
 test "moving a record between two files within the settling time publishes nothing" {
-  with_watcher(process => {
+  with_shared_files(process => {
     write("late.inc", "; nothing yet\n")
     wait(2s)
     expect printed_after(process, () => {
@@ -137,7 +135,7 @@ test "moving a record between two files within the settling time publishes nothi
 }
 
 test "shared files that several people save at once are published together" {
-  with_watcher(process => {
+  with_shared_files(process => {
     expect printed_after(
       process,
       () => for round in 1..=9 {
@@ -152,7 +150,7 @@ test "shared files that several people save at once are published together" {
 }
 
 test "a zone that waits for an open file says so once, and again when a shared file is saved" {
-  with_watcher(process => {
+  with_shared_files(process => {
     (name, waiting) = each(
       ("outer.inc", "outer.inc: it's still being written (included by b.zone)"),
       ("b.zone", "b.zone: it's still being written"),
@@ -173,7 +171,7 @@ test "a zone that waits for an open file says so once, and again when a shared f
 }
 
 test "a shared file that can't be read is tried again, and one that's missing isn't" {
-  with_watcher(process => {
+  with_shared_files(process => {
     write("c.zone", brief_top + "$INCLUDE gone\n")
     write("common/x.inc", "x TXT 2\n")
     main_host().run_function(() => file_details.chmod("zones/common/x.inc", 0))
@@ -189,7 +187,7 @@ test "a shared file that can't be read is tried again, and one that's missing is
 }
 
 test "a watcher that runs out of watches says so, and still follows shared files" {
-  with_watcher(process => {
+  with_shared_files(process => {
     main_host().edit_disk(disk => disk.max_watches = 2)
     write("more/y.inc", "")
     wait(2s)
@@ -202,7 +200,7 @@ test "a watcher that runs out of watches says so, and still follows shared files
 }
 
 test "a published folder that's below the sources takes no watch" {
-  scenarios.run(main.main, autostart: false, () => {
+  with_tool(() => {
     write("a.zone", brief_top)
     main_host().edit_disk(disk => disk.max_watches = 1)
     process = start_command("watch zones zones/out")

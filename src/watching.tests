@@ -6,18 +6,15 @@ import server/scenarios {
   set_disk_fault, start_command, wait, write_file,
 }
 import system
-import ./main
+import ./machine { is_served, ledger, published_copy, save, source, with_tool }
 import ./samples
 import ./zone_file
 
 with scenarios
 
-const source = "zones/example.com.zone"
-
 // Starts a watcher, and lets it publish "a TXT 1" as serial 42.
 fn with_watcher(scene: fn(HostProcess)) {
-  text = samples.text("a TXT 1")
-  scenarios.run(main.main, autostart: false, files: [(source, text.bytes)], () => {
+  with_tool("a TXT 1", () => {
     process = start_watcher()
     expect is_served(42, "a TXT 1")
     scene(process)
@@ -30,27 +27,21 @@ fn start_watcher() -> HostProcess {
   process
 }
 
-fn save(records: Str, then_wait: Duration = 2s) {
-  write_file(source, samples.text(records))
-  wait(then_wait)
-}
-
-fn is_served(serial: u32, records: Str) -> Bool {
-  text = read_file("out/example.com.zone") else return false
-  version = zone_file.parse(text, samples.origin).version
-  version.serial == serial and version.zone == samples.version(records).zone
+fn save_and_wait(records: Str, pause: Duration = 2s) {
+  save(records)
+  wait(pause)
 }
 
 test "each save that changes the meaning is published, and no other" {
   with_watcher(process => {
-    save("A txt 1 ; the same")
-    save("a TXT (")
+    save_and_wait("A txt 1 ; the same")
+    save_and_wait("a TXT (")
     remove_file(source)
     wait(2s)
     expect is_served(42, "a TXT 1")
     expect process.stderr() == "example.com.zone:5: '(' is never closed\n"
 
-    save("a TXT 2")
+    save_and_wait("a TXT 2")
     expect is_served(43, "a TXT 2")
   })
 }
@@ -62,14 +53,14 @@ test "a save that was cut short waits for the rest" {
     expect is_served(42, "a TXT 1")
     expect process.stderr().starts_with("example.com.zone:5: the last line has no newline")
 
-    save("a TXT 23")
+    save_and_wait("a TXT 23")
     expect is_served(43, "a TXT 23")
   })
 }
 
 test "a burst of saves is published once, when it has settled" {
   with_watcher(_ => {
-    for number in 2..=9 { save("a TXT {number}", then_wait: 800ms) }
+    for number in 2..=9 { save_and_wait("a TXT {number}", pause: 800ms) }
     expect is_served(42, "a TXT 1")
     wait(400ms)
     expect is_served(43, "a TXT 9")
@@ -179,7 +170,7 @@ test "a burst of saves that keep the size and time is published once, when it ha
 
 test "a save that meets a full disk is published once there's room" {
   with_watcher(process => {
-    save("a TXT 2", then_wait: 100ms)
+    save_and_wait("a TXT 2", pause: 100ms)
     set_disk_fault(:full)
     wait(100s)
     expect is_served(42, "a TXT 1") and process.stderr().contains("example.com: failed")
@@ -195,7 +186,7 @@ test "only one keeper runs, and the next one picks up what was saved in between"
     process.signal(:term)
     expect process.wait_for_exit(1s) == 143
 
-    save("a TXT 2")
+    save_and_wait("a TXT 2")
     _ = start_watcher()
     expect is_served(43, "a TXT 2")
   })
@@ -205,7 +196,7 @@ test "a watcher doesn't publish beside another once its folder has been made ane
   with_watcher(first => {
     main_host().run_function(() => io.rename("out", "old"))
     _ = start_watcher()
-    save("a TXT 2")
+    save_and_wait("a TXT 2")
     expect first.exit_code() == 2
   })
 }
@@ -213,7 +204,7 @@ test "a watcher doesn't publish beside another once its folder has been made ane
 test "a watcher makes the ledgers again if their folder is removed" {
   with_watcher(_ => {
     main_host().run_function(() => io.remove_tree("out/.ledgers"))
-    save("a TXT 2")
+    save_and_wait("a TXT 2")
     expect is_served(43, "a TXT 2")
   })
 }
@@ -235,9 +226,9 @@ test "whatever becomes of its files, a watcher goes on as the only keeper, or el
     })
 
     wait(11s)  // A sweep comes first.
-    save("a TXT 2")
+    save_and_wait("a TXT 2")
     if name == "" {
-      expect process.exit_code() == 2 and read_file("out/example.com.zone") is none
+      expect process.exit_code() == 2 and read_file(published_copy) is none
     } else {
       expect is_served(43, "a TXT 2") and run_command("publish zones out").exit_code == 2
       expect not process.stderr().contains("no such file")
@@ -251,15 +242,16 @@ fn all_clears(process: HostProcess) -> Int {
 
 test "the all-clear comes once, when the longest-lived old answer has expired" {
   with_watcher(process => {
-    save("a 5 TXT 1")  // This is published after a second, and the answer before it had an hour.
-    save("a 5 TXT 2")
+    // This is published after a second, and the answer before it had an hour.
+    save_and_wait("a 5 TXT 1")
+    save_and_wait("a 5 TXT 2")
     move_clock(59m)
     wait(56s)
     expect all_clears(process) == 0
     wait(2s)
     expect all_clears(process) == 1
 
-    save("a 5 TXT 2 ; a comment")
+    save_and_wait("a 5 TXT 2 ; a comment")
     process.signal(:kill)
     expect all_clears(process) == 1 and all_clears(start_watcher()) == 0
   })
@@ -267,7 +259,7 @@ test "the all-clear comes once, when the longest-lived old answer has expired" {
 
 test "the all-clear outlasts a power cut" {
   with_watcher(_ => {
-    save("a TXT 2")
+    save_and_wait("a TXT 2")
     power_loss()
     minutes_down = each(30, 90)
     move_clock(1m * minutes_down)
@@ -282,8 +274,8 @@ test "the all-clear outlasts a power cut" {
 
 test "after a ledger is lost, the all-clear waits for the copy's longest TTL, across a restart" {
   with_watcher(first => {
-    remove_file("out/.ledgers/example.com.json")
-    save("a TXT 1\nb TXT 2")  // Its own old answer lasts 10m, and the copy's TTLs are 1h.
+    remove_file(ledger)
+    save_and_wait("a TXT 1\nb TXT 2")  // Its own old answer lasts 10m, and the copy's TTLs are 1h.
     move_clock(30m)
     wait(11s)
     first.signal(:kill)
@@ -298,8 +290,8 @@ test "after a ledger is lost, the all-clear waits for the copy's longest TTL, ac
 
 test "there's no all-clear while the copy isn't the one that was published" {
   with_watcher(process => {
-    save("a TXT 2")
-    write_file("out/example.com.zone", zone_file.render(samples.version("a TXT 1")))
+    save_and_wait("a TXT 2")
+    write_file(published_copy, zone_file.render(samples.version("a TXT 1")))
     move_clock(2h)
     wait(11s)
     expect all_clears(process) == 0 and process.stdout().contains("no expiry is known")
@@ -308,32 +300,31 @@ test "there's no all-clear while the copy isn't the one that was published" {
 
 test "the all-clear comes once a missing copy has been put back" {
   with_watcher(process => {
-    save("a TXT 2")
-    remove_file("out/example.com.zone")
+    save_and_wait("a TXT 2")
+    remove_file(published_copy)
     move_clock(2h)
     wait(11s)
-    save("a TXT 2")
+    save_and_wait("a TXT 2")
     expect all_clears(process) == 1
   })
 }
 
 test "whatever happens meanwhile, the last word on old answers is one all-clear" {
   with_watcher(first => {
-    save("a TXT 2")
+    save_and_wait("a TXT 2")
     restarts = each(false, true)
     if restarts { first.signal(:kill) }
 
-    copy_file = "out/example.com.zone"
     match each("kept", "removed", "stale") {
-      "removed" => remove_file(copy_file)
+      "removed" => remove_file(published_copy)
       "stale" =>
-        write_file(copy_file, zone_file.render(samples.version(each("a TXT 1", "a TXT 2"))))
+        write_file(published_copy, zone_file.render(samples.version(each("a TXT 1", "a TXT 2"))))
       else => {}
     }
 
     move_clock(each(0s, 2h))
     wait(11s)
-    save(each("a TXT 2", "a TXT 3"))
+    save_and_wait(each("a TXT 2", "a TXT 3"))
     process = if restarts { start_watcher() } else { first }
     move_clock(2h)
     wait(11s)
