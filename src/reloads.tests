@@ -1,3 +1,4 @@
+// These tests call `run` alone. end_to_end/reload_option.tests has the whole of --reload.
 import exec { FakeExec, FakeStreams, Script, Scripts }
 
 with Exec, Scripts = FakeExec.new(), Net = FakeStreams.new()

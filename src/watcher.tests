@@ -1,4 +1,5 @@
 // These tests hand the watcher events that a real run seldom gets, or only gets as another user.
+// end_to_end/watch_command.tests has the whole command.
 import file_details
 import system { FakeDisk }
 import ./published { Published }

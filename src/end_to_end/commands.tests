@@ -1,4 +1,4 @@
-// These tests run the real main on a simulated machine.
+// These tests run check, publish and status on a simulated machine.
 import io
 import server/scenarios {
   CommandResult, check_concurrent, checkpoint, main_host, move_clock, power_loss, read_file,
@@ -6,8 +6,9 @@ import server/scenarios {
 }
 import system
 import ./machine { is_served, ledger, published_copy, save, served, source, with_tool }
-import ./samples
-import ./zones { Version }
+import ../samples
+import ../zone_file
+import ../zones { Version }
 
 with scenarios
 

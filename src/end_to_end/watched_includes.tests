@@ -7,7 +7,7 @@ import server/scenarios {
   HostProcess, main_host, read_file, remove_file, start_command, wait, write_file,
 }
 import ./machine { with_tool, write }
-import ./samples { brief_top }
+import ../samples { brief_top }
 
 with scenarios
 

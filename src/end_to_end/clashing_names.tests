@@ -3,7 +3,7 @@ import server/scenarios {
   CommandResult, read_file, remove_file, run_command, start_command, wait, write_file,
 }
 import ./machine { with_tool, write }
-import ./samples
+import ../samples
 
 with scenarios
 

@@ -7,8 +7,8 @@ import server/scenarios {
 }
 import system
 import ./machine { is_served, ledger, published_copy, save, source, with_tool }
-import ./samples
-import ./zone_file
+import ../samples
+import ../zone_file
 
 with scenarios
 

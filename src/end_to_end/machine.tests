@@ -2,10 +2,10 @@
 // published to out/.
 import exec
 import server/scenarios { read_file, write_file }
-import ./main
-import ./samples
-import ./zone_file
-import ./zones { Version }
+import ../main
+import ../samples
+import ../zone_file
+import ../zones { Version }
 
 with scenarios
 

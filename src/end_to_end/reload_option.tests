@@ -5,8 +5,8 @@ import server/scenarios {
   write_file,
 }
 import ./machine { ledger, published_copy, reloads, save, served, set_command, source, with_tool }
-import ./samples
-import ./zone_file
+import ../samples
+import ../zone_file
 
 with scenarios
 

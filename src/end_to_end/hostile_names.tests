@@ -5,8 +5,8 @@ import server/scenarios {
 }
 import system
 import ./machine { with_tool }
-import ./samples
-import ./zone_file
+import ../samples
+import ../zone_file
 
 with scenarios
 

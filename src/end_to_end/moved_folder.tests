@@ -7,7 +7,7 @@ import server/scenarios {
   HostProcess, main_host, read_file, run_command, set_disk_fault, start_command, wait, write_file,
 }
 import ./machine { reloads, set_command, with_tool, write }
-import ./samples
+import ../samples
 
 with scenarios
 

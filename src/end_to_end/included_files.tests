@@ -4,7 +4,7 @@ import sim
 import system
 import server/scenarios { CommandResult, main_host, read_file, run_command, write_file }
 import ./machine { with_tool, write }
-import ./samples { brief_top }
+import ../samples { brief_top }
 
 with scenarios
 
