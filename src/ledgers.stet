@@ -343,18 +343,25 @@ pub spec fn is_followed(ledger: Ledger, planned: Ledger, now: Moment, lag: Durat
 pub fn Ledger.confirm(edit self, now: Moment) {
   claim is_confirmed(self, old self, now)
 
+  if @reload is :not_needed { return @start_lifetimes(now) }
+
   @forget_expired(now)
-  if @reload is :not_needed {
-    @lingering.append(@pending.map(answer => {
-      Lingering { answer, expires: now + @lag + Duration.from_seconds(answer.ttl) }
-    }))
+  @reload = :due
+  @is_installed = true
+}
 
-    @pending.clear()
-    @lag = 0s
-  } else {
-    @reload = :due
-  }
+// Records that the publication is complete at `now`: its copy is in place, and is owed no reload.
+fn Ledger.start_lifetimes(edit self, now: Moment) {
+  claim is_followed(self, old self, now, old @lag)
 
+  @forget_expired(now)
+  @lingering.append(@pending.map(answer => {
+    Lingering { answer, expires: now + @lag + Duration.from_seconds(answer.ttl) }
+  }))
+
+  @pending.clear()
+  @lag = 0s
+  @reload = :not_needed
   @is_installed = true
 }
 
@@ -363,10 +370,16 @@ pub fn Ledger.confirm(edit self, now: Moment) {
 pub fn Ledger.note_reload(edit self, is_own: Bool, now: Moment, lag: Duration) {
   claim is_reloaded(self, old self, is_own, now, lag)
 
-  was_installed = replace(edit @is_installed, false)
-  @reload = if is_own { :not_needed } else { :awaits_copy }
-  if is_own { @lag = max(@lag, lag) }
-  if is_own and was_installed { @confirm(now) }
+  if not is_own {
+    // The ledger's version has yet to be put in place, and will need a reload of its own.
+    @is_installed = false
+    @reload = :awaits_copy
+    return
+  }
+
+  // If the publication was cut short, the lifetimes start when it's finished.
+  @lag = max(@lag, lag)
+  if @is_installed { @start_lifetimes(now) } else { @reload = :not_needed }
 }
 
 pub spec fn is_reloaded(
