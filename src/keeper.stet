@@ -27,12 +27,13 @@ pub type Outcome =
   | unsettled(Unsettled)  // One of its files is still being written.
   | failed                // Something else is wrong, and it's worth trying again.
 
-// Where a refresh leaves the zone's reload. It runs one only for a new copy.
-pub type Reloading =
-  | settled  // It succeeded, or none is called for.
-  | failed
-  | owed     // An earlier one is owed, and the last line that was printed gives the serial.
-  | unknown  // An earlier one may be owed.
+// What became of a zone's reload.
+pub type ReloadResult =
+  | not_owed
+  | reloaded
+  | failed  // That has been reported, and it has to be tried again.
+  // A refresh reloads only a new copy, and leaves any that's owed from earlier to `retry_reload`.
+  | left_for_retry(is_serial_shown: Bool)
 
 pub fn Keeper.source_file(self, zone: Str) -> Path { "{@sources}/{sources.file_name(zone)}" }
 
@@ -66,7 +67,7 @@ pub fn Keeper.refresh(
   zone: Str,
   edit namesakes: Namesakes,
   seen: ZoneSeen? = none,
-) -> (Outcome, Reloading) {
+) -> (Outcome, ReloadResult) {
   // A plan's source is always this zone's file, read in full and found sound.
   claim before ledgers.plan(_, _, source, _) {
     if source is some(sound) {
@@ -94,12 +95,12 @@ pub fn Keeper.refresh(
 
   @published.fail_if_replaced()
   (source, outcome) = @load(zone, seen)
-  if outcome is :unsettled(_) { return (outcome, :unknown) }
+  if outcome is :unsettled(_) { return (outcome, :left_for_retry(is_serial_shown: false)) }
 
-  reloading = {
+  reload = {
     if outcome is not :no_source and @find_clash(zone, edit namesakes) is some(file) {
       output.print_error(reports.clash(sources.file_name(zone), file))
-      return (:clashes(file), :settled)
+      return (:clashes(file), :not_owed)
     }
 
     @publish(zone, source)
@@ -110,10 +111,10 @@ pub fn Keeper.refresh(
     }
 
     output.print_error("{zone}: failed: {reason}")
-    return (:failed, :unknown)
+    return (:failed, :left_for_retry(is_serial_shown: false))
   }
 
-  (outcome, reloading)
+  (outcome, reload)
 }
 
 // Returns the source if it's sound. Otherwise it says why not.
@@ -137,7 +138,7 @@ fn Keeper.load(self, zone: Str, seen: ZoneSeen?) -> (Sound?, Outcome) {
   (sound, :current)
 }
 
-fn Keeper.publish(self, zone: Str, source: Sound?) -> Reloading {
+fn Keeper.publish(self, zone: Str, source: Sound?) -> ReloadResult {
   // The plan is made from this zone's ledger and copy, as they were just read, and the keeper's
   // lag.
   claim before ledgers.plan(saved, in_service, planned_from, _, has_command, lag) {
@@ -165,7 +166,7 @@ fn Keeper.publish(self, zone: Str, source: Sound?) -> Reloading {
   // With a command, each new copy is reloaded once it's in place, and nothing else is.
   claim if succeeds and @reload_command is not none {
     ledgers.plan returned none
-      or (last Keeper.reload returned is_reloaded and (result is :failed) == not is_reloaded)
+      or (last Keeper.reload returned reload and result == reload and reload is :reloaded | :failed)
   }
 
   claim before Keeper.reload(keeper, name, ledger, is_own) {
@@ -206,24 +207,38 @@ fn Keeper.publish(self, zone: Str, source: Sound?) -> Reloading {
     @published.check_in_place()
     @published.install(zone, edit ledger)
     output.print(reports.published(zone, in_service, ledger))
-    has_failed = @reload_command is not none and not @reload(zone, edit ledger, is_own: true)
+    serial = ledger.version.serial
+    reload = @reload(zone, edit ledger, is_own: true, serial, is_serial_shown: true)
     if has_old_answers { output.print(reports.expiry(zone, ledger, Clock.now())) }
-    return if has_failed { :failed } else { :settled }
+    return reload
   }
 
-  served = in_service else return :unknown
+  served = in_service else return :left_for_retry(is_serial_shown: false)
   output.print(reports.kept(zone, served, has_sound_source: source is not none))
-  if saved is some(ledger) and ledger.is_reload_due(served) { :owed } else { :settled }
+  is_due = saved is some(ledger) and ledger.is_reload_due(served)
+  if is_due { :left_for_retry(is_serial_shown: true) } else { :not_owed }
 }
 
-// Has the name server load the copy that's in place. Returns false if it has to be tried again.
-// `is_own` says whether that copy has the ledger's version. `serial` is for a caller that hasn't
-// just printed it.
-fn Keeper.reload(self, zone: Str, edit ledger: Ledger, is_own: Bool, serial: u32? = none) -> Bool {
+// Has the name server load the copy that's in place, which has `serial`. `is_own` says whether
+// that copy has the ledger's version.
+fn Keeper.reload(
+  self,
+  zone: Str,
+  edit ledger: Ledger,
+  is_own: Bool,
+  serial: u32,
+  is_serial_shown: Bool,
+) -> ReloadResult {
   claim before reloads.run(command, name) { @reload_command == command and name == zone }
 
   // It's reloaded, or is reported as not.
-  claim if result { reloads.run returned _ } else { output.print_error called }
+  claim match result {
+    :reloaded => reloads.run returned _
+    :failed => output.print_error called
+    :not_owed => @reload_command is none
+    :left_for_retry(_) => false
+  }
+
   claim before reports.reloaded { reloads.run returned _ }
 
   // The reload stays owed until it has succeeded, and lifetimes count from after that.
@@ -244,7 +259,7 @@ fn Keeper.reload(self, zone: Str, edit ledger: Ledger, is_own: Bool, serial: u32
 
   claim never uses files except [files.read, reloads.run, Published.save_ledger]
 
-  command = @reload_command else panic("the caller has checked that there's one")
+  command = @reload_command else return :not_owed
   {
     @published.check_in_place()
     reloads.run(command, zone)
@@ -256,24 +271,23 @@ fn Keeper.reload(self, zone: Str, edit ledger: Ledger, is_own: Bool, serial: u32
     }
 
     output.print_error(reports.not_reloaded(zone, reason))
-    return false
+    return :failed
   }
 
-  if serial is some(number) { output.print(reports.in_service(zone, number)) }
+  if not is_serial_shown { output.print(reports.in_service(zone, serial)) }
   output.print(reports.reloaded(zone))
   ledger.note_reload(is_own, Clock.now(), @lag)
   @published.save_ledger(zone, ledger) catch e {
     output.print_error(reports.untracked_reload(zone, reports.file_error(e)))
-    return false
+    return :failed
   }
 
-  true
+  :reloaded
 }
 
-pub type Retry = not_owed | reloaded | failed
-
-// Runs the reload that the zone is still owed, if any, without looking at its source.
-pub fn Keeper.retry_reload(self, zone: Str, is_serial_shown: Bool = false) -> Retry {
+// Runs the reload that the zone is still owed, if any, without looking at its source. A success
+// gives the serial, unless the last line that was printed has shown it.
+pub fn Keeper.retry_reload(self, zone: Str, is_serial_shown: Bool) -> ReloadResult {
   // It goes by the ledger and the copy that are on the disk, and runs only if one is due.
   claim before Keeper.reload(keeper, name, ledger, is_own) {
     identical(keeper, self)
@@ -290,13 +304,14 @@ pub fn Keeper.retry_reload(self, zone: Str, is_serial_shown: Bool = false) -> Re
   // One that's due is never passed over in silence.
   claim if fails { Published.fail_if_replaced failed _ }
   claim fails or match result {
-    :reloaded => Keeper.reload returned true
+    :reloaded => Keeper.reload returned :reloaded
     :failed => output.print_error called
     :not_owed => @reload_command is none
       or Published.ledger returned none
       or (last Published.ledger returned some(saved)
         and (saved.reload is :not_needed
           or (last Published.in_service returned served and not saved.is_reload_due(served))))
+    :left_for_retry(_) => false
   }
 
   if @reload_command is none { return :not_owed }
@@ -332,10 +347,13 @@ pub fn Keeper.retry_reload(self, zone: Str, is_serial_shown: Bool = false) -> Re
   }
 
   has_old_answers = not ledger.pending.is_empty()
-  serial: u32? = if is_serial_shown { none } else { served.serial }
-  if not @reload(zone, edit ledger, is_own: served == ledger.version, serial) { return :failed }
-  if has_old_answers { output.print(reports.expiry(zone, ledger, Clock.now())) }
-  :reloaded
+  is_own = served == ledger.version
+  reload = @reload(zone, edit ledger, is_own, served.serial, is_serial_shown)
+  if reload is :reloaded and has_old_answers {
+    output.print(reports.expiry(zone, ledger, Clock.now()))
+  }
+
+  reload
 }
 
 // Says so if the zone's last old answer has expired, and then forgets them, so that it's said once.

@@ -119,19 +119,17 @@ fn with_keeper(
 fn publish_all(zone_keeper: Keeper) -> Bool {
   var is_ok = true, namesakes = Namesakes.new()
   for zone in zone_keeper.zones() {
-    (outcome, reloading) = zone_keeper.refresh(zone, edit namesakes)
+    (outcome, reload) = zone_keeper.refresh(zone, edit namesakes)
     if outcome is :unsettled(which) {
       output.print_error(reports.unsettled(sources.file_name(zone), which))
     }
 
-    is_reloaded = match reloading {
-      :settled => true
-      :failed => false
-      :owed => zone_keeper.retry_reload(zone, is_serial_shown: true) is not :failed
-      :unknown => zone_keeper.retry_reload(zone) is not :failed
+    last_reload = match reload {
+      :left_for_retry(is_serial_shown) => zone_keeper.retry_reload(zone, is_serial_shown)
+      :not_owed | :reloaded | :failed => reload
     }
 
-    if not is_reloaded or outcome is :refused | :clashes(_) | :unsettled(_) | :failed {
+    if last_reload is :failed or outcome is :refused | :clashes(_) | :unsettled(_) | :failed {
       is_ok = false
     }
   }

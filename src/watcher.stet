@@ -5,7 +5,7 @@ import io
 import system
 import tasks
 import unix
-import ./keeper { Keeper }
+import ./keeper { Keeper, ReloadResult }
 import ./namesakes { Namesakes }
 import ./output
 import ./reports
@@ -220,17 +220,12 @@ fn Watcher.refresh_settled(edit self) {
 
     // A signal lets the publication that's under way finish.
     seen = @last_seen(source)
-    (outcome, reloading) =
-      tasks.uncanceled(forever, () => @keeper.refresh(zone, edit namesakes, seen))
+    (outcome, reload) = tasks.uncanceled(forever, () => @keeper.refresh(zone, edit namesakes, seen))
     @sources[zone].clash = if outcome is :clashes(file) { file } else { none }
     @sources[zone].reported_wait = if outcome is :unsettled(which) { which } else { none }
     if outcome is not :unsettled(_) {
       @expiries[zone] = Clock.now()
-      match reloading {
-        :settled => _ = @reloads.swap_remove(zone)
-        :failed => @reloads[zone] = Clock.monotonic() + retry_interval
-        :owed | :unknown => @check_reload(zone)
-      }
+      @reschedule_reload(zone, reload)
     }
 
     match outcome {
@@ -244,6 +239,14 @@ fn Watcher.refresh_settled(edit self) {
         @touch(zone)
       }
     }
+  }
+}
+
+fn Watcher.reschedule_reload(edit self, zone: Str, reload: ReloadResult) {
+  match reload {
+    :not_owed | :reloaded => _ = @reloads.swap_remove(zone)
+    :failed => @reloads[zone] = Clock.monotonic() + retry_interval
+    :left_for_retry(_) => @check_reload(zone)
   }
 }
 
@@ -262,13 +265,9 @@ fn Watcher.retry_reloads(edit self) {
     if not tasks.yield_now() or Clock.monotonic() - start > retry_turn { return }
 
     zone = entry.key
-    retry = tasks.uncanceled(forever, () => @keeper.retry_reload(zone))
-    if retry is :reloaded { @expiries[zone] = Clock.now() }
-    if retry is :failed {
-      @reloads[zone] = Clock.monotonic() + retry_interval
-    } else {
-      _ = @reloads.swap_remove(zone)
-    }
+    reload = tasks.uncanceled(forever, () => @keeper.retry_reload(zone, is_serial_shown: false))
+    if reload is :reloaded { @expiries[zone] = Clock.now() }
+    @reschedule_reload(zone, reload)
   }
 }
 
