@@ -105,12 +105,7 @@ pub fn Keeper.refresh(
 
     @publish(zone, source)
   } catch failure {
-    reason = match failure {
-      io.Error(e) => reports.file_error(e)
-      else => "{failure}"
-    }
-
-    output.print_error("{zone}: failed: {reason}")
+    output.print_error(reports.failed(zone, reports.reason(() => fail failure)))
     return (:failed, :left_for_retry(is_serial_shown: false))
   }
 
@@ -125,7 +120,7 @@ fn Keeper.load(self, zone: Str, seen: ZoneSeen?) -> (Sound?, Outcome) {
       Unsettled(which) => return (none, :unsettled(which))
       io.Error { reason: :missing | :is_folder, .. } => return (none, :no_source)
       io.Error(e) => {
-        output.print_error("{file}: {e.reason}")
+        output.print_error(reports.unreadable(file, e))
         return (none, :failed)
       }
       Broken(broken) => {
@@ -265,20 +260,15 @@ fn Keeper.reload(
     reloads.run(command, zone)
     @published.check_in_place()
   } catch failure {
-    reason = match failure {
-      io.Error(e) => reports.file_error(e)
-      else => "{failure}"
-    }
-
-    output.print_error(reports.not_reloaded(zone, reason))
+    output.print_error(reports.not_reloaded(zone, reports.reason(() => fail failure)))
     return :failed
   }
 
   if not is_serial_shown { output.print(reports.in_service(zone, serial)) }
   output.print(reports.reloaded(zone))
   ledger.note_reload(is_own, Clock.now(), @lag)
-  @published.save_ledger(zone, ledger) catch e {
-    output.print_error(reports.untracked_reload(zone, reports.file_error(e)))
+  @published.save_ledger(zone, ledger) catch failure {
+    output.print_error(reports.untracked_reload(zone, reports.reason(() => fail failure)))
     return :failed
   }
 
@@ -318,12 +308,7 @@ pub fn Keeper.retry_reload(self, zone: Str, is_serial_shown: Bool) -> ReloadResu
   @published.fail_if_replaced()
 
   saved = @published.ledger(zone) catch failure {
-    reason = match failure {
-      io.Error(e) => reports.file_error(e)
-      else => "{failure}"
-    }
-
-    output.print_error(reports.untracked_reload(zone, reason))
+    output.print_error(reports.untracked_reload(zone, reports.reason(() => fail failure)))
     return :failed
   }
 
@@ -331,18 +316,13 @@ pub fn Keeper.retry_reload(self, zone: Str, is_serial_shown: Bool) -> ReloadResu
   if ledger.reload is :not_needed { return :not_owed }
 
   in_service = @published.in_service(zone) catch failure {
-    reason = match failure {
-      io.Error(e) => reports.file_error(e)
-      else => "{failure}"
-    }
-
-    output.print_error(reports.not_reloaded(zone, reason))
+    output.print_error(reports.not_reloaded(zone, reports.reason(() => fail failure)))
     return :failed
   }
 
   if not ledger.is_reload_due(in_service) { return :not_owed }
   served = in_service else {
-    output.print_error(reports.not_reloaded(zone, "the copy is missing"))
+    output.print_error(reports.no_copy_to_reload(zone))
     return :failed
   }
 

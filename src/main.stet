@@ -9,7 +9,7 @@ import ./namesakes { Namesakes }
 import ./output
 import ./published { Published }
 import ./reloads { ReloadCommand }
-import ./reports
+import ./reports { CannotStart }
 import ./snapshots { Unsettled }
 import ./sources
 import ./watcher
@@ -70,17 +70,11 @@ Zonekeeper is cli.Cli
 WatchOptions is cli.Cli { reload as "--reload COMMAND" }
 PublishOptions is cli.Cli { reload as "--reload COMMAND" }
 
-table CannotStart | message: Str {
-  same_folder     | "the sources and the published copies need separate folders"
-  swapped         | "the first folder has .ledgers, so it holds published copies and not sources"
-  locked          | "another zonekeeper is publishing to that folder"
-}
-
 fn check(file: cli.File) -> Bool {
   name = file.text()
   (front, last_name) = name.cut_last('/')
   zone = sources.zone_of(last_name else front) else {
-    output.print_error("{name}: a zone's file is named for it, as example.com.zone is")
+    output.print_error(reports.misnamed(name))
     return false
   }
 
@@ -89,13 +83,13 @@ fn check(file: cli.File) -> Bool {
     match failure {
       Broken(broken) => for line in reports.problems(name, broken) { output.print_error(line) }
       Unsettled(which) => output.print_error(reports.unsettled(name, which))
-      io.Error(e) => output.print_error("{name}: {e.reason}")
+      io.Error(e) => output.print_error(reports.unreadable(name, e))
     }
 
     return false
   }
 
-  output.print("{zone}: ok, {reports.size(sound.version.zone)}")
+  output.print(reports.sound(zone, sound.version.zone))
   true
 }
 
@@ -157,12 +151,7 @@ fn status(top: Path, named: List<Text>) -> Bool {
   var is_ok = true
   for zone in zones {
     is_well = print_status(top, zone) catch failure {
-      reason = match failure {
-        io.Error(e) => reports.file_error(e)
-        else => "{failure}"
-      }
-
-      output.print_error("{zone}: failed: {reason}")
+      output.print_error(reports.failed(zone, reports.reason(() => fail failure)))
       false
     }
 
@@ -193,7 +182,7 @@ fn print_status(top: Path, zone: Str) -> Bool {
 
   found: Published? = Published.open(top) catch io.Error { reason: :missing, .. } { none }
   (some(folder), some(ledger)) = (found, found?.ledger(zone)) else {
-    output.print_error("{zone}: it has no ledger in that folder")
+    output.print_error(reports.no_ledger(zone))
     return false
   }
 
@@ -286,7 +275,7 @@ fn main() -> u8 {
   command = cli.read<Zonekeeper>("zonekeeper") catch e { return cli.report(e) }
   is_ok = run(command) catch failure {
     output.print_error(match failure {
-      CannotStart(cause) => "zonekeeper: {cause.message}"
+      CannotStart(cause) => reports.cannot_start(cause)
       io.Error(e) => reports.folder_error(e)
     })
 

@@ -1,4 +1,5 @@
-// The words that the keeper prints.
+// Every line that the keeper prints is worded here. A mistake in a zone, or a failure with a type
+// of its own, supplies only the reason that ends its line.
 import io
 import time
 import ./ledgers { Ledger }
@@ -19,13 +20,40 @@ fn about_file(source: Str, included: Str?, line: Int?, message: Str) -> Text {
   "{folder}{name}{at}: {message} (included by {source})"
 }
 
-// An io.Error's own text would escape the path in another way than output.stet does.
-pub fn file_error(e: io.Error) -> Text { "\"{e.path}\": {e.reason}" }
+pub fn unreadable(source: Str, e: io.Error) -> Text { "{source}: {e.reason}" }
+
+pub fn misnamed(file: Str) -> Text {
+  "{file}: a zone's file is named for it, as example.com.zone is"
+}
+
+// Words a failure of any type. A parameter can't have several types, so one that has been caught is
+// passed as `() => fail failure`.
+pub fn reason<E: Shown>(failing: fn() -> never fails io.Error | E) -> Text {
+  failing() catch failure {
+    match failure {
+      // Its own text would escape the path in another way than output.stet does.
+      io.Error(e) => "\"{e.path}\": {e.reason}"
+      else => "{failure}"
+    }
+  }
+}
+
+pub fn failed(zone: Str, why: Str) -> Text { "{zone}: failed: {why}" }
+
+pub table CannotStart | message: Str {
+  same_folder         | "the sources and the published copies need separate folders"
+  swapped             | "the first folder has .ledgers, so it holds published copies and not sources"
+  locked              | "another zonekeeper is publishing to that folder"
+}
+
+pub fn cannot_start(cause: CannotStart) -> Text { "zonekeeper: {cause.message}" }
 
 pub fn folder_error(e: io.Error) -> Text { "zonekeeper: {e.path}: {e.reason}" }
 
+pub fn sound(zone: Str, contents: Zone) -> Text { "{zone}: ok, {size(contents)}" }
+
 // The SOA counts too.
-pub fn size(zone: Zone) -> Text { (zone.records.size + 1).with_noun("record", "records") }
+fn size(zone: Zone) -> Text { (zone.records.size + 1).with_noun("record", "records") }
 
 pub fn published(zone: Str, replaced: Version?, ledger: Ledger) -> Text {
   now = ledger.version.zone
@@ -45,8 +73,8 @@ fn count_missing(zone: Zone, other: Zone) -> Int {
 }
 
 pub fn kept(zone: Str, served: Version, has_sound_source: Bool) -> Text {
-  reason = if has_sound_source { "no change" } else { "no usable source" }
-  "{zone}: {reason}, so serial {served.serial} stays in service"
+  why = if has_sound_source { "no change" } else { "no usable source" }
+  "{zone}: {why}, so serial {served.serial} stays in service"
 }
 
 pub fn in_service(zone: Str, serial: u32) -> Text { "{zone}: serial {serial} is in service" }
@@ -55,10 +83,16 @@ pub fn reloaded(zone: Str) -> Text { "{zone}: reloaded" }
 
 pub fn not_reloaded(zone: Str, why: Str) -> Text { "{zone}: reload failed: {why}" }
 
+pub fn no_copy_to_reload(zone: Str) -> Text { not_reloaded(zone, "the copy is missing") }
+
 pub fn owed_reload(zone: Str) -> Text { "{zone}: the copy hasn't been reloaded" }
 
 pub fn untracked_reload(zone: Str, why: Str) -> Text {
   "{zone}: can't keep track of reloads: {why}"
+}
+
+pub fn untracked_expiry(zone: Str, why: Str) -> Text {
+  "{zone}: can't keep track of old answers: {why}"
 }
 
 pub fn unsettled(source: Str, which: Unsettled) -> Text {
@@ -69,6 +103,8 @@ pub fn clash(source: Str, other: Str) -> Text { "{source}: it names the same zon
 
 pub const too_many_folders =
   "zonekeeper: there are too many subfolders to watch, so saves in them may take 10s to notice"
+
+pub fn no_ledger(zone: Str) -> Text { "{zone}: it has no ledger in that folder" }
 
 pub fn lost_ledger(zone: Str) -> Text {
   "{zone}: the ledger is missing, so answers that were superseded earlier may linger unreported"

@@ -278,12 +278,7 @@ fn Watcher.announce_expiries(edit self) {
     @keeper.published.fail_if_replaced()
 
     next: Moment? = tasks.uncanceled(forever, () => @keeper.announce_expiry(zone)) catch failure {
-      reason = match failure {
-        io.Error(e) => reports.file_error(e)
-        else => "{failure}"
-      }
-
-      output.print_error("{zone}: can't keep track of old answers: {reason}")
+      output.print_error(reports.untracked_expiry(zone, reports.reason(() => fail failure)))
       now + retry_interval
     }
 
