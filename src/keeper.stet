@@ -37,9 +37,9 @@ pub type ReloadResult =
 
 pub fn Keeper.source_file(self, zone: Str) -> Path { "{@sources}/{sources.file_name(zone)}" }
 
-// Returns the zones that have a source or have been published, in order.
-pub fn Keeper.zones(self) -> List<Text> {
-  var zones = Set.of(@published.zones())
+// Returns the zones that a run has to look at, in order.
+pub fn Keeper.zones_with_source_or_ledger(self) -> List<Text> {
+  var zones = Set.of(@published.zones_with_ledger())
   for name in io.list_names(@sources) {
     if sources.zone_of(name) is some(zone) { zones.add(zone) }
   }
@@ -51,7 +51,11 @@ pub fn Keeper.zones(self) -> List<Text> {
 // another way.
 pub fn Keeper.find_clash(self, zone: Str, edit namesakes: Namesakes) -> Text? {
   if @published.has_history(zone) { return none }
-  for other in namesakes.find(zone, () => @zones() + @published.named_zones()) {
+  others = namesakes.find(zone, () => {
+    @zones_with_source_or_ledger() + @published.zones_named_by_any_file()
+  })
+
+  for other in others {
     path = @source_file(other)
     is_source = (io.stat(path) is some(found) and found.kind != :folder) catch _ { true }
     if is_source { return path.display() }
@@ -93,7 +97,7 @@ pub fn Keeper.refresh(
     sources.load returned _ and Keeper.publish returned _
   }
 
-  @published.fail_if_replaced()
+  @published.fail_if_known_gone()
   (source, outcome) = @load(zone, seen)
   if outcome is :unsettled(_) { return (outcome, :left_for_retry(is_serial_shown: false)) }
 
@@ -175,7 +179,7 @@ fn Keeper.publish(self, zone: Str, source: Sound?) -> ReloadResult {
 
   // Nothing is begun in a folder that has gone, however long the files took to read.
   claim before Published.install {
-    after ledgers.plan returned _ { Published.check_in_place returned _ }
+    after ledgers.plan returned _ { Published.fail_unless_known_in_place returned _ }
   }
 
   claim before reports.expiry { Published.install returned _ }
@@ -199,7 +203,7 @@ fn Keeper.publish(self, zone: Str, source: Sound?) -> ReloadResult {
     // Installing forgets the answers that have expired, so this is the last chance to say so.
     has_old_answers = not planned.pending.is_empty() or not planned.lingering.is_empty()
     var ledger = planned
-    @published.check_in_place()
+    @published.fail_unless_known_in_place()
     @published.install(zone, edit ledger)
     output.print(reports.published(zone, in_service, ledger))
     serial = ledger.version.serial
@@ -247,18 +251,18 @@ fn Keeper.reload(
   }
 
   // The server goes by the folder's name, so that has to be this folder's before and after.
-  claim before reloads.run { Published.check_in_place returned _ }
+  claim before reloads.run { Published.fail_unless_known_in_place returned _ }
   claim before Published.save_ledger {
-    after reloads.run returned _ { Published.check_in_place returned _ }
+    after reloads.run returned _ { Published.fail_unless_known_in_place returned _ }
   }
 
   claim never uses files except [files.read, reloads.run, Published.save_ledger]
 
   command = @reload_command else return :not_owed
   {
-    @published.check_in_place()
+    @published.fail_unless_known_in_place()
     reloads.run(command, zone)
-    @published.check_in_place()
+    @published.fail_unless_known_in_place()
   } catch failure {
     output.print_error(reports.not_reloaded(zone, reports.reason(() => fail failure)))
     return :failed
@@ -292,7 +296,7 @@ pub fn Keeper.retry_reload(self, zone: Str, is_serial_shown: Bool) -> ReloadResu
   }
 
   // One that's due is never passed over in silence.
-  claim if fails { Published.fail_if_replaced failed _ }
+  claim if fails { Published.fail_if_known_gone failed _ }
   claim fails or match result {
     :reloaded => Keeper.reload returned :reloaded
     :failed => output.print_error called
@@ -305,7 +309,7 @@ pub fn Keeper.retry_reload(self, zone: Str, is_serial_shown: Bool) -> ReloadResu
   }
 
   if @reload_command is none { return :not_owed }
-  @published.fail_if_replaced()
+  @published.fail_if_known_gone()
 
   saved = @published.ledger(zone) catch failure {
     output.print_error(reports.untracked_reload(zone, reports.reason(() => fail failure)))

@@ -103,7 +103,7 @@ fn with_keeper(
 ) -> Bool {
   _ = io.Folder.open_to_read(from)  // A mistyped name shouldn't leave a new folder behind.
   if io.is_same_file(from, to) { fail CannotStart.same_folder }
-  if not Published.open(from).zones().is_empty() { fail CannotStart.swapped }
+  if not Published.open(from).zones_with_ledger().is_empty() { fail CannotStart.swapped }
 
   folder = Published.open_or_create(to)
   _lock = folder.lock() catch io.Error { reason: :busy, .. } { fail CannotStart.locked }
@@ -112,7 +112,7 @@ fn with_keeper(
 
 fn publish_all(zone_keeper: Keeper) -> Bool {
   var is_ok = true, namesakes = Namesakes.new()
-  for zone in zone_keeper.zones() {
+  for zone in zone_keeper.zones_with_source_or_ledger() {
     (outcome, reload) = zone_keeper.refresh(zone, edit namesakes)
     if outcome is :unsettled(which) {
       output.print_error(reports.unsettled(sources.file_name(zone), which))
@@ -128,7 +128,7 @@ fn publish_all(zone_keeper: Keeper) -> Bool {
     }
   }
 
-  zone_keeper.published.fail_if_replaced()
+  zone_keeper.published.fail_if_known_gone()
   is_ok
 }
 
@@ -147,7 +147,7 @@ fn status(top: Path, named: List<Text>) -> Bool {
     print_status never returned false and print_status never failed _
   }
 
-  zones = if named.is_empty() { Published.open(top).all_zones() } else { named }
+  zones = if named.is_empty() { Published.open(top).zones_with_ledger_or_copy() } else { named }
   var is_ok = true
   for zone in zones {
     is_well = print_status(top, zone) catch failure {

@@ -4,6 +4,7 @@ import io
 import json
 import ./ledgers { Ledger }
 import ./sources
+import ./stamps { FileId }
 import ./zone_file
 import ./zones { Version }
 
@@ -68,10 +69,12 @@ pub fn Published.lock(self) -> io.Lock {
   lock
 }
 
-pub fn Published.stat(self) -> io.Stat? { @opened }
+// Identifies the folder that's held open, whatever has its name now.
+pub fn Published.folder_id(self) -> FileId? { @opened.map(own => (own.device, own.inode)) }
 
-// Fails unless this is still the folder that the name server finds under its name.
-pub fn Published.check_in_place(self) {
+// Fails unless this is still the folder that the name server finds under its name, and so also if
+// the disk won't say. It guards one publication or reload, which mustn't go ahead in doubt.
+pub fn Published.fail_unless_known_in_place(self) {
   claim if succeeds {
     last io.stat(path) returned some(found)
       and path == @top
@@ -83,16 +86,16 @@ pub fn Published.check_in_place(self) {
   if not (@opened is some(own) and own.is_same_file(found)) { fail io.error(@top, :changed) }
 }
 
-// Fails if the folder has been moved, removed or replaced, which ends a keeper's run.
-pub fn Published.fail_if_replaced(self) {
+// Fails only if the folder has certainly been moved, removed or replaced, since this failure ends
+// the whole run.
+pub fn Published.fail_if_known_gone(self) {
   // A disk that can't be read may recover, and meanwhile each zone reports its own failure.
-  @check_in_place() catch e {
+  @fail_unless_known_in_place() catch e {
     if e.reason is :missing | :changed { fail e }
   }
 }
 
-// Returns the zones that have a ledger.
-pub fn Published.zones(self) -> List<Text> {
+pub fn Published.zones_with_ledger(self) -> List<Text> {
   names = @folder.list_names(@follow(ledger_folder)) catch io.Error { reason: :missing, .. } {
     return []
   }
@@ -100,11 +103,11 @@ pub fn Published.zones(self) -> List<Text> {
   names.filter_map(name => name.strip_suffix(".json").map(zone => "{zone}"))
 }
 
-// Returns the zones that have a ledger or a copy, in order. Fails if the folder has neither a copy
-// nor .ledgers, since then it's probably the wrong one.
-pub fn Published.all_zones(self) -> List<Text> {
-  var zones = Set.of(@zones())
-  for zone in @named_zones() {
+// Returns them in order. A file that the keeper didn't write is no copy. Fails if the folder has
+// neither a copy nor .ledgers, since then it's probably the wrong one.
+pub fn Published.zones_with_ledger_or_copy(self) -> List<Text> {
+  var zones = Set.of(@zones_with_ledger())
+  for zone in @zones_named_by_any_file() {
     if not zones.has(zone) and @may_have_copy(zone) { zones.add(zone) }
   }
 
@@ -113,7 +116,7 @@ pub fn Published.all_zones(self) -> List<Text> {
 }
 
 // Returns each zone that a file beside the ledgers' folder is named for, whoever wrote it.
-pub fn Published.named_zones(self) -> List<Text> {
+pub fn Published.zones_named_by_any_file(self) -> List<Text> {
   @folder.list_names().filter_map(name => sources.zone_of(name).map(zone => "{zone}"))
 }
 

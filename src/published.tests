@@ -32,7 +32,7 @@ test "whatever has taken its name, a folder's own files are read and written" {
   io.rename("out", "old")
   is_replaced = each(false, true)
   if is_replaced { io.make_folders("out") }
-  expect folder.zones() == ["example.com"] and folder.is_in_step("example.com", ledger)
+  expect folder.zones_with_ledger() == ["example.com"] and folder.is_in_step("example.com", ledger)
 
   io.remove_tree("old/.ledgers")
   ledger = ledger_with(`"two"`)
@@ -51,7 +51,7 @@ test "links within the folder are followed" {
   }
 
   _lock = folder.lock()
-  expect folder.zones() == ["example.com"] and folder.is_in_step("example.com", ledger)
+  expect folder.zones_with_ledger() == ["example.com"] and folder.is_in_step("example.com", ledger)
   ledger = ledger_with(`"two"`)
   folder.save_ledger("example.com", ledger)
   expect folder.ledger("example.com") == ledger

@@ -44,13 +44,13 @@ type Watcher {
 
 // Publishes each save once it has been left alone for `settle`, until the task is canceled.
 pub fn run(zone_keeper: Keeper, settle: Duration) {
-  locked = zone_keeper.published.stat()
+  published_id = zone_keeper.published.folder_id()
 
   // If the published folder is below the sources, the keeper's own saves could flood the watch.
   follow(zone_keeper, settle, (path, is_folder) => {
     is_folder
-      and locked is some(own)
-      and file_id(zone_keeper.sources, system.decode_file_name(path)) == (own.device, own.inode)
+      and published_id is some(id)
+      and file_id(zone_keeper.sources, system.decode_file_name(path)) == id
   }) catch io.Error { reason: :too_many, .. } {
     output.print_error(reports.too_many_folders)
     follow(zone_keeper, settle, (_, is_folder) => is_folder)
@@ -63,12 +63,12 @@ fn follow(zone_keeper: Keeper, settle: Duration, skips: fn([u8], Bool) -> Bool) 
   var watch = file_watch.watch_tree_filtered(zone_keeper.sources, [], skips)
   var watcher = Watcher { keeper: zone_keeper, settle, next_sweep: Clock.monotonic() }
   while not tasks.is_canceled() {
-    zone_keeper.published.fail_if_replaced()
+    zone_keeper.published.fail_if_known_gone()
     if Clock.monotonic() >= watcher.next_sweep { watcher.sweep() }
     watcher.refresh_settled()
     watcher.retry_reloads()
     watcher.announce_expiries()
-    zone_keeper.published.fail_if_replaced()
+    zone_keeper.published.fail_if_known_gone()
 
     changes = tasks.limit_waits(watcher.time_to_wait(), () => watch.next_skipping(skips))
     if changes is some(batch) { watcher.handle(batch) }
@@ -168,7 +168,7 @@ fn Watcher.last_seen_file(self, stamp: Stamp?) -> LastSeen {
 
 fn Watcher.sweep(edit self) {
   @next_sweep = Clock.monotonic() + sweep_interval
-  zones = @keeper.zones() catch e {
+  zones = @keeper.zones_with_source_or_ledger() catch e {
     if not tasks.is_canceled() { output.print_error(reports.folder_error(e)) }
     return
   }
@@ -275,7 +275,7 @@ fn Watcher.announce_expiries(edit self) {
   now = Clock.now()
   for zone, _ in @expiries.filter((_, expiry) => expiry <= now) {
     if not tasks.yield_now() { return }
-    @keeper.published.fail_if_replaced()
+    @keeper.published.fail_if_known_gone()
 
     next: Moment? = tasks.uncanceled(forever, () => @keeper.announce_expiry(zone)) catch failure {
       output.print_error(reports.untracked_expiry(zone, reports.reason(() => fail failure)))
