@@ -5,7 +5,7 @@ import io
 import system
 import tasks
 import unix
-import ./keeper { Keeper, ReloadResult }
+import ./keeper { Keeper, Outcome, ReloadResult }
 import ./namesakes { Namesakes }
 import ./output
 import ./reports
@@ -28,9 +28,12 @@ type Source {
   stamp: Stamp? = none,
   included: Map<Text, Stamp?> = Map(),
   due: MonotonicTime? = none,  // when to read it, unless one of them changes again first
-  reported_wait: Unsettled? = none,
+  reported_wait: Unsettled? = none,  // the open file that it was last said to be waiting for
   clash: Text? = none,  // the file that it was refused for, which spells its zone another way
 }
+
+// One of a zone's files has been saved. That's its source, unless an included one is named.
+type Save { zone: Text, included: Text? = none }
 
 type Watcher {
   keeper: read Keeper,
@@ -97,7 +100,7 @@ fn file_id(folder: Path, name: Str) -> FileId? {
 }
 
 fn Watcher.handle(edit self, changes: [unix.Change]) {
-  var saved = Set<Text>(), changed = Set<FileId>()
+  var saves = List<Save>(), changed = Set<FileId>()
   for change in changes {
     if change.kind is :watch_ended { fail io.error(@keeper.sources, :missing) }
     if change.kind is :events_lost {
@@ -111,14 +114,16 @@ fn Watcher.handle(edit self, changes: [unix.Change]) {
     name = system.decode_file_name(change.name)
     @track_writes(change, name)
     if change.is_folder { continue }
-    if not name.has('/') and sources.zone_of(name) is some(zone) { saved.add(zone) }
+    if not name.has('/') and sources.zone_of(name) is some(zone) { saves.push(Save { zone }) }
     if file_id(@keeper.sources, name) is some(id) { changed.add(id) }
   }
 
+  saves.append(@saves_of_files(changed))
+
   // Any change to a name, even a folder's or a link's, may make an included one lead elsewhere.
   may_have_moved = changes.any(change => change.kind is not :written | :closed_after_write)
-  saved.extend(@note_saves(changed, may_have_moved))
-  for zone in saved { @touch(zone) }
+  if may_have_moved { saves.append(@find_changed_includes()) }
+  @let_settle(saves)
 }
 
 // A write is reported under the file's own name, though any zone's file may be a link to it.
@@ -133,26 +138,44 @@ fn Watcher.track_writes(edit self, change: unix.Change, name: Str) {
   }
 }
 
-// Returns the zones whose source or included file is one of the `changed` files, under any name,
-// and, if `looks_again`, those with an included file that's no longer as it was.
-fn Watcher.note_saves(edit self, changed: Set<FileId>, looks_again: Bool) -> List<Text> {
-  var zones = List<Text>(), found = Map<Text, Stamp?>()
-  for zone, edit source in @sources {
-    if source.stamp is some(own) and changed.has(own.id) { zones.push(zone) }
+// Returns a save for each source and included file that's one of `files`, under any name.
+fn Watcher.saves_of_files(self, files: Set<FileId>) -> List<Save> {
+  var saves = List<Save>()
+  for zone, source in @sources {
+    if source.stamp is some(own) and files.has(own.id) { saves.push(Save { zone }) }
     for name, was in source.included {
-      is_saved = (was is some(stamp) and changed.has(stamp.id))
-        or (looks_again
-          and was
-            != found.get_or_insert_by(name, () => snapshots.stamp_included(@keeper.sources, name)))
-      if not is_saved { continue }
-
-      // Whoever saved this file has to hear if another one keeps the zone waiting.
-      if source.reported_wait?.included != name { source.reported_wait = none }
-      zones.push(zone)
+      if was is some(stamp) and files.has(stamp.id) { saves.push(Save { zone, included: name }) }
     }
   }
 
-  zones
+  saves
+}
+
+// Looks at each included file, and returns a save for each zone that last saw it otherwise.
+fn Watcher.find_changed_includes(self) -> List<Save> {
+  var saves = List<Save>(), found = Map<Text, Stamp?>()
+  for zone, source in @sources {
+    for name, was in source.included {
+      now = found.get_or_insert_by(name, () => snapshots.stamp_included(@keeper.sources, name))
+      if now != was { saves.push(Save { zone, included: name }) }
+    }
+  }
+
+  saves
+}
+
+// Starts each saved zone's settling time again. Whoever saved an included file has to hear if
+// another file keeps the zone waiting, so such a wait will be reported again.
+fn Watcher.let_settle(edit self, saves: [Save]) {
+  var zones = Set<Text>()
+  for save in saves {
+    zones.add(save.zone)
+    if save.included is some(name) and @sources[save.zone].reported_wait?.included != name {
+      @sources[save.zone].reported_wait = none
+    }
+  }
+
+  for zone in zones { @restart_settling(zone) }
 }
 
 fn Watcher.last_seen(self, source: Source) -> ZoneSeen {
@@ -173,15 +196,15 @@ fn Watcher.sweep(edit self) {
     return
   }
 
-  var saved = Set.of(@note_saves(Set(), looks_again: true))
+  var saves = @find_changed_includes()
   for zone in zones {
-    if not @sources.has(zone) { @check_reload(zone) }
+    if not @sources.has(zone) { @schedule_reload(zone) }
     is_unchanged =
       @sources.get(zone) is some(source) and source.stamp == @stamp(sources.file_name(zone))
-    if not is_unchanged { saved.add(zone) }
+    if not is_unchanged { saves.push(Save { zone }) }
   }
 
-  for zone in saved { @touch(zone) }
+  @let_settle(saves)
   @review_clashes()
 }
 
@@ -202,7 +225,7 @@ fn Watcher.stamp(self, name: Str) -> Stamp? {
 
 // Starts the zone's settling time again. Its $INCLUDE lines are looked at now, so that a file which
 // it has only just named has to be left alone too.
-fn Watcher.touch(edit self, zone: Str) {
+fn Watcher.restart_settling(edit self, zone: Str) {
   stamp = @stamp(sources.file_name(zone))
   edit source = @sources.get_or_insert(zone, Source {})
   names =
@@ -221,37 +244,60 @@ fn Watcher.refresh_settled(edit self) {
     // A signal lets the publication that's under way finish.
     seen = @last_seen(source)
     (outcome, reload) = tasks.uncanceled(forever, () => @keeper.refresh(zone, edit namesakes, seen))
-    @sources[zone].clash = if outcome is :clashes(file) { file } else { none }
-    @sources[zone].reported_wait = if outcome is :unsettled(which) { which } else { none }
-    if outcome is not :unsettled(_) {
-      @expiries[zone] = Clock.now()
-      @reschedule_reload(zone, reload)
-    }
-
-    match outcome {
-      :current | :no_source | :refused | :clashes(_) => @sources[zone].due = none
-      :failed => @sources[zone].due = Clock.monotonic() + retry_interval
-      :unsettled(which) => {
-        if source.reported_wait != which {
-          output.print_error(reports.unsettled(sources.file_name(zone), which))
-        }
-
-        @touch(zone)
-      }
-    }
+    @follow_up(zone, outcome, reload)
   }
+}
+
+// Decides what's next for a zone that has just been refreshed.
+fn Watcher.follow_up(edit self, zone: Str, outcome: Outcome, reload: ReloadResult) {
+  match outcome {
+    :unsettled(which) => @keep_waiting(zone, which)
+    :current | :no_source | :refused => @end_wait(zone, reload)
+    :clashes(file) => @end_wait(zone, reload, clash: file)
+    :failed => @end_wait(zone, reload, retry_at: Clock.monotonic() + retry_interval)
+  }
+}
+
+// Says which file the zone is waiting for, unless that has been said, and lets it settle again.
+fn Watcher.keep_waiting(edit self, zone: Str, which: Unsettled) {
+  edit source = @sources[zone]
+  if source.reported_wait != which {
+    output.print_error(reports.unsettled(sources.file_name(zone), which))
+  }
+
+  source.reported_wait = which
+  source.clash = none
+  @restart_settling(zone)
+}
+
+// Records that the zone's save has been dealt with, and schedules its expiry and its reload, which
+// may have changed.
+fn Watcher.end_wait(
+  edit self,
+  zone: Str,
+  reload: ReloadResult,
+  clash: Text? = none,
+  retry_at: MonotonicTime? = none,
+) {
+  edit source = @sources[zone]
+  source.reported_wait = none
+  source.clash = clash
+  source.due = retry_at
+  @expiries[zone] = Clock.now()
+  @reschedule_reload(zone, reload)
 }
 
 fn Watcher.reschedule_reload(edit self, zone: Str, reload: ReloadResult) {
   match reload {
     :not_owed | :reloaded => _ = @reloads.swap_remove(zone)
     :failed => @reloads[zone] = Clock.monotonic() + retry_interval
-    :left_for_retry(_) => @check_reload(zone)
+    :left_for_retry(_) => @schedule_reload(zone)
   }
 }
 
-// Has the zone's reload run soon if it's owed one, unless its next try already has a time.
-fn Watcher.check_reload(edit self, zone: Str) {
+// Queues the zone for `retry_reloads`, which finds out whether it's owed one. A try that already
+// has a time keeps it.
+fn Watcher.schedule_reload(edit self, zone: Str) {
   if @keeper.reload_command is not none and not @reloads.has(zone) {
     @reloads[zone] = Clock.monotonic()
   }
