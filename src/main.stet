@@ -4,7 +4,6 @@ import cli
 import io
 import sockets
 import ./keeper { Keeper }
-import ./ledgers { Ledger }
 import ./namesakes { Namesakes }
 import ./output
 import ./published { Published }
@@ -12,6 +11,7 @@ import ./reloads { ReloadCommand }
 import ./reports { CannotStart }
 import ./snapshots { Unsettled }
 import ./sources
+import ./status
 import ./watcher
 import ./zone_file { Broken }
 
@@ -141,73 +141,6 @@ fn watch(zone_keeper: Keeper, settle: Duration) {
   if received is some(signal) { Signals.exit_with_signal(signal) }
 }
 
-fn status(top: Path, named: List<Text>) -> Bool {
-  // One zone that isn't well is enough.
-  claim if succeeds and result {
-    print_status never returned false and print_status never failed _
-  }
-
-  zones = if named.is_empty() { Published.open(top).zones_with_ledger_or_copy() } else { named }
-  var is_ok = true
-  for zone in zones {
-    is_well = print_status(top, zone) catch failure {
-      output.print_error(reports.failed(zone, reports.reason(() => fail failure)))
-      false
-    }
-
-    if not is_well { is_ok = false }
-  }
-
-  is_ok
-}
-
-fn print_status(top: Path, zone: Str) -> Bool {
-  // A status is of the ledger that's on the disk, and only if the copy agrees with it.
-  claim before reports.status(_, ledger, now) {
-    last Clock.now returned now
-      and (last Published.ledger(_, name) returned some(saved)
-        and name == zone
-        and identical(saved, ledger))
-      and last Published.is_in_step(_, name, checked) returned true
-      and name == zone
-      and identical(checked, ledger)
-  }
-
-  // A zone is never well while its ledger is marked for a reload.
-  claim if succeeds and result {
-    last Published.ledger(_, name) returned some(saved)
-      and name == zone
-      and saved.reload is :not_needed
-  }
-
-  found: Published? = Published.open(top) catch io.Error { reason: :missing, .. } { none }
-  (some(folder), some(ledger)) = (found, found?.ledger(zone)) else {
-    output.print_error(reports.no_ledger(zone))
-    return false
-  }
-
-  is_in_step = folder.is_in_step(zone, ledger) catch failure {
-    print_owed_reload(zone, ledger)
-    fail failure
-  }
-
-  if is_in_step {
-    for line in reports.status(zone, ledger, Clock.now()) { output.print(line) }
-  } else {
-    output.print(reports.out_of_step(zone))
-  }
-
-  print_owed_reload(zone, ledger)
-  is_in_step and ledger.reload is :not_needed
-}
-
-// If old answers wait for the reload, the zone's other lines say why they have no expiry.
-fn print_owed_reload(zone: Str, ledger: Ledger) {
-  if ledger.reload is not :not_needed and ledger.pending.is_empty() {
-    output.print(reports.owed_reload(zone))
-  }
-}
-
 spec fn is_keeper_of(zone_keeper: Keeper, command: Zonekeeper) -> Bool {
   match command {
     :watch(from, to, options) => is_set_up(zone_keeper, from, to, options.lag, options.reload)
@@ -267,7 +200,7 @@ fn run(command: Zonekeeper) -> Bool {
     :check(files) => files.count(file => not check(file)) == 0
     :publish(from, to, options) =>
       with_keeper(from.path(), to.path(), options.lag, options.reload, publish_all)
-    :status(folder, zones) => status(folder.path(), zones)
+    :status(folder, zones) => status.run(folder.path(), zones)
   }
 }
 
