@@ -1,5 +1,5 @@
-// The command line. Exits with 1 if a zone was refused or couldn't be handled, and with 2 if the
-// command couldn't run at all.
+// Reads the command line, and starts its command. Exits with 1 if a zone was refused or couldn't be
+// handled, and with 2 if the command couldn't run at all.
 import cli
 import io
 import sockets
@@ -47,28 +47,30 @@ claim never uses Log except [output.print_error, cli.report, io.Folder.lock]
 
 // Publishes hand-edited zone files, and raises their serials only when their meaning changes.
 type Zonekeeper =
-  | watch(sources: cli.File, published: cli.File, WatchOptions)      // publish each settled save
-  | check(files: Files)                                              // only look for mistakes
-  | publish(sources: cli.File, published: cli.File, PublishOptions)  // publish once, and exit
-  | status(published: cli.File, zones: List<Text>)                   // list lingering answers
+  // publish each settled save
+  | watch(sources: cli.File, published: cli.File, WatchOptions, KeeperOptions)
+  // only look for mistakes
+  | check(files: Files)
+  // publish once, and exit
+  | publish(sources: cli.File, published: cli.File, KeeperOptions)
+  // list lingering answers
+  | status(published: cli.File, zones: List<Text>)
 
 type Files = List<cli.File> where it.size > 0
 type Delay = Duration where it >= 0s, "can't be negative"
 
 data WatchOptions {
-  settle: Delay = 1s,      // how long a file has to be left alone before it's read
-  lag: Delay = 0s,         // how long your servers take to follow a new copy
-  reload: ReloadCommand?,  // run this by sh after each new copy, with its zone's name in $ZONE
+  settle: Delay = 1s,  // how long a file has to be left alone before it's read
 }
 
-data PublishOptions {
+data KeeperOptions {
   lag: Delay = 0s,         // how long your servers take to follow a new copy
   reload: ReloadCommand?,  // run this by sh after each new copy, with its zone's name in $ZONE
 }
 
 Zonekeeper is cli.Cli
-WatchOptions is cli.Cli { reload as "--reload COMMAND" }
-PublishOptions is cli.Cli { reload as "--reload COMMAND" }
+WatchOptions is cli.Cli
+KeeperOptions is cli.Cli { reload as "--reload COMMAND" }
 
 fn check(file: cli.File) -> Bool {
   name = file.text()
@@ -97,8 +99,7 @@ fn check(file: cli.File) -> Bool {
 fn with_keeper(
   from: Path,
   to: Path,
-  lag: Duration,
-  reload_command: ReloadCommand?,
+  options: KeeperOptions,
   work: fn(Keeper) -> Bool fails io.Error,
 ) -> Bool {
   _ = io.Folder.open_to_read(from)  // A mistyped name shouldn't leave a new folder behind.
@@ -107,7 +108,12 @@ fn with_keeper(
 
   folder = Published.open_or_create(to)
   _lock = folder.lock() catch io.Error { reason: :busy, .. } { fail CannotStart.locked }
-  work(Keeper { sources: from, published: take folder, lag, reload_command })
+  work(Keeper {
+    sources: from,
+    published: take folder,
+    lag: options.lag,
+    reload_command: options.reload,
+  })
 }
 
 fn publish_all(zone_keeper: Keeper) -> Bool {
@@ -143,8 +149,8 @@ fn watch(zone_keeper: Keeper, settle: Duration) {
 
 spec fn is_keeper_of(zone_keeper: Keeper, command: Zonekeeper) -> Bool {
   match command {
-    :watch(from, to, options) => is_set_up(zone_keeper, from, to, options.lag, options.reload)
-    :publish(from, to, options) => is_set_up(zone_keeper, from, to, options.lag, options.reload)
+    :watch(from, to, _, options) | :publish(from, to, options) =>
+      is_set_up(zone_keeper, from, to, options)
     :check(_) | :status(_, _) => false
   }
 }
@@ -153,12 +159,11 @@ spec fn is_set_up(
   zone_keeper: Keeper,
   from: cli.File,
   to: cli.File,
-  lag: Duration,
-  reload: ReloadCommand?,
+  options: KeeperOptions,
 ) -> Bool {
   zone_keeper.sources == from.path()
-    and zone_keeper.lag == lag
-    and zone_keeper.reload_command == reload
+    and zone_keeper.lag == options.lag
+    and zone_keeper.reload_command == options.reload
     and any Published.open_or_create(top) returned folder {
       top == to.path() and identical(folder, zone_keeper.published)
     }
@@ -180,26 +185,23 @@ fn run(command: Zonekeeper) -> Bool {
   // Nothing is run but the command line's own --reload.
   claim before reloads.run(line, _) {
     match command {
-      :watch(_, _, options) => options.reload == line
-      :publish(_, _, options) => options.reload == line
+      :watch(_, _, _, options) | :publish(_, _, options) => options.reload == line
       :check(_) | :status(_, _) => false
     }
   }
 
   match command {
-    :watch(from, to, options) => with_keeper(
+    :watch(from, to, watching, options) => with_keeper(
       from.path(),
       to.path(),
-      options.lag,
-      options.reload,
+      options,
       zone_keeper => {
-        watch(zone_keeper, options.settle)
+        watch(zone_keeper, watching.settle)
         true
       },
     )
     :check(files) => files.count(file => not check(file)) == 0
-    :publish(from, to, options) =>
-      with_keeper(from.path(), to.path(), options.lag, options.reload, publish_all)
+    :publish(from, to, options) => with_keeper(from.path(), to.path(), options, publish_all)
     :status(folder, zones) => status.run(folder.path(), zones)
   }
 }
