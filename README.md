@@ -118,7 +118,7 @@ zonekeeper can't notice that the published folder was restored from a backup whi
 - If a link to the sources is swapped and its old target is removed, `watch` exits with 2.
 - Stopping `watch` during a slow reload can print a stack trace, though the reload finishes.
 - An all-clear that's due when `watch` starts isn't announced while that source is open for writing.
-- Zones are handled one at a time, so each reload that hangs holds up the others for 30 seconds. A change to a million records takes about 12 seconds and 1.6 GB.
+- Zones are handled one at a time, so each reload that hangs holds up the others for 30 seconds. A change to a million records took about 7 seconds and 1.3 GB.
 
 ## What's proved
 These are proved for every input. They go by the records as they were read, and by the copy and the ledger as zonekeeper finds them. So they don't cover a history that was lost or rolled back.
