@@ -125,7 +125,7 @@ These are proved for every input. They go by the records as they were read, and 
 
 - Saving the same records keeps the serial, unless a publication was cut short or someone has tampered with the copy or the ledger. Editing only the source's serial doesn't raise it.
 - Changed records get a serial that secondaries take as higher than the copy's and the ledger's. No serial is given to two sets of records until the count has gone all the way round.
-- What's published has exactly the source's records. A source that was found to be broken, to clash with another spelling or to lack a final line feed isn't published. A file isn't read if Linux says that it's open for writing.
+- What's published has exactly the source's records. A source that was found to be broken, to clash with another spelling or to lack a final line feed isn't published. A source or an included file isn't read if Linux says that it's open for writing.
 - Swapping two neighboring records that each give their own name changes nothing, unless an indented record follows them. Splitting the lines into words, and moving a directive, are only tested.
 - Every removed or changed record is noted with the TTL that it had. It expires after exactly that time plus the lag, counted from the publication or its reload, and no later edit shortens that.
 - The all-clear is given only when a publication has finished and all the noted answers have expired.
